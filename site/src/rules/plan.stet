@@ -1,0 +1,65 @@
+// A plan holds the officer's choices for five years. All else is worked out from it.
+import json { Json }
+import ./money { Money, Percent }
+import ./nation { Ministry, Year }
+import ./projects { Project }
+
+pub const max_teams = 10
+
+// How many teams one ministry hires in one year.
+pub type Teams = Int where 0 <= it <= max_teams
+
+// What's offered to one project in one year. The limit is the dearest project's local cost.
+pub type Pledge = Money where 0 <= it <= 3.00
+
+claim every project: Project { Pledge.of(project.terms().local_cost) is not none }
+
+// A choice that's left as usual has no entry, so that a slider that's moved and put back leaves an
+// equal plan. The usual year has no hiring, full upkeep and no building.
+pub type Plan {
+  hires: Map<(Ministry, Int), Teams> = Map(),
+  upkeep: Map<(Ministry, Int), Percent> = Map(),
+  pledges: Map<(Project, Int), Pledge> = Map(),
+}
+
+pub Plan is Json
+
+pub fn Plan.new() -> Plan { Plan {} }
+
+pub fn Plan.teams_hired(self, ministry: Ministry, year: Int) -> Teams {
+  @hires.get((ministry, year)) else 0
+}
+
+pub fn Plan.upkeep_percent(self, ministry: Ministry, year: Int) -> Percent {
+  @upkeep.get((ministry, year)) else 100
+}
+
+pub fn Plan.pledge(self, project: Project, year: Int) -> Pledge {
+  @pledges.get((project, year)) else 0
+}
+
+pub type Choice = hire(Ministry, Teams) | maintain(Ministry, Percent) | fund(Project, Pledge)
+
+// Takes the place of that year's earlier choice about the same thing.
+pub fn Plan.choose(edit self, year: Year, choice: Choice) {
+  claim match choice {
+    :hire(ministry, teams) => @teams_hired(ministry, year) == teams
+    :maintain(ministry, percent) => @upkeep_percent(ministry, year) == percent
+    :fund(project, amount) => @pledge(project, year) == amount
+  }
+
+  match choice {
+    :hire(ministry, 0) => _ = @hires.swap_remove((ministry, year))
+    :hire(ministry, teams) => @hires[(ministry, year)] = teams
+    :maintain(ministry, 100) => _ = @upkeep.swap_remove((ministry, year))
+    :maintain(ministry, percent) => @upkeep[(ministry, year)] = percent
+    :fund(project, amount) if amount == 0 => _ = @pledges.swap_remove((project, year))
+    :fund(project, amount) => @pledges[(project, year)] = amount
+  }
+}
+
+pub fn plan_of(choices: [(Year, Choice)]) -> Plan {
+  var plan = Plan()
+  for (year, choice) in choices { plan.choose(year, choice) }
+  plan
+}

@@ -1,0 +1,21 @@
+test "a choice is for one ministry and one year" {
+  plan = plan_of([(1, :hire(:health, 3)), (1, :maintain(:transport, 40))])
+  expect plan.teams_hired(:health, 1) == 3
+  expect plan.teams_hired(:health, 2) == 0 and plan.teams_hired(:transport, 1) == 0
+  expect plan.upkeep_percent(:transport, 1) == 40
+  expect plan.upkeep_percent(:transport, 0) == 100 and plan.upkeep_percent(:health, 1) == 100
+}
+
+test "choices that are taken back leave no trace" {
+  var plan = plan_of([(0, :hire(:health, 3)), (0, :maintain(:health, 0)), (0, :fund(:solar, 1))])
+  expect plan != Plan()
+  plan.choose(0, :hire(:health, 0))
+  plan.choose(0, :maintain(:health, 100))
+  plan.choose(0, :fund(:solar, 0))
+  expect plan == Plan()
+}
+
+test "a plan reads back as it was saved" (choices: List<(Year, Choice)>) {
+  plan = plan_of(choices)
+  expect json.try_decode<Plan>(json.encode(plan)) == plan
+}
