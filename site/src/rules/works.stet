@@ -1,0 +1,129 @@
+// How a project goes from a proposal to an open building, and what's paid on the way.
+import ./money { Money }
+import ./plan { Plan, Pledge }
+import ./projects { Project }
+
+// A project is `waiting` while some of its local cost has been paid, but not all.
+pub type Stage = proposed | waiting | building | open
+
+// One project in one year. `local_paid`, `donor_paid` and `years_built` count up to the end of the
+// year, and `local_payment` and `donor_payment` are that year's alone.
+pub type Works {
+  pub readonly project: Project,
+  pub readonly stage: Stage = :proposed,
+  pub readonly local_payment: Money = 0,
+  pub readonly donor_payment: Money = 0,
+  pub readonly local_paid: Money = 0,
+  pub readonly donor_paid: Money = 0,
+  pub readonly years_built: Int = 0,
+}
+  // The nation never pays more than its part, and never gets money back out.
+  claim 0 <= @local_payment <= @local_paid <= @project.terms().local_cost
+  // The donor pays for each year of building, and never more than it promised this project.
+  claim 0 <= @years_built <= @project.terms().build_years
+  claim @donor_paid == @project.terms().installment * @years_built
+  claim 0 <= @donor_payment <= @donor_paid <= @project.terms().grant()
+  // Until the local match is paid in full, the donor pays nothing and nothing is built.
+  claim if @local_paid < @project.terms().local_cost { @donor_paid == 0 and @years_built == 0 }
+  // A building isn't open until it's finished.
+  claim if @stage == :open {
+    @is_finished() and @local_payment == 0 and @donor_payment == 0
+  }
+
+pub fn Works.is_finished(self) -> Bool { @years_built == @project.terms().build_years }
+
+// What's left of the local cost at the end of the year.
+pub fn Works.shortfall(self) -> Money { @project.terms().local_cost - @local_paid }
+
+pub fn Works.running_cost(self) -> Money {
+  if @stage == :open { @project.terms().running_cost } else { 0 }
+}
+
+pub fn Works.upkeep_due(self) -> Money {
+  if @stage == :open { @project.terms().upkeep } else { 0 }
+}
+
+pub fn Works.earnings(self) -> Money {
+  if @stage == :open { @project.terms().earnings } else { 0 }
+}
+
+// Any part of the pledge that the project doesn't need stays in the treasury.
+fn Works.next_year(self, pledge: Pledge) -> Works {
+  terms = @project.terms()
+  local_payment = min(pledge, @shortfall())
+  local_paid = @local_paid + local_payment
+  stage = stage_for(@is_finished(), local_paid == terms.local_cost, local_paid > 0)
+  donor_payment = if stage == :building { terms.installment } else { 0 }
+
+  Works {
+    project: @project,
+    stage,
+    local_payment,
+    donor_payment,
+    local_paid,
+    donor_paid: @donor_paid + donor_payment,
+    years_built: if stage == :building { @years_built + 1 } else { @years_built },
+  }
+}
+
+table stage_for(was_finished: Bool, is_funded: Bool, has_money: Bool) -> Stage {
+  true  | _     | _     => :open
+  false | true  | _     => :building
+  false | false | true  => :waiting
+  false | false | false => :proposed
+}
+
+// Before year 0, every project is just a proposal.
+pub fn works_in(plan: Plan, project: Project, year: Int) -> Works {
+  claim result.project == project
+
+  if year < 0 { return Works { project } }
+  works_in(plan, project, year - 1).next_year(plan.pledge(project, year))
+}
+
+// Money for one project can't release the grant of another, or move its dates, and nor can any
+// other choice.
+pub proof fn only_its_own_pledges_count(plan: Plan, other: Plan, project: Project, year: Int) {
+  require every earlier in 0..=year {
+    plan.pledge(project, earlier) == other.pledge(project, earlier)
+  }
+
+  claim works_in(plan, project, year) == works_in(other, project, year)
+
+  if year >= 0 { only_its_own_pledges_count(plan, other, project, year - 1) }
+}
+
+// All that the officer has pledged to a project, up to the end of a year.
+spec fn pledged_by(plan: Plan, project: Project, year: Int) -> Money {
+  claim result >= 0
+
+  if year < 0 {
+    0
+  } else {
+    pledged_by(plan, project, year - 1) + plan.pledge(project, year)
+  }
+}
+
+pub spec fn is_matched_by(plan: Plan, project: Project, year: Int) -> Bool {
+  pledged_by(plan, project, year) >= project.terms().local_cost
+}
+
+// The whole timetable, in terms of the officer's pledges alone. A building is open just when its
+// match was complete `build_years` ago, and the donor pays in just the years between.
+pub proof fn timetable(plan: Plan, project: Project, year: Int) {
+  require year >= -1
+
+  spec works = works_in(plan, project, year)
+  spec terms = project.terms()
+  spec is_finished = is_matched_by(plan, project, year - terms.build_years)
+  spec is_building = is_matched_by(plan, project, year) and not is_finished
+  claim works.local_paid == min(pledged_by(plan, project, year), terms.local_cost)
+  claim every ago in 0..terms.build_years {
+    (works.years_built > ago) == is_matched_by(plan, project, year - ago)
+  }
+
+  claim works.donor_payment == if is_building { terms.installment } else { 0 }
+  claim works.running_cost() == if is_finished { terms.running_cost } else { 0 }
+
+  if year >= 0 { timetable(plan, project, year - 1) }
+}
