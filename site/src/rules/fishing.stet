@@ -1,0 +1,32 @@
+// Income from fishing licenses, which falls when the tuna move to other waters.
+import ./money { Money, Percent, percent_of }
+import ./nation { Year, usual_fishing_income }
+
+pub table Length | label: Str        | years: Int? {
+  one_year       | "for one year"    | 1
+  two_years      | "for two years"   | 2
+  three_years    | "for three years" | 3
+  for_good       | "for good"        | none
+}
+
+pub data Fall { percent: Percent, from: Year, length: Length }
+
+pub const no_fall = Fall { percent: 0, from: 0, length: :for_good }
+
+pub fn Fall.hits(self, year: Int) -> Bool {
+  is_over = @length.years is some(years) and year >= @from + years
+  @percent > 0 and year >= @from and not is_over
+}
+
+pub fn Fall.loss_in(self, year: Int) -> Money {
+  claim 0 <= result <= usual_fishing_income
+
+  if @hits(year) { percent_of(usual_fishing_income, @percent) } else { 0 }
+}
+
+test "a fall begins in its first year, and lasts as long as it says" {
+  fall = Fall { percent: 30, from: 1, length: :two_years }
+  expect List.filled_by(5, year => fall.loss_in(year)) == [0, 5.40, 5.40, 0, 0]
+  lasting = Fall { percent: 100, from: 4, length: :for_good }
+  expect List.filled_by(6, year => lasting.loss_in(year)) == [0, 0, 0, 0, 18, 18]
+}

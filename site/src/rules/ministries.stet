@@ -1,0 +1,76 @@
+// What a ministry's choices cost in the year that they're made, and in the years after.
+import ./money { Money, percent_of }
+import ./nation { Ministry, Year, repair_delay, repair_multiple }
+import ./plan { Plan }
+import ./projects { Project }
+import ./works { Works, works_in }
+
+// The three things that free money can be spent on.
+pub data Allocation { hiring: Money, upkeep: Money, construction: Money }
+
+pub fn Allocation.total(self) -> Money { @hiring + @upkeep + @construction }
+
+pub fn allocation(plan: Plan, ministry: Ministry, year: Int) -> Allocation {
+  Allocation {
+    hiring: ministry.team_salary * plan.teams_hired(ministry, year),
+    upkeep: upkeep_paid(plan, ministry, year),
+    construction: works_of(plan, ministry, year).sum(works => works.local_payment),
+  }
+}
+
+pub fn works_of(plan: Plan, ministry: Ministry, year: Int) -> List<Works> {
+  projects = Project.all.filter(project => project.ministry == ministry)
+  projects.map(project => works_in(plan, project, year))
+}
+
+pub fn teams_hired_before(plan: Plan, ministry: Ministry, year: Int) -> Int {
+  claim result >= 0
+
+  if year <= 0 { return 0 }
+  teams_hired_before(plan, ministry, year - 1) + plan.teams_hired(ministry, year - 1)
+}
+
+// The pay of those who were hired in earlier years of the plan.
+pub fn added_salaries(plan: Plan, ministry: Ministry, year: Int) -> Money {
+  ministry.team_salary * teams_hired_before(plan, ministry, year)
+}
+
+// A building adds to its ministry's upkeep once it's open.
+pub fn upkeep_due(plan: Plan, ministry: Ministry, year: Int) -> Money {
+  ministry.upkeep + works_of(plan, ministry, year).sum(works => works.upkeep_due())
+}
+
+fn upkeep_paid(plan: Plan, ministry: Ministry, year: Int) -> Money {
+  percent_of(upkeep_due(plan, ministry, year), plan.upkeep_percent(ministry, year))
+}
+
+pub fn upkeep_skipped(plan: Plan, ministry: Ministry, year: Int) -> Money {
+  if year < 0 { return 0 }
+  upkeep_due(plan, ministry, year) - upkeep_paid(plan, ministry, year)
+}
+
+pub fn repairs(plan: Plan, ministry: Ministry, year: Int) -> Money {
+  upkeep_skipped(plan, ministry, year - repair_delay) * repair_multiple
+}
+
+// The repair bills that have been run up by the end of a year, and haven't yet come.
+pub fn repairs_to_come(plan: Plan, ministry: Ministry, year: Int) -> Money {
+  List.filled_by(repair_delay, later => repairs(plan, ministry, year + 1 + later)).sum()
+}
+
+pub proof fn new_staff_stay_on_the_payroll(plan: Plan, ministry: Ministry, year: Year) {
+  claim added_salaries(plan, ministry, 0) == 0
+  claim added_salaries(plan, ministry, year + 1)
+    == added_salaries(plan, ministry, year) + allocation(plan, ministry, year).hiring
+}
+
+pub proof fn skipping_upkeep_never_pays(plan: Plan, ministry: Ministry, year: Year) {
+  spec paid = allocation(plan, ministry, year).upkeep
+  spec bill = repairs(plan, ministry, year + 2)
+  claim bill == (upkeep_due(plan, ministry, year) - paid) * 2
+  claim if plan.upkeep_percent(ministry, year) == 100 {
+    bill == 0
+  } else {
+    paid + bill > upkeep_due(plan, ministry, year)
+  }
+}
