@@ -1,0 +1,124 @@
+// The nation's accounts for each year of a plan.
+import ./fishing { Fall }
+import ./ministries { Allocation }
+import ./money { Money, percent_of }
+import ./nation { Ministry, budget_years }
+import ./plan { Plan }
+import ./projects { Project }
+import ./works { Works, works_in }
+
+// The nation's own income. Grants aren't part of it, since they can't be spent on anything else.
+pub data Revenue { fishing: Money, taxes: Money, trust_fund: Money, earnings: Money }
+
+pub fn Revenue.total(self) -> Money { @fishing + @taxes + @trust_fund + @earnings }
+
+// What the choices of earlier years take from this one, before the officer has a say.
+pub data Commitments { salaries: Money, running_costs: Money, repairs: Money, interest: Money }
+
+pub fn Commitments.total(self) -> Money { @salaries + @running_costs + @repairs + @interest }
+
+pub type Accounts {
+  pub readonly year: Int,
+  pub readonly opening: Money,
+  pub readonly revenue: Revenue,
+  pub readonly commitments: Commitments,
+  pub readonly allocation: Allocation,
+  pub readonly works: List<Works>,
+  pub readonly closing: Money,
+}
+  claim @spending() + @closing == @income() + @opening
+  // Donor money never reaches the reserve, and never pays for anything that the nation chose.
+  claim @closing == @opening + @free_money() - @allocation.total()
+
+// A grant comes in and goes out to its project's builders in the same year.
+pub fn Accounts.grants(self) -> Money { @works.sum(works => works.donor_payment) }
+
+pub fn Accounts.income(self) -> Money { @revenue.total() + @grants() }
+
+pub fn Accounts.spending(self) -> Money {
+  existing = nation.existing_salaries + nation.existing_running_costs
+  existing + @commitments.total() + @allocation.total() + @grants()
+}
+
+// This is negative if the revenue doesn't cover the bills that have to be paid.
+pub fn Accounts.free_money(self) -> Money { free_money(@revenue, @commitments) }
+
+pub fn Accounts.free_share(self) -> F64 { money.share(@free_money(), @revenue.total()) }
+
+// How much more was spent than came in. It's met from the reserve, and then by an overdraft.
+pub fn Accounts.deficit(self) -> Money {
+  claim result == max(@opening - @closing, 0)
+
+  max(@spending() - @income(), 0)
+}
+
+pub fn Accounts.is_overdrawn(self) -> Bool { @closing < 0 }
+
+fn free_money(revenue: Revenue, commitments: Commitments) -> Money {
+  revenue.total() - nation.existing_salaries - nation.existing_running_costs - commitments.total()
+}
+
+fn revenue_in(year: Int, fall: Fall, works: [Works]) -> Revenue {
+  Revenue {
+    fishing: nation.usual_fishing_income - fall.loss_in(year),
+    taxes: nation.taxes_in(year),
+    trust_fund: nation.trust_fund_income,
+    earnings: works.sum(it => it.earnings()),
+  }
+}
+
+fn commitments_in(year: Int, plan: Plan, works: [Works], opening: Money) -> Commitments {
+  Commitments {
+    salaries: Ministry.all.sum(ministry => ministries.added_salaries(plan, ministry, year)),
+    running_costs: works.sum(it => it.running_cost()),
+    repairs: Ministry.all.sum(ministry => ministries.repairs(plan, ministry, year)),
+    interest: percent_of(max(-opening, 0), nation.overdraft_percent),
+  }
+}
+
+fn allocation_in(year: Int, plan: Plan, works: [Works]) -> Allocation {
+  shares = Ministry.all.map(ministry => ministries.allocation(plan, ministry, year))
+  Allocation {
+    hiring: shares.sum(share => share.hiring),
+    upkeep: shares.sum(share => share.upkeep),
+    construction: works.sum(it => it.local_payment),
+  }
+}
+
+fn accounts_for(year: Int, plan: Plan, fall: Fall, opening: Money) -> Accounts {
+  works = Project.all.map(project => works_in(plan, project, year))
+  revenue = revenue_in(year, fall, works)
+  commitments = commitments_in(year, plan, works, opening)
+  allocation = allocation_in(year, plan, works)
+  closing = opening + free_money(revenue, commitments) - allocation.total()
+  Accounts { year, opening, revenue, commitments, allocation, works, closing }
+}
+
+// Returns the plan's five years, and then the year that's handed on.
+pub fn forecast(plan: Plan, fall: Fall) -> List<Accounts> {
+  claim result.size == budget_years + 1
+
+  // No money appears or goes missing between years.
+  claim result[0].opening == nation.opening_reserve
+  claim every year in 1..result.size { result[year].opening == result[year - 1].closing }
+
+  // Every project is in every year's accounts, on the timetable that works.stet proves.
+  claim every year, it in result {
+    it.year == year
+      and it.works == Project.all.map(project => works_in(plan, project, year))
+      and it.commitments.running_costs == it.works.sum(works => works.running_cost())
+  }
+
+  // The local money that releases a grant is really charged to the budget.
+  claim every it in result {
+    it.allocation.construction == it.works.sum(works => works.local_payment)
+  }
+
+  var years = List<Accounts>()
+  for year in 0..=budget_years {
+    opening = years.last()?.closing else nation.opening_reserve
+    years.push(accounts_for(year, plan, fall, opening))
+  }
+
+  years
+}

@@ -1,0 +1,94 @@
+// A second way to keep the books, as a clerk would, with running totals that are carried from one
+// year to the next. It shares only the tables of facts with the code that it checks.
+import ./accounts { forecast }
+import ./fishing { Fall }
+import ./ministries
+import ./money { Money }
+import ./nation { Ministry, Year }
+import ./plan { Choice, Plan, plan_of }
+import ./projects { Project }
+
+data Books {
+  balance: Money = 3,
+  payroll: Money = 24,
+  paid: Map<Project, Money> = Map(),
+  opens_in: Map<Project, Int> = Map(),
+  repair_bills: Map<Int, Money> = Map(),
+}
+
+data Outcome { free: Money, grants: Money, closing: Money }
+
+fn Books.open_projects(self, year: Int) -> List<Project> {
+  Project.all.filter(project => @opens_in.get(project) is some(opens) and opens <= year)
+}
+
+fn Books.free_money(self, year: Int, fall: Fall) -> Money {
+  var free = Money.units(4000 + 30 * year) - @payroll - 9 - (@repair_bills.get(year) else 0)
+  if fall.from <= year < fall.from + (fall.length.years else 99) {
+    free -= Money.units(18 * fall.percent)
+  }
+
+  if @balance < 0 { free -= Money.units(-@balance.units * 8 / 100) }
+  for project in @open_projects(year) {
+    free += project.terms().earnings - project.terms().running_cost
+  }
+
+  free
+}
+
+fn Books.run_ministry(edit self, plan: Plan, ministry: Ministry, year: Int) {
+  pay = ministry.team_salary * plan.teams_hired(ministry, year)
+  buildings = @open_projects(year).filter(project => project.ministry == ministry)
+  due = ministry.upkeep + buildings.sum(project => project.terms().upkeep)
+  done = Money.units(due.units * plan.upkeep_percent(ministry, year) / 100)
+  @payroll += pay
+  @balance -= pay + done
+  @repair_bills.get_or_insert(year + 2, 0) += (due - done) * 2
+}
+
+// Returns what the donor pays.
+fn Books.run_project(edit self, plan: Plan, project: Project, year: Int) -> Money {
+  terms = project.terms()
+  if @opens_in.get(project) is some(opens) {
+    return if year < opens { terms.installment } else { 0 }
+  }
+
+  needed = terms.local_cost - (@paid.get(project) else 0)
+  payment = min(plan.pledge(project, year), needed)
+  @balance -= payment
+  @paid.get_or_insert(project, 0) += payment
+  if payment < needed { return 0 }
+  @opens_in[project] = year + terms.build_years
+  terms.installment
+}
+
+fn Books.run_year(edit self, plan: Plan, fall: Fall, year: Int) -> Outcome {
+  free = @free_money(year, fall)
+  @balance += free
+  for ministry in Ministry.all { @run_ministry(plan, ministry, year) }
+  var grants: Money = 0
+  for project in Project.all { grants += @run_project(plan, project, year) }
+  Outcome { free, grants, closing: @balance }
+}
+
+// Random pledges seldom complete a match, so some projects are also funded outright.
+pub fn busy_plan(choices: [(Year, Choice)], funded: [(Year, Project)]) -> Plan {
+  var plan = plan_of(choices)
+  for (year, project) in funded { plan.choose(year, :fund(project, 3.00)) }
+  plan
+}
+
+test "the forecast agrees with the clerk's books" (
+  choices: List<(Year, Choice)>,
+  funded: List<(Year, Project)>,
+  fall: Fall,
+) {
+  plan = busy_plan(choices, funded)
+  var books = Books {}
+  for year, it in forecast(plan, fall) {
+    outcome = Outcome { free: it.free_money(), grants: it.grants(), closing: it.closing }
+    expect books.run_year(plan, fall, year) == outcome
+    shares = Ministry.all.map(ministry => ministries.allocation(plan, ministry, year).total())
+    expect shares.sum() == it.allocation.total()
+  }
+}
