@@ -1,0 +1,31 @@
+import json
+import test_tabs { BrowserTab, css, open_tab }
+import ./rules/nation { Year }
+import ./rules/plan { Choice, plan_of }
+
+// Opens the page with just these choices on the desk.
+pub fn open_with(choices: [(Year, Choice)]) -> BrowserTab {
+  tab = open_tab("/")
+  tab.store(:local, "draft", json.encode(plan_of(choices)))
+  tab.reload()
+  tab
+}
+
+pub fn number_at(tab: BrowserTab, selector: Str, attribute: Str) -> F64 {
+  tab.attribute(css(selector), attribute)?.to_float() else panic("that attribute isn't a number")
+}
+
+// Reads a height in a chart against its gridlines, as a person would.
+pub fn read_axis(tab: BrowserTab, chart: Str, y: F64) -> F64 {
+  zero = number_at(tab, "{chart} [data-tick='0'] line", "y1")
+  ten = number_at(tab, "{chart} [data-tick='10'] line", "y1")
+  (zero - y) / (zero - ten) * 10.0
+}
+
+// Says from what percentage to what a band of the free share's chart runs.
+pub fn band_span(tab: BrowserTab, year: Int, ink: Str) -> Text {
+  band = ".share-chart [data-year='{year}'] .ink-{ink}"
+  top = number_at(tab, band, "y")
+  ends = [top + number_at(tab, band, "height"), top]
+  ends.map(y => (read_axis(tab, ".share-chart", y) + 0.0001).to_fixed(1)).join(" to ")
+}

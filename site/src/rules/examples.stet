@@ -1,0 +1,22 @@
+// Plans to start from and to compare with.
+import ./plan { Plan, plan_of }
+
+// This is on the desk at the first visit. It looks affordable, and gets tighter every year.
+pub fn ministers_draft() -> Plan {
+  plan_of([
+    (0, :fund(:hospital, 2.00)),
+    (0, :fund(:stadium, 0.50)),
+    (0, :fund(:clinic, 0.90)),
+    (0, :hire(:health, 3)),
+    (0, :hire(:education, 3)),
+    (1, :fund(:school, 1.50)),
+    (1, :fund(:seawall, 1.60)),
+    (1, :hire(:health, 4)),
+    (1, :maintain(:transport, 60)),
+    (2, :fund(:solar, 1.00)),
+    (2, :hire(:education, 4)),
+    (2, :maintain(:transport, 40)),
+    (3, :maintain(:transport, 30)),
+    (3, :maintain(:utilities, 40)),
+  ])
+}

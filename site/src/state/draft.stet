@@ -1,0 +1,10 @@
+// The plan that's on the desk. It's kept in the browser after every change.
+import storage
+import ../rules/accounts { forecast }
+import ../rules/examples
+import ../rules/fishing { no_fall }
+
+live store = storage.slot("draft", examples.ministers_draft())
+
+pub live plan = @store.value
+pub live years = forecast(@plan, no_fall)

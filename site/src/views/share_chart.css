@@ -1,0 +1,11 @@
+svg { display: block; width: 100%; margin-block: .6rem .4rem; }
+text { text-anchor: middle; }
+.band { fill: var(--ink); stroke: var(--card); stroke-width: 1; }
+.band.ink-short { fill-opacity: .2; stroke: var(--ink); stroke-width: 2; stroke-dasharray: 4 3; }
+.share { fill: var(--primary-text); font-size: 16px; font-weight: 700; }
+.share.negative { fill: var(--destructive); }
+.year { fill: var(--muted-foreground); font-size: 13px; }
+
+@media (prefers-reduced-motion: no-preference) {
+  .band { transition: y .2s, height .2s; }
+}

@@ -1,0 +1,97 @@
+// The free share of each year's revenue, with what earlier choices have taken from it on top.
+import ../rules/accounts { Accounts }
+import ../rules/money { Money, dollars, share, share_text }
+import ../rules/nation { budget_years, calendar_year }
+import ./chart_parts { Gridlines, Ink, Swatch }
+import ./scale { Scale }
+
+const left = 44.0
+const column_width = 82.0
+const bar_width = 54.0
+
+table Part      | label: Str             | ink: Ink {
+  free          | "Free"                 | :free
+  salaries      | "New salaries"         | :staff
+  running_costs | "New running costs"    | :buildings
+  repairs       | "Repairs"              | :upkeep
+  interest      | "Interest"             | :interest
+  short         | "Bills beyond revenue" | :short
+}
+
+// `low` and `high` are percentages of the year's revenue.
+data Band { key part: Part, amount: Money, low: F64, high: F64 }
+
+fn band(year: Accounts, part: Part, base: Money, amount: Money) -> Band {
+  revenue = year.revenue.total()
+  Band { part, amount, low: share(base, revenue), high: share(base + amount, revenue) }
+}
+
+// The commitments stand on the free money. If that's negative, they begin below the axis, and the
+// part that's beyond the revenue is outlined.
+fn bands(year: Accounts) -> List<Band> {
+  free = year.free_money()
+  taken = year.commitments
+  var found = List<Band>(), base = free
+  for (part, amount) in [
+    (Part.salaries, taken.salaries),
+    (Part.running_costs, taken.running_costs),
+    (Part.repairs, taken.repairs),
+    (Part.interest, taken.interest),
+  ] {
+    found.push(band(year, part, base, amount))
+    base += amount
+  }
+
+  found.push(if free < 0 { band(year, :short, free, -free) } else { band(year, :free, 0, free) })
+  found.filter(it => it.amount > 0)
+}
+
+fn headline(years: [Accounts]) -> Text {
+  (first, last) = (years[0].free_share(), years[budget_years].free_share())
+  (from, to) = (share_text(first), share_text(last))
+  if from == to { return "The free share ends where it began, at {to}" }
+  verb = if last < first { "shrinks" } else { "grows" }
+  "The free share {verb} from {from} to {to}"
+}
+
+pub view ShareChart(years: [Accounts]) {
+  live all_bands = years.flat_map(year => bands(year))
+  live scale = Scale(@all_bands.flat_map(it => [it.low, it.high]), 10.0, 160.0)
+
+  <section class="panel share-chart">
+    <h2>{headline(years)}</h2>
+    <p class="muted">"That's the part of revenue left once the bills that can't wait are paid."</p>
+    <svg viewBox="0 0 540 204" role="group" aria-label="The free share in each year">
+      <Gridlines scale={@scale} left={left} right={536.0}>
+        view label(tick) { "{tick}%" }
+      </Gridlines>
+      for year in years key year.year { <Column year={year} scale={@scale}/> }
+    </svg>
+    <ul class="legend">
+      for part in Part.all {
+        if @all_bands.any(it => it.part == part) { <li><Swatch ink={part.ink}/>{part.label}</li> }
+      }
+    </ul>
+  </section>
+}
+
+view Column(year: Accounts, scale: Scale) {
+  middle = left + column_width * (F64(year.year) + 0.5)
+
+  <g data-year={calendar_year(year.year)}>
+    for it in bands(year) {
+      <rect
+        class="band ink-{it.part.ink.name}"
+        x={middle - bar_width / 2.0}
+        y={scale.y(it.high)}
+        width={bar_width}
+        height={scale.y(it.low) - scale.y(it.high)}
+        data-tip="{it.part.label}: {dollars(it.amount)}"
+      />
+    }
+    <text class="share" class.negative={year.free_money() < 0} x={middle} y="181">
+      {share_text(year.free_share())}
+    </text>
+    <text class="year" x={middle} y="198">"{calendar_year(year.year)}"</text>
+  </g>
+}

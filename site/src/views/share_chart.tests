@@ -1,0 +1,27 @@
+import test_tabs { css }
+import ../helpers { band_span, open_with }
+
+with test_tabs
+
+test "with nothing new, the free share grows" {
+  tab = open_with([])
+  expect tab.is_visible("The free share grows from 17.5% to 20.5%")
+  expect tab.texts(css(".share")) == ["17.5%", "18.1%", "18.7%", "19.3%", "19.9%", "20.5%"]
+  expect tab.texts(css(".share-chart .legend li")) == ["Free"]
+}
+
+test "each commitment is stacked on the free money, to scale" {
+  tab = open_with([
+    (0, :hire(:health, 10)),
+    (0, :fund(:hospital, 2.00)),
+    (0, :maintain(:transport, 0)),
+  ])
+
+  // 2030 has revenue of 40.60, with 3.50 free, 0.90 of salaries, 1.20 to run and 2.00 of repairs.
+  expect band_span(tab, 2030, "free") == "0.0 to 8.6"
+  expect band_span(tab, 2030, "staff") == "8.6 to 10.8"
+  expect band_span(tab, 2030, "buildings") == "10.8 to 13.8"
+  expect band_span(tab, 2030, "upkeep") == "13.8 to 18.7"
+  expect tab.attribute(css("[data-year='2030'] .ink-upkeep"), "data-tip") == "Repairs: $2.00m"
+  expect tab.is_visible("The free share shrinks from 17.5% to 15.4%")
+}
