@@ -29,3 +29,28 @@ main { padding: 1rem var(--gutter) 3rem; }
 .panel h2 { font-size: 1.25rem; }
 .legend { display: flex; flex-wrap: wrap; gap: .15rem 1rem; margin: 0; padding: 0; list-style: none; font-size: .82rem; }
 .legend li { margin: 0; }
+
+/* These are tabs that each show a name over a figure. */
+.tiles { display: flex; gap: .35rem; border: 0; box-shadow: none; }
+.tiles [role=tab] { display: grid; flex: 1 1 0; align-content: start; justify-items: center; gap: 0; min-width: 0; height: auto; margin: 0; padding: .35rem .15rem; border: 0; border-radius: 8px; background: var(--secondary); box-shadow: none; color: var(--foreground); line-height: 1.3; white-space: normal; }
+.tiles [role=tab]::after { content: none; }
+.tiles [role=tab]:hover { background: var(--accent); }
+.tiles [role=tab][aria-selected=true] { background: var(--selected); box-shadow: inset 0 0 0 2px var(--primary-text); }
+.tiles.quiet { gap: 0; border-bottom: 1px solid var(--border); }
+.tiles.quiet [role=tab] { border-radius: 8px 8px 0 0; }
+.tiles.quiet [role=tab]:not(:hover, [aria-selected=true]) { background: none; }
+.tiles.quiet [role=tab][aria-selected=true] { box-shadow: inset 0 -2px var(--primary-text); }
+[role=tabpanel] { padding: 0; }
+
+.levers { display: grid; grid-template-columns: 1fr 1fr; gap: .6rem; margin-top: .75rem; }
+.lever { display: flex; flex-direction: column; gap: .3rem; min-width: 0; padding: .6rem .75rem; border-radius: 8px; background: color-mix(in srgb, var(--ink) 9%, transparent); }
+.lever header { display: flex; align-items: baseline; justify-content: space-between; gap: .5rem; }
+.lever h3 { font: 700 1em var(--font-sans); }
+.lever p { font-size: .8rem; }
+.lever input { width: 100%; margin: 0; accent-color: var(--ink); }
+
+@media (width < 36rem) {
+  .panel { padding: .8rem .7rem; }
+  .tiles [role=tab] { font-size: .78rem; }
+  .levers { grid-template-columns: 1fr; }
+}

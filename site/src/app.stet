@@ -1,7 +1,6 @@
 import icons { Icon }
 import widgets/tooltips
-import ./state/draft
-import ./views/share_chart { ShareChart }
+import ./views/planner { Planner }
 
 view Page() {
   <div>
@@ -12,7 +11,7 @@ view Page() {
         <p>"Divide Motuvai's free money, and see what each choice claims from the years after."</p>
       </hgroup>
     </header>
-    <main><ShareChart years={draft.years}/></main>
+    <main><Planner/></main>
     <tooltips.Tooltips/>
   </div>
 }

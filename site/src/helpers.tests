@@ -29,3 +29,6 @@ pub fn band_span(tab: BrowserTab, year: Int, ink: Str) -> Text {
   ends = [top + number_at(tab, band, "height"), top]
   ends.map(y => (read_axis(tab, ".share-chart", y) + 0.0001).to_fixed(1)).join(" to ")
 }
+
+// Picks a year or a ministry.
+pub fn pick(tab: BrowserTab, name: Str) { tab.click(css("[role=tab] b", text: name)) }

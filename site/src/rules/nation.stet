@@ -7,6 +7,8 @@ pub const budget_years = 5
 
 pub type Year = Int where 0 <= it < budget_years
 
+pub const all_years: List<Year> = [0, 1, 2, 3, 4]
+
 pub fn calendar_year(year: Int) -> Int { 2028 + year }
 
 pub const opening_reserve: Money = 3.00

@@ -1,0 +1,85 @@
+// The ministries' shares of one year's free money, and the controls for one of them.
+import widgets/tabs
+import ../rules/ministries { allocation }
+import ../rules/money { dollars }
+import ../rules/nation { Ministry, Year, calendar_year, repair_delay, team_size }
+import ../rules/plan { max_teams }
+import ../state/draft
+import ../state/selection
+
+pub view MinistryDesk(year: Year, ministry: Ministry) {
+  <tabs.Tabs
+    id="ministries"
+    class="tiles quiet"
+    aria-label="Ministry"
+    items={Ministry.all}
+    selected={ministry}
+    on.select={selection.show_ministry(value)}
+  >
+    view label(it) {
+      <b>{it.title}</b>
+      <small>{dollars(allocation(draft.plan, it, year).total())}</small>
+    }
+  </tabs.Tabs>
+  <tabs.Panel id="ministries">
+    <div class="levers" key={(year, ministry)}>
+      <Hiring year={year} ministry={ministry}/>
+      <Upkeep year={year} ministry={ministry}/>
+    </div>
+  </tabs.Panel>
+}
+
+view Hiring(year: Year, ministry: Ministry) {
+  teams = draft.plan.teams_hired(ministry, year)
+  cost = dollars(allocation(draft.plan, ministry, year).hiring)
+  people = if teams == 0 { "no {ministry.staff}" } else { "{teams * team_size} {ministry.staff}" }
+
+  <div class="lever ink-staff">
+    <header><h3>"Hire {people}"</h3><b>{cost}</b></header>
+    <input
+      type="range"
+      aria-label="Hiring"
+      aria-valuetext={people}
+      min="0"
+      max={max_teams}
+      value={teams}
+      on.input={draft.choose(year, :hire(ministry, value))}
+    />
+    <p>
+      if teams == 0 {
+        "A team of {team_size} costs {dollars(ministry.team_salary)}, every year."
+      } else {
+        "Their pay takes {cost} from each later year."
+      }
+    </p>
+  </div>
+}
+
+view Upkeep(year: Year, ministry: Ministry) {
+  percent = draft.plan.upkeep_percent(ministry, year)
+  bill = ministries.repairs(draft.plan, ministry, year + repair_delay)
+
+  <div class="lever ink-upkeep">
+    <header>
+      <h3>"Do {percent}% of the upkeep"</h3>
+      <b>{dollars(allocation(draft.plan, ministry, year).upkeep)}</b>
+    </header>
+    <input
+      type="range"
+      aria-label="Upkeep"
+      aria-valuetext="{percent}%"
+      min="0"
+      max="100"
+      step="10"
+      value={percent}
+      on.input={draft.choose(year, :maintain(ministry, value))}
+    />
+    <p class.warning={bill > 0}>
+      if bill == 0 {
+        "Keeps {ministry.estate} sound."
+      } else {
+        "Brings {dollars(bill)} of repairs in {calendar_year(year + repair_delay)}."
+      }
+    </p>
+  </div>
+}

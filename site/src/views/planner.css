@@ -1,0 +1,6 @@
+.planner { display: grid; grid-template-columns: minmax(0, 1.2fr) minmax(0, 1fr); gap: 1rem; }
+.outlook { display: grid; grid-template-rows: auto 1fr; gap: 1rem; min-width: 0; }
+
+@media (width < 60rem) {
+  .planner { grid-template-columns: minmax(0, 1fr); }
+}

@@ -1,0 +1,43 @@
+// The screen on which the free money is divided.
+import widgets/tabs
+import ../rules/accounts { Accounts }
+import ../rules/money { dollars }
+import ../rules/nation { all_years, calendar_year }
+import ../state/draft
+import ../state/selection
+import ./ministry_desk { MinistryDesk }
+import ./purse { Purse }
+import ./share_chart { ShareChart }
+
+pub view Planner() {
+  <div class="planner">
+    <section class="panel desk">
+      <tabs.Tabs
+        id="years"
+        class="tiles"
+        aria-label="Budget year"
+        items={all_years}
+        selected={selection.year}
+        on.select={selection.show_year(value)}
+      >
+        view label(year) { <YearLabel year={draft.years[year]}/> }
+      </tabs.Tabs>
+      <tabs.Panel id="years">
+        <Purse year={draft.years[selection.year]}/>
+        <MinistryDesk year={selection.year} ministry={selection.ministry}/>
+      </tabs.Panel>
+    </section>
+    <div class="outlook"><ShareChart years={draft.years}/></div>
+  </div>
+}
+
+view YearLabel(year: Accounts) {
+  <b>"{calendar_year(year.year)}"</b>
+  if year.is_overdrawn() {
+    <small class="danger">"Overdrawn"</small>
+  } else if year.deficit() > 0 {
+    <small class="warning">"{dollars(year.deficit())} deficit"</small>
+  } else {
+    <small>"{dollars(year.closing - year.opening)} left"</small>
+  }
+}
