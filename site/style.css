@@ -9,7 +9,7 @@
   --gutter: max(.75rem, 2vw, (100vw - 82rem) / 2);
 }
 
-body { background: var(--sand); }
+html, body { background: var(--sand); }
 main { padding: 1rem var(--gutter) 3rem; }
 
 .ink-free { --ink: #17a2a0; }
@@ -26,7 +26,8 @@ main { padding: 1rem var(--gutter) 3rem; }
 .masthead hgroup p { margin: 0; color: #b9dde2; }
 
 .panel { min-width: 0; padding: 1rem 1.15rem; border: 1px solid var(--border); border-radius: 12px; background: var(--card); }
-.panel h2 { font-size: 1.25rem; }
+.panel h2 { font-family: var(--font-heading); font-size: 1.35rem; letter-spacing: 0; }
+.panel h2 + p { margin-top: .1rem; }
 .legend { display: flex; flex-wrap: wrap; gap: .15rem 1rem; margin: 0; padding: 0; list-style: none; font-size: .82rem; }
 .legend li { margin: 0; }
 
@@ -46,8 +47,8 @@ main { padding: 1rem var(--gutter) 3rem; }
 .lever { display: flex; flex-direction: column; gap: .3rem; min-width: 0; padding: .6rem .75rem; border-radius: 8px; background: color-mix(in srgb, var(--ink) 9%, transparent); }
 .lever header { display: flex; align-items: baseline; justify-content: space-between; gap: .5rem; }
 .lever h3 { font: 700 1em var(--font-sans); }
-.lever p { font-size: .8rem; }
-.lever input { width: 100%; margin: 0; accent-color: var(--ink); }
+.lever p { margin: 0; font-size: .8rem; }
+.lever input { width: 100%; margin: 0; }
 
 @media (width < 36rem) {
   .panel { padding: .8rem .7rem; }

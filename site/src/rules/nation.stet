@@ -8,6 +8,7 @@ pub const budget_years = 5
 pub type Year = Int where 0 <= it < budget_years
 
 pub const all_years: List<Year> = [0, 1, 2, 3, 4]
+pub const last_year: Year = budget_years - 1
 
 pub fn calendar_year(year: Int) -> Int { 2028 + year }
 

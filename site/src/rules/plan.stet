@@ -58,6 +58,11 @@ pub fn Plan.choose(edit self, year: Year, choice: Choice) {
   }
 }
 
+// Takes back every year's pledge to the project.
+pub fn Plan.cancel(edit self, project: Project) {
+  @pledges.retain((pledged, _) => pledged.0 != project)
+}
+
 pub fn plan_of(choices: [(Year, Choice)]) -> Plan {
   var plan = Plan()
   for (year, choice) in choices { plan.choose(year, choice) }

@@ -1,5 +1,6 @@
 // How a project goes from a proposal to an open building, and what's paid on the way.
 import ./money { Money }
+import ./nation { all_years }
 import ./plan { Plan, Pledge }
 import ./projects { Project }
 
@@ -79,6 +80,12 @@ pub fn works_in(plan: Plan, project: Project, year: Int) -> Works {
 
   if year < 0 { return Works { project } }
   works_in(plan, project, year - 1).next_year(plan.pledge(project, year))
+}
+
+// The first year in which the building is open, if the plan ever pays all of its local cost.
+pub fn opening_year(plan: Plan, project: Project) -> Int? {
+  start = try all_years.first_where(year => works_in(plan, project, year).stage == :building)
+  start + project.terms().build_years
 }
 
 // Money for one project can't release the grant of another, or move its dates, and nor can any

@@ -5,6 +5,7 @@ import ../rules/examples
 import ../rules/fishing { no_fall }
 import ../rules/nation { Year }
 import ../rules/plan { Choice }
+import ../rules/projects { Project }
 
 live store = storage.slot("draft", examples.ministers_draft())
 
@@ -12,3 +13,5 @@ pub live plan = @store.value
 pub live years = forecast(@plan, no_fall)
 
 pub fn choose(year: Year, choice: Choice) { @store.change(it => it.choose(year, choice)) }
+
+pub fn cancel(project: Project) { @store.change(it => it.cancel(project)) }

@@ -6,6 +6,7 @@ import ../rules/nation { Ministry, Year, calendar_year, repair_delay, team_size 
 import ../rules/plan { max_teams }
 import ../state/draft
 import ../state/selection
+import ./project_card { ProjectCard }
 
 pub view MinistryDesk(year: Year, ministry: Ministry) {
   <tabs.Tabs
@@ -25,6 +26,9 @@ pub view MinistryDesk(year: Year, ministry: Ministry) {
     <div class="levers" key={(year, ministry)}>
       <Hiring year={year} ministry={ministry}/>
       <Upkeep year={year} ministry={ministry}/>
+      for works in ministries.works_of(draft.plan, ministry, year) key works.project {
+        <ProjectCard year={year} works={works}/>
+      }
     </div>
   </tabs.Panel>
 }

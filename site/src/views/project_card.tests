@@ -1,0 +1,51 @@
+import test_tabs { BrowserTab, css }
+import ../helpers { open_with, pick }
+
+with test_tabs
+
+fn standing(tab: BrowserTab, project: Project) -> Text {
+  tab.texts(css("[data-project={project.name}] :is(.badge, .progress span)")).join(": ")
+}
+
+test "a card gives the project's terms" {
+  tab = open_with([])
+  pick(tab, "Fisheries")
+  expect tab.texts(css("[data-project=wharf] dd"))
+    == ["$3.00m", "$5.00m", "$0.40m", "$0.20m", "$1.30m"]
+  expect tab.texts(css("[data-project=market] dd"))
+    == ["$1.20m", "None", "$0.10m", "$0.10m", "$0.30m"]
+  expect standing(tab, :wharf) == "Proposed: Takes 2 years to build."
+  tab.type("Payment for Fish market", "20")
+  expect standing(tab, :market) == "Part funded: $1.00m short, so work can't start."
+}
+
+test "a match can be paid over two years" {
+  tab = open_with([])
+  tab.type("Payment for Hospital wing", "150")
+  expect standing(tab, :hospital) == "Part funded: $0.50m short, so the donor pays nothing."
+
+  pick(tab, "2029")
+  tab.click("Fund in full: Hospital wing")
+  expect tab.is_visible("Pay $0.50m in 2029") and tab.is_disabled("Fund in full: Hospital wing")
+  expect standing(tab, :hospital) == "Being built: Opens in 2031, and the bills begin."
+
+  pick(tab, "2028")
+  expect tab.value("Payment for Hospital wing") == "150"
+  expect standing(tab, :hospital) == "Part funded: Work starts in 2029. Opens in 2031."
+  pick(tab, "2030")
+  expect tab.is_visible("$7.60m is free in 2030")
+    and not tab.is_visible("Payment for Hospital wing")
+  pick(tab, "2031")
+  expect tab.is_visible("$6.70m is free in 2031")
+  expect standing(tab, :hospital) == "Open: Open from 2031."
+}
+
+test "dropping a project takes back every year's payment, and no other project's" {
+  tab = open_with([
+    (0, :fund(:hospital, 1.00)), (1, :fund(:hospital, 1.00)), (0, :fund(:clinic, 0.90)),
+  ])
+  tab.click("Drop Hospital wing")
+  expect standing(tab, :hospital) == "Proposed: Takes 2 years to build."
+  expect not tab.is_visible("Drop Hospital wing")
+  expect standing(tab, :clinic) == "Being built: Opens in 2029, and the bills begin."
+}
