@@ -1,17 +1,64 @@
 // The plan that's on the desk. It's kept in the browser after every change.
 import storage
+import extra/undo { History }
 import ../rules/accounts { forecast }
 import ../rules/examples
 import ../rules/fishing { no_fall }
 import ../rules/nation { Year }
-import ../rules/plan { Choice }
+import ../rules/plan { Choice, Plan }
 import ../rules/projects { Project }
 
-live store = storage.slot("draft", examples.ministers_draft())
+live store = storage.slot("draft", examples.ministers_draft(), on.outside_change: forget_history())
+
+var history = History<Plan>.new()
+
+// The plan as it was before the slider that's now being moved, so that a whole drag is one step.
+var before_slide: Plan? = none
 
 pub live plan = @store.value
 pub live years = forecast(@plan, no_fall)
 
-pub fn choose(year: Year, choice: Choice) { @store.change(it => it.choose(year, choice)) }
+live has_slid = @before_slide is some(before) and before != @plan
+pub live can_undo = @history.can_undo() or @has_slid
+pub live can_redo = @history.can_redo() and not @has_slid
 
-pub fn cancel(project: Project) { @store.change(it => it.cancel(project)) }
+pub fn slide(year: Year, choice: Choice) {
+  if @before_slide is none { @before_slide = @plan }
+  @store.change(it => it.choose(year, choice))
+}
+
+pub fn end_slide() {
+  before = replace(edit @before_slide, none) else return
+  if before != @plan { @history.record(before) }
+}
+
+pub fn choose(year: Year, choice: Choice) { change(it => it.choose(year, choice)) }
+
+pub fn cancel(project: Project) { change(it => it.cancel(project)) }
+
+pub fn open(other: Plan) { change(it => it = other) }
+
+fn change(make_change: fn(edit Plan)) {
+  end_slide()
+  var next = copy @plan
+  @history.change(edit next, make_change)
+  @store.set(next)
+}
+
+pub fn undo() {
+  end_slide()
+  var next = copy @plan
+  if @history.undo(edit next) { @store.set(next) }
+}
+
+pub fn redo() {
+  end_slide()
+  var next = copy @plan
+  if @history.redo(edit next) { @store.set(next) }
+}
+
+// Otherwise an Undo here would erase what was done in another tab.
+fn forget_history() {
+  @history.clear()
+  @before_slide = none
+}

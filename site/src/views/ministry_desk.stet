@@ -47,7 +47,8 @@ view Hiring(year: Year, ministry: Ministry) {
       min="0"
       max={max_teams}
       value={teams}
-      on.input={draft.choose(year, :hire(ministry, value))}
+      on.input={draft.slide(year, :hire(ministry, value))}
+      on.change={draft.end_slide()}
     />
     <p>
       if teams == 0 {
@@ -76,7 +77,8 @@ view Upkeep(year: Year, ministry: Ministry) {
       max="100"
       step="10"
       value={percent}
-      on.input={draft.choose(year, :maintain(ministry, value))}
+      on.input={draft.slide(year, :maintain(ministry, value))}
+      on.change={draft.end_slide()}
     />
     <p class.warning={bill > 0}>
       if bill == 0 {

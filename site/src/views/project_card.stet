@@ -1,7 +1,7 @@
 // One project's terms, where it stands, and what's paid toward it this year.
 import ../rules/money { Money, dollars }
 import ../rules/nation { Year, calendar_year, last_year }
-import ../rules/plan { Pledge }
+import ../rules/plan { Choice, Pledge }
 import ../rules/projects { Project, purpose }
 import ../rules/works { Stage, Works, opening_year, works_in }
 import ../state/draft
@@ -61,13 +61,12 @@ view TermsList(project: Project) {
   </dl>
 }
 
-view Payment(year: Year, works: Works) {
-  live needed = works.shortfall() + works.local_payment
+fn payment(project: Project, amount: Money) -> Choice {
+  :fund(project, Pledge.of(amount) else panic("no project needs more than the largest pledge"))
+}
 
-  fn pay(amount: Money) {
-    pledge = Pledge.of(amount) else panic("no project needs more than the largest pledge")
-    draft.choose(year, :fund(works.project, pledge))
-  }
+view Payment(year: Year, works: Works) {
+  needed = works.shortfall() + works.local_payment
 
   <div class="payment">
     <b>"Pay {dollars(works.local_payment)} in {calendar_year(year)}"</b>
@@ -75,7 +74,7 @@ view Payment(year: Year, works: Works) {
       class="small"
       aria-label="Fund in full: {works.project.title}"
       disabled={works.shortfall() == 0}
-      on.click={pay(@needed)}
+      on.click={draft.choose(year, payment(works.project, needed))}
     >
       "Fund in full"
     </button>
@@ -85,10 +84,11 @@ view Payment(year: Year, works: Works) {
     aria-label="Payment for {works.project.title}"
     aria-valuetext={dollars(works.local_payment)}
     min="0"
-    max={@needed.units}
+    max={needed.units}
     step="10"
     value={works.local_payment.units}
-    on.input={pay(Money.units(value))}
+    on.input={draft.slide(year, payment(works.project, Money.units(value)))}
+    on.change={draft.end_slide()}
   />
 }
 

@@ -1,0 +1,27 @@
+import icons { Icon }
+import ../rules/plan { Plan }
+import ../state/draft
+
+pub view Toolbar() {
+  <div class="row toolbar">
+    <button
+      class="icon"
+      aria-label="Undo"
+      data-tip="Undo"
+      disabled={not draft.can_undo}
+      on.click={draft.undo()}
+    >
+      <Icon name={icons.undo_2}/>
+    </button>
+    <button
+      class="icon"
+      aria-label="Redo"
+      data-tip="Redo"
+      disabled={not draft.can_redo}
+      on.click={draft.redo()}
+    >
+      <Icon name={icons.redo_2}/>
+    </button>
+    <button disabled={draft.plan == Plan()} on.click={draft.open(Plan())}>"Start afresh"</button>
+  </div>
+}

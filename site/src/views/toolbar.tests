@@ -1,0 +1,57 @@
+import test_tabs { BrowserTab, open_tab }
+import ../helpers { open_with }
+
+with test_tabs
+
+test "each change can be undone and redone, by button or by key" {
+  tab = open_with([])
+  expect tab.is_disabled("Undo") and tab.is_disabled("Start afresh")
+  tab.type("Hiring", "2")
+  tab.click("Fund in full: Hospital wing")
+  tab.click("Start afresh")
+  expect tab.is_visible("Hire no nurses")
+  tab.click("Undo")
+  expect tab.is_visible("Hire 10 nurses") and tab.is_visible("Pay $2.00m in 2028")
+  tab.press_in("Hiring", "ctrl+z")
+  expect tab.is_visible("Hire 10 nurses") and not tab.is_visible("Pay $2.00m in 2028")
+  tab.click("Undo")
+  expect tab.value("Hiring") == "0" and tab.is_disabled("Undo")
+  tab.press("ctrl+shift+z")
+  tab.click("Redo")
+  expect tab.value("Hiring") == "2" and tab.is_visible("Pay $2.00m in 2028")
+}
+
+// Presses on a slider and moves through these fractions of its width, without letting go.
+fn drag_through(tab: BrowserTab, slider: Str, fractions: [F64]) {
+  box = tab.bounding_box(slider)
+  for i, fraction in fractions {
+    tab.point_at(slider, box.width * fraction, box.height / 2.0)
+    if i == 0 { tab.pointer_down() }
+  }
+}
+
+test "a whole drag is one step, and one that ends where it began is none" {
+  tab = open_with([])
+  drag_through(tab, "Hiring", [0.01, 0.5, 0.01])
+  tab.pointer_up()
+  expect tab.is_disabled("Undo")
+  drag_through(tab, "Hiring", [0.01, 0.2, 0.8, 0.3])
+  tab.pointer_up()
+
+  // This drag is interrupted by the Undo.
+  drag_through(tab, "Upkeep", [0.99, 0.7, 0.5])
+  expect tab.value("Upkeep") == "50"
+  tab.press("ctrl+z")
+  tab.pointer_up()
+  expect tab.value("Hiring") == "3" and tab.value("Upkeep") == "100"
+  tab.click("Undo")
+  expect tab.value("Hiring") == "0" and tab.is_disabled("Undo")
+}
+
+test "Undo can't erase another tab's work" {
+  first = open_with([])
+  first.type("Hiring", "2")
+  second = open_tab("/")
+  second.type("Hiring", "5")
+  expect first.is_visible("Hire 25 nurses") and first.is_disabled("Undo")
+}
