@@ -55,3 +55,6 @@ main { padding: 1rem var(--gutter) 3rem; }
   .tiles [role=tab] { font-size: .78rem; }
   .levers { grid-template-columns: 1fr; }
 }
+
+.panel .figures { margin-top: .75rem; font-variant-numeric: tabular-nums; }
+.panel .figures :is(td, th) { height: auto; padding-block: .3rem; white-space: nowrap; }

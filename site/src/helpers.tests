@@ -32,3 +32,9 @@ pub fn band_span(tab: BrowserTab, year: Int, ink: Str) -> Text {
 
 // Picks a year or a ministry.
 pub fn pick(tab: BrowserTab, name: Str) { tab.click(css("[role=tab] b", text: name)) }
+
+// Returns each row of a table as its cells' texts, with bars between them.
+pub fn table_rows(tab: BrowserTab, within: Str) -> List<Text> {
+  cells = tab.texts(css("{within} tbody tr:not([aria-hidden]) > *"))
+  cells.chunks(tab.count(css("{within} thead th"))).map(row => row.join("|"))
+}

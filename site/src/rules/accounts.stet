@@ -45,11 +45,13 @@ pub fn Accounts.free_money(self) -> Money { free_money(@revenue, @commitments) }
 
 pub fn Accounts.free_share(self) -> F64 { money.share(@free_money(), @revenue.total()) }
 
+pub fn Accounts.surplus(self) -> Money { @income() - @spending() }
+
 // How much more was spent than came in. It's met from the reserve, and then by an overdraft.
 pub fn Accounts.deficit(self) -> Money {
   claim result == max(@opening - @closing, 0)
 
-  max(@spending() - @income(), 0)
+  max(-@surplus(), 0)
 }
 
 pub fn Accounts.is_overdrawn(self) -> Bool { @closing < 0 }

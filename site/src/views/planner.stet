@@ -8,6 +8,7 @@ import ../state/selection
 import ./ministry_desk { MinistryDesk }
 import ./purse { Purse }
 import ./share_chart { ShareChart }
+import ./trail_table { TrailTable }
 
 pub view Planner() {
   <div class="planner">
@@ -28,6 +29,7 @@ pub view Planner() {
       </tabs.Panel>
     </section>
     <div class="outlook"><ShareChart years={draft.years}/></div>
+    <TrailTable plan={draft.plan} years={draft.years}/>
   </div>
 }
 
@@ -38,6 +40,6 @@ view YearLabel(year: Accounts) {
   } else if year.deficit() > 0 {
     <small class="warning">"{dollars(year.deficit())} deficit"</small>
   } else {
-    <small>"{dollars(year.closing - year.opening)} left"</small>
+    <small>"{dollars(year.surplus())} left"</small>
   }
 }

@@ -32,7 +32,7 @@ fn outcome(year: Accounts) -> Text {
   flow = if year.deficit() > 0 {
     "The deficit is {dollars(year.deficit())}."
   } else {
-    "{dollars(year.closing - year.opening)} is left over."
+    "{dollars(year.surplus())} is left over."
   }
 
   if year.is_overdrawn() {
