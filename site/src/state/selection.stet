@@ -1,5 +1,5 @@
 // The year and the ministry that the officer is looking at.
-import ../rules/nation { Ministry, Year }
+import ../rules/nation { Ministry, Year, all_years }
 
 pub var year: Year = 0
 pub var ministry = Ministry.health
@@ -7,3 +7,14 @@ pub var ministry = Ministry.health
 pub fn show_year(chosen: Year) { @year = chosen }
 
 pub fn show_ministry(chosen: Ministry) { @ministry = chosen }
+
+pub action play() {
+  restart if running
+
+  for next in all_years {
+    if next > 0 { await sleep(1400ms) }
+    @year = next
+  }
+}
+
+pub fn stop_playing() { play.stop() }

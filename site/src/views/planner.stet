@@ -5,6 +5,7 @@ import ../rules/money { dollars }
 import ../rules/nation { all_years, calendar_year }
 import ../state/draft
 import ../state/selection
+import ./island/postcard { Postcard }
 import ./ministry_desk { MinistryDesk }
 import ./purse { Purse }
 import ./share_chart { ShareChart }
@@ -12,7 +13,12 @@ import ./trail_table { TrailTable }
 
 pub view Planner() {
   <div class="planner">
-    <section class="panel desk">
+    // The year mustn't change under someone who is making a choice.
+    <section
+      class="panel desk"
+      on.pointerdown={selection.stop_playing()}
+      on.focusin={selection.stop_playing()}
+    >
       <tabs.Tabs
         id="years"
         class="tiles"
@@ -28,7 +34,7 @@ pub view Planner() {
         <MinistryDesk year={selection.year} ministry={selection.ministry}/>
       </tabs.Panel>
     </section>
-    <div class="outlook"><ShareChart years={draft.years}/></div>
+    <div class="outlook"><Postcard/><ShareChart years={draft.years}/></div>
     <TrailTable plan={draft.plan} years={draft.years}/>
   </div>
 }
