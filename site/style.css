@@ -26,7 +26,7 @@ main { padding: 1rem var(--gutter) 3rem; }
 .masthead hgroup p { margin: 0; color: #b9dde2; }
 
 .panel { min-width: 0; padding: 1rem 1.15rem; border: 1px solid var(--border); border-radius: 12px; background: var(--card); }
-.panel h2 { font-family: var(--font-heading); font-size: 1.35rem; letter-spacing: 0; }
+.panel h2 { margin: 0; font-family: var(--font-heading); font-size: 1.35rem; letter-spacing: 0; }
 .panel h2 + p { margin-top: .1rem; }
 .legend { display: flex; flex-wrap: wrap; gap: .15rem 1rem; margin: 0; padding: 0; list-style: none; font-size: .82rem; }
 .legend li { margin: 0; }
@@ -56,5 +56,5 @@ main { padding: 1rem var(--gutter) 3rem; }
   .levers { grid-template-columns: 1fr; }
 }
 
-.panel .figures { margin-top: .75rem; font-variant-numeric: tabular-nums; }
+.panel .figures { --background: var(--card); margin-top: .75rem; font-variant-numeric: tabular-nums; }
 .panel .figures :is(td, th) { height: auto; padding-block: .3rem; white-space: nowrap; }

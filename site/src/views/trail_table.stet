@@ -7,7 +7,7 @@ import ../rules/nation { Year, all_years, calendar_year, team_size }
 import ../rules/plan { Plan }
 import ../rules/trails { Legacy, Trail }
 import ./chart_parts { Ink, Swatch }
-import ./year_columns { year_columns, year_of }
+import ./year_table { one_page, year_columns, year_of }
 
 // The total has no ink.
 data Row { label: Text, ink: Ink?, chosen_in: Year? = none, costs: List<Money>, later: Text = "" }
@@ -61,7 +61,7 @@ pub view TrailTable(plan: Plan, years: [Accounts]) {
     rows(plan, years),
     row => "{row.label} {row.chosen_in else 0}",
     @columns,
-    is_paged: false,
+    one_page,
   )
 
   <section class="panel trails">

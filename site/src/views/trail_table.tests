@@ -1,5 +1,8 @@
 import test_tabs
 import ../helpers { open_with, table_rows }
+import ../rules/nation { Ministry }
+import ../rules/plan { Choice }
+import ../rules/projects { Project }
 
 with test_tabs
 
@@ -30,4 +33,20 @@ test "each choice has its costs in the right years" {
 test "with no choices, it says how to make one" {
   tab = open_with([])
   expect tab.is_visible("Hire someone, fund a building or skip some upkeep, and it will show here.")
+}
+
+test "the busiest plan shows every row, and the interest that it runs up" {
+  var choices = List<(Year, Choice)>()
+  for project in Project.all { choices.push((0, :fund(project, 3.00))) }
+  for year in all_years {
+    for ministry in Ministry.all {
+      choices.extend([(year, :hire(ministry, 10)), (year, :maintain(ministry, 0))])
+    }
+  }
+
+  shown = table_rows(open_with(choices), ".trails")
+  expect shown.size == 62
+
+  // 2028 has 10.00, and spends 16.40 on buildings and 4.40 on staff. 8% of 10.80 is 0.86.
+  expect shown[60].starts_with("Interest on the overdraft||0.86|")
 }
