@@ -24,6 +24,10 @@ main { padding: 1rem var(--gutter) 3rem; }
 .masthead hgroup { flex: 1 1 16rem; }
 .masthead h1 { font-size: 1.55rem; line-height: 1.15; }
 .masthead hgroup p { margin: 0; color: #b9dde2; }
+.masthead [role=tablist] { gap: 0; margin: 0 .6rem 0 0; padding: 3px; border: 0; border-radius: 99px; background: #00000040; box-shadow: none; }
+.masthead [role=tab] { height: auto; margin: 0; padding: .35rem .95rem; border: 0; border-radius: 99px; box-shadow: none; color: white; font-weight: 600; }
+.masthead [role=tab]::after { content: none; }
+.masthead [role=tab][aria-selected=true] { background: #f6d58a; color: var(--deep-sea); }
 
 .panel { min-width: 0; padding: 1rem 1.15rem; border: 1px solid var(--border); border-radius: 12px; background: var(--card); }
 .panel h2 { margin: 0; font-family: var(--font-heading); font-size: 1.35rem; letter-spacing: 0; }

@@ -1,7 +1,11 @@
 import icons { Icon }
 import widgets/shortcuts
+import widgets/tabs
 import widgets/tooltips
+import ./rules/nation { budget_years }
 import ./state/draft
+import ./state/selection { Screen }
+import ./views/books { Books }
 import ./views/planner { Planner }
 import ./views/toolbar { Toolbar }
 
@@ -23,15 +27,35 @@ fn run(command: Command) {
 
 view Page() {
   <div on.keydown={if @listener.press(event, commands) is some(command) { run(command) }}>
-    <header class="masthead">
-      <Icon name={icons.tree_palm}/>
-      <hgroup>
-        <h1>"Island Budget, Five Years On"</h1>
-        <p>"Divide Motuvai's free money, and see what each choice claims from the years after."</p>
-      </hgroup>
-      <Toolbar/>
-    </header>
-    <main><Planner/></main>
+    <Masthead/>
+    <main>
+      <tabs.Panel id="screens">
+        match selection.screen {
+          :planner => <Planner/>
+          :books => <Books years={draft.years[..budget_years]}/>
+        }
+      </tabs.Panel>
+    </main>
     <tooltips.Tooltips/>
   </div>
+}
+
+view Masthead() {
+  <header class="masthead">
+    <Icon name={icons.tree_palm}/>
+    <hgroup>
+      <h1>"Island Budget, Five Years On"</h1>
+      <p>"Divide Motuvai's free money, and see what each choice claims from the years after."</p>
+    </hgroup>
+    <tabs.Tabs
+      id="screens"
+      aria-label="Screens"
+      items={Screen.all}
+      selected={selection.screen}
+      on.select={selection.show_screen(value)}
+    >
+      view label(screen) { {screen.label} }
+    </tabs.Tabs>
+    <Toolbar/>
+  </header>
 }

@@ -1,8 +1,16 @@
-// The year and the ministry that the officer is looking at.
+// The screen, the year and the ministry that the officer is looking at.
 import ../rules/nation { Ministry, Year, all_years }
 
+pub table Screen | label: Str {
+  planner        | "Plan"
+  books          | "Accounts"
+}
+
+pub var screen = Screen.planner
 pub var year: Year = 0
 pub var ministry = Ministry.health
+
+pub fn show_screen(chosen: Screen) { @screen = chosen }
 
 pub fn show_year(chosen: Year) { @year = chosen }
 

@@ -1,0 +1,71 @@
+// The accounts, set out line by line.
+import csv
+import fields
+import ./accounts { Accounts }
+import ./money { Money }
+import ./nation { calendar_year }
+import ./projects { Project }
+
+pub type Kind = item | total | balance
+
+pub data Line { label: Text, kind: Kind, amounts: List<Money> }
+pub Line is fields.Fields
+
+fn line(label: Str, kind: Kind, years: [Accounts], amount: fn(Accounts) -> Money) -> Line {
+  Line { label, kind, amounts: years.map(amount) }
+}
+
+pub fn lines(years: [Accounts]) -> List<Line> {
+  [line("Opening balance", :balance, years, it => it.opening)] + income(years) + spending(years) + [
+    line("Surplus or deficit", :balance, years, it => it.surplus()),
+    line("Closing balance", :balance, years, it => it.closing),
+  ]
+}
+
+fn income(years: [Accounts]) -> List<Line> {
+  revenue = [
+    line("Fishing licenses", :item, years, it => it.revenue.fishing),
+    line("Taxes and duties", :item, years, it => it.revenue.taxes),
+    line("Trust fund", :item, years, it => it.revenue.trust_fund),
+    line("Earnings of new buildings", :item, years, it => it.revenue.earnings),
+  ]
+
+  revenue
+    + grants("Grant received", years)
+    + [line("Total income", :total, years, it => it.income())]
+}
+
+fn spending(years: [Accounts]) -> List<Line> {
+  own = [
+    line("Salaries of existing staff", :item, years, _ => nation.existing_salaries),
+    line("Salaries of earlier hires", :item, years, it => it.commitments.salaries),
+    line("Running existing services", :item, years, _ => nation.existing_running_costs),
+    line("Running new buildings", :item, years, it => it.commitments.running_costs),
+    line("Repairs", :item, years, it => it.commitments.repairs),
+    line("Interest", :item, years, it => it.commitments.interest),
+    line("Hiring", :item, years, it => it.allocation.hiring),
+    line("Upkeep", :item, years, it => it.allocation.upkeep),
+    line("Construction, our part", :item, years, it => it.allocation.construction),
+  ]
+
+  own + grants("Grant spent", years) + [line("Total spending", :total, years, it => it.spending())]
+}
+
+// Each grant has a line under its project's name, unless none of it is ever paid.
+fn grants(heading: Str, years: [Accounts]) -> List<Line> {
+  all = Project.all.map(project => {
+    line("{heading}: {project.title}", :item, years, it => it.works[Int(project)].donor_payment)
+  })
+
+  all.filter(it => it.amounts.sum() > 0)
+}
+
+pub fn to_csv(years: [Accounts]) -> Text {
+  var out = csv.Writer.for_people(',')
+  out.write_row(["$ millions"] + years.map(it => "{calendar_year(it.year)}"))
+  for it in lines(years) {
+    out.write_row([it.label] + it.amounts.map(amount => "{amount}"))
+  }
+
+  out.take_text()
+}

@@ -1,0 +1,48 @@
+import test_tabs { css }
+import ../helpers { open_with, table_rows }
+
+with test_tabs
+
+test "the accounts show every line, with the deficit and the overdraft" {
+  tab = open_with([
+    (0, :fund(:hospital, 2.00)),
+    (0, :fund(:wharf, 3.00)),
+    (0, :fund(:airport, 2.40)),
+    (0, :hire(:health, 10)),
+    (0, :maintain(:transport, 70)),
+  ])
+
+  // The airport's match is 0.10 short, so it has no grant.
+  tab.click("Accounts")
+  expect table_rows(tab, ".ledger") == [
+    "Opening balance|3.00|−1.00|2.32|4.72|8.02",
+    "Fishing licenses|18.00|18.00|18.00|18.00|18.00",
+    "Taxes and duties|17.00|17.30|17.60|17.90|18.20",
+    "Trust fund|5.00|5.00|5.00|5.00|5.00",
+    "Earnings of new buildings|0.00|0.00|1.30|1.30|1.30",
+    "Grant received: Hospital wing|4.00|4.00|0.00|0.00|0.00",
+    "Grant received: Tuna wharf|2.50|2.50|0.00|0.00|0.00",
+    "Total income|46.50|46.80|41.90|42.20|42.50",
+    "Salaries of existing staff|24.00|24.00|24.00|24.00|24.00",
+    "Salaries of earlier hires|0.00|0.90|0.90|0.90|0.90",
+    "Running existing services|9.00|9.00|9.00|9.00|9.00",
+    "Running new buildings|0.00|0.00|1.60|1.60|1.60",
+    "Repairs|0.00|0.00|0.60|0.00|0.00",
+    "Interest|0.00|0.08|0.00|0.00|0.00",
+    "Hiring|0.90|0.00|0.00|0.00|0.00",
+    "Upkeep|2.70|3.00|3.40|3.40|3.40",
+    "Construction, our part|7.40|0.00|0.00|0.00|0.00",
+    "Grant spent: Hospital wing|4.00|4.00|0.00|0.00|0.00",
+    "Grant spent: Tuna wharf|2.50|2.50|0.00|0.00|0.00",
+    "Total spending|50.50|43.48|39.50|38.90|38.90",
+    "Surplus or deficit|−4.00|3.32|2.40|3.30|3.60",
+    "Closing balance|−1.00|2.32|4.72|8.02|11.62",
+  ]
+  expect tab.texts(css(".sums dd"))[..2]
+    == ["46.50 + 3.00 = 50.50 − 1.00 = 49.50", "46.80 − 1.00 = 43.48 + 2.32 = 45.80"]
+
+  tab.click("Download CSV")
+  file = tab.downloads()[0].text().lines()
+  expect file[0] == `"$ millions","2028","2029","2030","2031","2032"`
+  expect file[22] == `"Closing balance","-1.00","2.32","4.72","8.02","11.62"`
+}
