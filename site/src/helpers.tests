@@ -38,3 +38,9 @@ pub fn table_rows(tab: BrowserTab, within: Str) -> List<Text> {
   cells = tab.texts(css("{within} tbody tr:not([aria-hidden]) > *"))
   cells.chunks(tab.count(css("{within} thead th"))).map(row => row.join("|"))
 }
+
+pub fn save_as(tab: BrowserTab, name: Str) {
+  tab.click("Save budget")
+  tab.type("Name", name)
+  tab.click("Save")
+}

@@ -1,8 +1,11 @@
 import icons { Icon }
 import ../rules/plan { Plan }
 import ../state/draft
+import ./save_dialog { SaveDialog }
 
 pub view Toolbar() {
+  var is_saving = false
+
   <div class="row toolbar">
     <button
       class="icon"
@@ -23,5 +26,7 @@ pub view Toolbar() {
       <Icon name={icons.redo_2}/>
     </button>
     <button disabled={draft.plan == Plan()} on.click={draft.open(Plan())}>"Start afresh"</button>
+    <button on.click={@is_saving = true}><Icon name={icons.save}/>"Save budget"</button>
   </div>
+  if @is_saving { <SaveDialog on.close={@is_saving = false}/> }
 }

@@ -1,0 +1,48 @@
+import json
+import test_tabs { BrowserTab, open_tab }
+import ../helpers { open_with, save_as }
+import ../rules/shelf { Shelf }
+
+with test_tabs
+
+fn stored_names(tab: BrowserTab) -> List<Text> {
+  json.decode<Shelf>(tab.stored(:local, "budgets") else "").budgets.map(budget => budget.name)
+}
+
+test "a budget needs a name, and Cancel saves nothing" {
+  tab = open_with([])
+  tab.click("Save budget")
+  tab.type("Name", "  ")
+  expect tab.is_disabled("Save")
+  tab.type("Name", "Half done")
+  tab.click("Cancel")
+  expect tab.stored(:local, "budgets") is none
+  tab.click("Save budget")
+  expect tab.value("Name") == ""
+}
+
+test "a name that's taken warns, and then replaces just that budget" {
+  tab = open_with([])
+  tab.click("Save budget")
+  tab.type("Name", " take EVERY gift ")
+  expect tab.is_visible("A saved budget has this name, and will be replaced.")
+  tab.click("Replace")
+  expect stored_names(tab) == ["The ministers' draft", "take EVERY gift", "Earn first"]
+}
+
+test "two tabs that are saving at once keep both budgets" {
+  (first, second) = (open_tab("/"), open_tab("/"))
+  first.click("Save budget")
+  first.type("Name", "Mine")
+  save_as(second, "Yours")
+  first.click("Save")
+  expect stored_names(first)[3..] == ["Yours", "Mine"]
+  expect first.is_visible("Saved “Mine”. It's under Stress test.")
+}
+
+test "a save that fails isn't announced as done" {
+  tab = open_with([])
+  tab.set_storage_full(true)
+  save_as(tab, "Mine")
+  expect not tab.is_visible("Saved “Mine”. It's under Stress test.")
+}
