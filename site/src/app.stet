@@ -8,6 +8,7 @@ import ./state/draft
 import ./state/selection { Screen }
 import ./views/books { Books }
 import ./views/planner { Planner }
+import ./views/stress_test { StressTest }
 import ./views/toolbar { Toolbar }
 
 type Command = undo | redo
@@ -34,6 +35,7 @@ view Page() {
         match selection.screen {
           :planner => <Planner/>
           :books => <Books years={draft.years[..budget_years]}/>
+          :stress_test => <StressTest/>
         }
       </tabs.Panel>
     </main>

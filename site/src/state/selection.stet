@@ -4,6 +4,7 @@ import ../rules/nation { Ministry, Year, all_years }
 pub table Screen | label: Str {
   planner        | "Plan"
   books          | "Accounts"
+  stress_test    | "Stress test"
 }
 
 pub var screen = Screen.planner

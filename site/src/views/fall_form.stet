@@ -1,0 +1,49 @@
+import ../rules/fishing { Fall, Length }
+import ../rules/money { dollars }
+import ../rules/nation { all_years, calendar_year, last_year, usual_fishing_income }
+import ../state/scenario
+
+pub view FallForm(fall: Fall) {
+  <section class="panel fall-form">
+    <h2>"What if the tuna move?"</h2>
+    <p class="muted">
+      "Fishing licenses bring {dollars(usual_fishing_income)} in a usual year, about two fifths of "
+      "all revenue. When the warm water shifts, the fleets buy their days elsewhere."
+    </p>
+    <label>
+      "License income falls by {fall.percent}%"
+      <input
+        type="range"
+        aria-label="License income falls by"
+        min="0"
+        max="100"
+        value={fall.percent}
+        on.input={scenario.set_fall(Fall { ..scenario.fall, percent: value })}
+      />
+    </label>
+    <div class="when">
+      <label>
+        "Starting"
+        <select
+          value={fall.from}
+          on.change={scenario.set_fall(Fall { ..scenario.fall, from: value })}
+        >
+          for year in all_years { <option value="{year}">"in {calendar_year(year)}"</option> }
+        </select>
+      </label>
+      <label>
+        "Lasting"
+        <select
+          value={fall.length}
+          on.change={scenario.set_fall(Fall { ..scenario.fall, length: value })}
+        >
+          for length in Length.all { <option value={length.name}>{length.label}</option> }
+        </select>
+      </label>
+    </div>
+    <p class="loss">
+      <b>{dollars(all_years.sum(year => fall.loss_in(year)))}</b>
+      " is lost by the end of {calendar_year(last_year)}."
+    </p>
+  </section>
+}

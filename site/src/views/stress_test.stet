@@ -1,0 +1,40 @@
+// The screen that tests the saved budgets, and the one on the desk, against the same fall.
+import ../rules/accounts { forecast }
+import ../rules/fishing { Fall }
+import ../rules/nation { budget_years, opening_reserve }
+import ../rules/shelf { Budget }
+import ../rules/stress { survives }
+import ../state/draft
+import ../state/saved
+import ../state/scenario
+import ./balance_chart { BalanceChart, LineSample, Series }
+import ./fall_form { FallForm }
+
+fn series_of(budgets: [Budget], fall: Fall) -> List<Series> {
+  List.filled_by(budgets.size, number => {
+    budget = budgets[number]
+    closing = forecast(budget.plan, fall)[..budget_years].map(year => year.closing)
+    Series { number, name: budget.name, balances: [opening_reserve] + closing }
+  })
+}
+
+pub view StressTest() {
+  live budgets = [Budget { name: "On your desk", plan: draft.plan }] + saved.budgets
+  live all_series = series_of(@budgets, scenario.fall)
+  live survivors = @budgets.count(budget => survives(budget.plan, scenario.fall))
+
+  <div class="stress-test">
+    <FallForm fall={scenario.fall}/>
+    <section class="panel balances">
+      <h2>"Budgets that are never overdrawn: {@survivors} of {@budgets.size}"</h2>
+      <p class="muted">"This is the balance at each year's end, if no choice is changed."</p>
+      <div class="wide-only"><BalanceChart all_series={@all_series} width={820.0}/></div>
+      <div class="narrow-only"><BalanceChart all_series={@all_series} width={380.0}/></div>
+      <ul class="legend">
+        for series in @all_series {
+          <li><LineSample number={series.number}/>{series.name}</li>
+        }
+      </ul>
+    </section>
+  </div>
+}

@@ -1,0 +1,29 @@
+import test_tabs { BrowserTab }
+import ../helpers { number_at, open_with, read_axis, save_as }
+
+with test_tabs
+
+fn line_heights(tab: BrowserTab, series: Int) -> List<Text> {
+  chart = ".balances .wide-only"
+  List.filled_by(5, year => {
+    y = number_at(tab, "{chart} [data-series='{series}'] line:nth-of-type({year + 1})", "y2")
+    read_axis(tab, chart, y).to_fixed(2)
+  })
+}
+
+test "each line follows its own budget's balance under the chosen fall" {
+  tab = open_with([])
+  save_as(tab, "Nothing new")
+  tab.type("Hiring", "10")
+  tab.click("Stress test")
+  expect tab.is_visible("$9.00m is lost by the end of 2032.")
+  expect tab.is_visible("Budgets that are never overdrawn: 3 of 5")
+  expect line_heights(tab, 4) == ["7.00", "11.30", "11.40", "11.80", "17.00"]
+
+  tab.type("License income falls by", "10")
+  tab.type("Starting", "in 2029")
+  tab.type("Lasting", "for good")
+  expect tab.is_visible("$7.20m is lost by the end of 2032.")
+  expect line_heights(tab, 4) == ["7.00", "9.50", "12.30", "15.40", "18.80"]
+  expect line_heights(tab, 0) == ["6.10", "7.70", "9.60", "11.80", "14.30"]
+}
