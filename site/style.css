@@ -60,5 +60,7 @@ main { padding: 1rem var(--gutter) 3rem; }
   .levers { grid-template-columns: 1fr; }
 }
 
-.panel .figures { --background: var(--card); margin-top: .75rem; font-variant-numeric: tabular-nums; }
+.panel tr { --row-background: var(--card); }
+.panel thead th { background: var(--card); }
+.panel .figures { margin-top: .75rem; font-variant-numeric: tabular-nums; }
 .panel .figures :is(td, th) { height: auto; padding-block: .3rem; white-space: nowrap; }

@@ -2,8 +2,8 @@
 .line-item { padding-inline-start: .9rem; font-weight: 400; }
 .ledger :global(tr:has(.line-total, .line-balance) span) { font-weight: 700; }
 .ledger :global(tr:has(.line-total)) { --row-background: var(--selected); }
-.sums { display: grid; grid-template-columns: auto 1fr; gap: .4rem 1rem; margin-top: .75rem; font-variant-numeric: tabular-nums; }
-.sums dd { margin: 0; text-align: end; }
+.sums { display: grid; grid-template-columns: auto 1fr; align-items: baseline; gap: .4rem 1.5rem; margin-top: .75rem; font-variant-numeric: tabular-nums; }
+.sums dd { margin: 0; }
 ul { margin-top: .6rem; padding-inline-start: 1.1rem; }
 li + li { margin-top: .4rem; }
 

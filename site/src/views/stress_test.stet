@@ -9,6 +9,7 @@ import ../state/saved
 import ../state/scenario
 import ./balance_chart { BalanceChart, LineSample, Series }
 import ./fall_form { FallForm }
+import ./verdicts { Verdicts }
 
 fn series_of(budgets: [Budget], fall: Fall) -> List<Series> {
   List.filled_by(budgets.size, number => {
@@ -36,5 +37,6 @@ pub view StressTest() {
         }
       </ul>
     </section>
+    <Verdicts budgets={@budgets} fall={scenario.fall}/>
   </div>
 }

@@ -1,0 +1,120 @@
+// How each budget fares, with buttons to open or delete the saved ones.
+import fields
+import icons { Icon }
+import extra/data_table { actions_column, column }
+import widgets/dialog
+import widgets/toasts
+import ../rules/accounts { forecast }
+import ../rules/fishing { Fall, no_fall }
+import ../rules/money { Money, Percent, dollars, share_text }
+import ../rules/nation { budget_years, calendar_year, last_year }
+import ../rules/shelf { Budget }
+import ../rules/stress { first_overdrawn, largest_safe_fall }
+import ../state/draft
+import ../state/saved
+import ../state/selection
+import ./balance_chart { LineSample }
+
+// `number` is the budget's place in the list, where the one on the desk comes first.
+data Row {
+  number: Int,
+  name: Text,
+  overdrawn_in: Int?,
+  safe_fall: Percent?,
+  closing: Money,
+  usual_closing: Money,
+  usual_share: F64,
+}
+
+Row is fields.Fields
+
+fn row_for(number: Int, budget: Budget, fall: Fall, safe_fall: Percent?) -> Row {
+  usual = forecast(budget.plan, no_fall)
+  Row {
+    number,
+    name: budget.name,
+    overdrawn_in: first_overdrawn(budget.plan, fall),
+    safe_fall,
+    closing: forecast(budget.plan, fall)[last_year].closing,
+    usual_closing: usual[last_year].closing,
+    usual_share: usual[budget_years].free_share(),
+  }
+}
+
+pub view Verdicts(budgets: [Budget], fall: Fall) {
+  // The search doesn't depend on the fall's size, so it isn't run again as that slider moves.
+  live timing = (fall.from, fall.length)
+  live safe_falls = budgets.map(budget => largest_safe_fall(budget.plan, @timing.0, @timing.1))
+  live rows = List.filled_by(budgets.size, i => row_for(i, budgets[i], fall, @safe_falls[i]))
+  live columns = [
+    column("name", "Budget", cell_class: "wrap"),
+    column("overdrawn_in", "With this fall"),
+    column("safe_fall", "Survives a fall of"),
+    column("closing", "Ends with"),
+    column("usual_closing", "Ends with, if no fall"),
+    column("usual_share", "Free in {calendar_year(budget_years)}, if no fall"),
+    actions_column("Actions", width: 120),
+  ]
+  live table = data_table.table(@rows, row => "{row.number}", @columns)
+
+  <section class="panel verdicts" tabindex="-1">
+    <h2>"How each budget fares"</h2>
+    <data_table.Table table={@table} label="Budgets">
+      view cell(row, field) {
+        <Cell row={row} field={field} budget={budgets[row.number]}/>
+      }
+    </data_table.Table>
+    if budgets.size > 10 { <data_table.Footer table={@table}/> }
+    if budgets.size == 1 {
+      <p class="muted">"Save a budget, and it will be tested here too."</p>
+    }
+  </section>
+}
+
+view Cell(row: Row, field: Str, budget: Budget) {
+  match field {
+    "name" => <b><LineSample number={row.number}/>{row.name}</b>
+    "overdrawn_in" => if row.overdrawn_in is some(year) {
+      <span class="badge danger">"Overdrawn in {calendar_year(year)}"</span>
+    } else {
+      <span class="badge success">"Holds"</span>
+    }
+    "safe_fall" => if row.safe_fall is some(percent) { "Up to {percent}%" } else { "None" }
+    "closing" => <span class.danger={row.closing < 0}>{dollars(row.closing)}</span>
+    "usual_closing" => <span class.danger={row.usual_closing < 0}>
+      {dollars(row.usual_closing)}
+    </span>
+    "usual_share" => "{share_text(row.usual_share)}"
+    else => if row.number > 0 { <Actions budget={budget}/> }
+  }
+}
+
+fn open(budget: Budget) {
+  if budget.plan != draft.plan {
+    toasts.show("“{budget.name}” is on your desk. Undo brings back what was there.")
+  }
+
+  draft.open(budget.plan)
+  selection.show_screen(:planner)
+}
+
+action delete(name: Text) {
+  skip if running
+
+  if await dialog.confirm("Delete “{name}”?", accept: "Delete", is_destructive: true) {
+    saved.remove(name)
+  }
+}
+
+view Actions(budget: Budget) {
+  <div class="actions">
+    <button class="small" aria-label="Open {budget.name}" on.click={open(budget)}>"Open"</button>
+    <button
+      class="small ghost icon"
+      aria-label="Delete {budget.name}"
+      on.click={delete(budget.name)}
+    >
+      <Icon name={icons.trash_2}/>
+    </button>
+  </div>
+}

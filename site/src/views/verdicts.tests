@@ -1,0 +1,48 @@
+import test_tabs
+import ../helpers { open_with, table_rows }
+
+with test_tabs
+
+test "each budget gets its own verdict" {
+  tab = open_with([])
+  tab.click("Stress test")
+
+  // With no fall, their lowest balances from 2031 on are 20.80, 2.81, −0.15 and 15.68. Each point
+  // of the fall costs 0.36.
+  expect table_rows(tab, ".verdicts") == [
+    "On your desk|Holds|Up to 57%|$17.00m|$26.00m|20.5%|",
+    "The ministers' draft|Overdrawn in 2030|Up to 7%|−$6.68m|$2.81m|5.5%|Open",
+    "Take every gift|Overdrawn in 2030|None|−$9.84m|−$0.15m|13.0%|Open",
+    "Earn first|Holds|Up to 43%|$12.30m|$21.30m|21.4%|Open",
+  ]
+}
+
+test "opening a budget can be undone, and changing the desk leaves the saved one alone" {
+  tab = open_with([(0, :hire(:health, 9))])
+  tab.click("Stress test")
+  before = table_rows(tab, ".verdicts")
+  tab.click("Open The ministers' draft")
+  expect tab.is_visible("Hire 15 nurses")
+  tab.type("Hiring", "0")
+  tab.click("Stress test")
+  expect table_rows(tab, ".verdicts")[1..] == before[1..]
+  tab.click("Undo")
+  tab.click("Undo")
+  expect table_rows(tab, ".verdicts") == before
+}
+
+test "deleting asks first, and the examples stay deleted" {
+  tab = open_with([])
+  tab.click("Stress test")
+  tab.click("Delete Earn first")
+  tab.click("Cancel")
+  expect table_rows(tab, ".verdicts").size == 4
+  for name in ["Take every gift", "Earn first", "The ministers' draft"] {
+    tab.click("Delete {name}")
+    tab.click("Delete")
+  }
+
+  tab.reload()
+  tab.click("Stress test")
+  expect tab.is_visible("Save a budget, and it will be tested here too.")
+}
