@@ -8,6 +8,7 @@ import ./rules/nation { budget_years }
 import ./state/draft
 import ./state/selection { Screen }
 import ./views/books { Books }
+import ./views/fall_form { FallNotice }
 import ./views/planner { Planner }
 import ./views/stress_test { StressTest }
 import ./views/toolbar { Toolbar }
@@ -33,6 +34,7 @@ view Page() {
     <Masthead/>
     <main>
       <tabs.Panel id="screens">
+        if selection.screen != :stress_test { <FallNotice/> }
         match selection.screen {
           :planner => <Planner/>
           :books => <Books years={draft.years[..budget_years]}/>

@@ -1,6 +1,6 @@
 // Income from fishing licenses, which falls when the tuna move to other waters.
 import ./money { Money, Percent, percent_of }
-import ./nation { Year, usual_fishing_income }
+import ./nation { Year, calendar_year, usual_fishing_income }
 
 pub table Length | label: Str        | years: Int? {
   one_year       | "for one year"    | 1
@@ -13,7 +13,11 @@ pub data Fall { percent: Percent, from: Year, length: Length }
 
 pub const no_fall = Fall { percent: 0, from: 0, length: :for_good }
 
-pub fn Fall.hits(self, year: Int) -> Bool {
+pub fn Fall.description(self) -> Text {
+  "fishing income down {@percent}% from {calendar_year(@from)}, {@length.label}"
+}
+
+fn Fall.hits(self, year: Int) -> Bool {
   is_over = @length.years is some(years) and year >= @from + years
   @percent > 0 and year >= @from and not is_over
 }

@@ -3,10 +3,10 @@ import storage
 import extra/undo { History }
 import ../rules/accounts { forecast }
 import ../rules/examples
-import ../rules/fishing { no_fall }
 import ../rules/nation { Year }
 import ../rules/plan { Choice, Plan }
 import ../rules/projects { Project }
+import ./scenario
 
 live store = storage.slot("draft", examples.ministers_draft(), on.outside_change: forget_history())
 
@@ -16,7 +16,7 @@ var history = History<Plan>.new()
 var before_slide: Plan? = none
 
 pub live plan = @store.value
-pub live years = forecast(@plan, no_fall)
+pub live years = forecast(@plan, scenario.applied_fall)
 
 live has_slid = @before_slide is some(before) and before != @plan
 pub live can_undo = @history.can_undo() or @has_slid

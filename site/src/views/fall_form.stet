@@ -45,5 +45,24 @@ pub view FallForm(fall: Fall) {
       <b>{dollars(all_years.sum(year => fall.loss_in(year)))}</b>
       " is lost by the end of {calendar_year(last_year)}."
     </p>
+    <label>
+      <input
+        type="checkbox"
+        role="switch"
+        checked={scenario.is_applied}
+        on.change={scenario.set_applied(checked)}
+      />
+      "Show this fall in the plan and the accounts"
+    </label>
   </section>
+}
+
+// Says so whenever the figures on a screen aren't those of usual years.
+pub view FallNotice() {
+  if scenario.is_applied {
+    <p class="fall-notice">
+      <span>"These figures have {scenario.fall.description()}."</span>
+      <button class="link" on.click={scenario.set_applied(false)}>"Back to usual income"</button>
+    </p>
+  }
 }

@@ -1,5 +1,5 @@
-import test_tabs { BrowserTab }
-import ../helpers { number_at, open_with, read_axis, save_as }
+import test_tabs { BrowserTab, css }
+import ../helpers { band_span, number_at, open_with, pick, read_axis, save_as, table_rows }
 
 with test_tabs
 
@@ -26,4 +26,24 @@ test "each line follows its own budget's balance under the chosen fall" {
   expect tab.is_visible("$7.20m is lost by the end of 2032.")
   expect line_heights(tab, 4) == ["7.00", "9.50", "12.30", "15.40", "18.80"]
   expect line_heights(tab, 0) == ["6.10", "7.70", "9.60", "11.80", "14.30"]
+}
+
+test "the fall reaches the plan and the accounts only while it's switched on" {
+  tab = open_with([])
+  tab.click("Stress test")
+  tab.type("License income falls by", "50")
+  tab.click("Show this fall in the plan and the accounts")
+  tab.click("Accounts")
+  expect tab.is_visible("These figures have fishing income down 50% from 2030, for two years.")
+  expect table_rows(tab, ".ledger")[1] == "Fishing licenses|18.00|18.00|9.00|9.00|18.00"
+
+  // The bills of 33.00 are 1.40 more than the revenue of 31.60.
+  tab.click("Plan")
+  pick(tab, "2030")
+  expect tab.is_visible("Nothing is free in 2030") and tab.count(css(".tuna-boat")) == 3
+  expect band_span(tab, 2030, "short") == "-4.4 to 0.0"
+  expect tab.attribute(css(".bar .excess"), "style") == "width: 100%;"
+
+  tab.click("Back to usual income")
+  expect tab.is_visible("$7.60m is free in 2030")
 }
