@@ -1,7 +1,8 @@
 // The fall in fishing income that budgets are tested against.
 import ../rules/fishing { Fall, no_fall }
+import ../rules/goals { feared_fall }
 
-pub var fall = Fall { percent: 25, from: 2, length: :two_years }
+pub var fall = feared_fall
 
 // Whether the plan and the accounts are shown with the fall too.
 pub var is_applied = false

@@ -1,10 +1,12 @@
 // The screen on which the free money is divided.
 import widgets/tabs
 import ../rules/accounts { Accounts }
+import ../rules/goals { goals }
 import ../rules/money { dollars }
 import ../rules/nation { all_years, calendar_year }
 import ../state/draft
 import ../state/selection
+import ./cabinet { Cabinet, Introduction }
 import ./island/postcard { Postcard }
 import ./ministry_desk { MinistryDesk }
 import ./purse { Purse }
@@ -12,6 +14,9 @@ import ./share_chart { ShareChart }
 import ./trail_table { TrailTable }
 
 pub view Planner() {
+  live standing = goals(draft.plan)
+
+  <Introduction goals={@standing}/>
   <div class="planner">
     // The year mustn't change under someone who is making a choice.
     <section
@@ -36,6 +41,7 @@ pub view Planner() {
     </section>
     <div class="outlook"><Postcard/><ShareChart years={draft.years}/></div>
     <TrailTable plan={draft.plan} years={draft.years}/>
+    <Cabinet goals={@standing}/>
   </div>
 }
 

@@ -1,0 +1,40 @@
+import test_tabs { css, open_tab }
+import ../helpers { open_with, pick }
+
+with test_tabs
+
+test "the ministers' draft meets only one goal" {
+  tab = open_tab("/")
+  expect tab.is_visible("1 of the cabinet's 6 goals met")
+  expect tab.texts(css(".cabinet .met b")) == ["Open the hospital wing by 2031"]
+  expect tab.texts(css(".cabinet li p")) == [
+    "70 are hired by then.",
+    "It opens in 2030.",
+    "This plan finishes 5.",
+    "You leave $2.14m.",
+    "With usual income, it's 5.5% in 2033.",
+    "You'd be overdrawn in 2030.",
+  ]
+}
+
+test "one budget can meet every goal, and a year's delay misses two" {
+  tab = open_with([
+    (0, :fund(:solar, 2.40)),
+    (0, :fund(:wharf, 3.00)),
+    (1, :fund(:hospital, 2.00)),
+    (1, :fund(:market, 1.20)),
+    (2, :hire(:health, 10)),
+    (2, :hire(:education, 10)),
+    (4, :fund(:water, 0.80)),
+    (4, :fund(:clinic, 0.90)),
+  ])
+
+  expect tab.is_visible("Every goal is met. Save this budget, and take it to parliament.")
+  pick(tab, "2030")
+  tab.click("Drop Hospital wing")
+  tab.click("Fund in full: Hospital wing")
+  tab.type("Hiring", "9")
+  pick(tab, "2031")
+  tab.type("Hiring", "1")
+  expect tab.texts(css(".cabinet li:not(.met) p")) == ["95 are hired by then.", "It opens in 2032."]
+}
