@@ -1,10 +1,10 @@
 @import "stet/look";
 
-@palette { color: #0b7a80; gray: warm }
+@palette { color: #0b7a80 }
 
 :root {
   --font-heading: "Iowan Old Style", "Palatino Linotype", Georgia, "Liberation Serif", serif;
-  --sand: light-dark(#f6f1e7, #12191c);
+  --sand: light-dark(#f6f1e7, #091215);
   --deep-sea: #0a3c4c;
   --gutter: max(.75rem, 2vw, (100vw - 82rem) / 2);
 }
@@ -33,7 +33,7 @@ main { padding: 1rem var(--gutter) 3rem; }
 .panel h2 { margin: 0; font-family: var(--font-heading); font-size: 1.35rem; letter-spacing: 0; }
 .panel h2 + p { margin-top: .1rem; }
 .legend { display: flex; flex-wrap: wrap; gap: .15rem 1rem; margin: 0; padding: 0; list-style: none; font-size: .82rem; }
-.legend li { margin: 0; }
+.legend li { margin: 0; overflow-wrap: anywhere; }
 
 /* These are tabs that each show a name over a figure. */
 .tiles { display: flex; gap: .35rem; border: 0; box-shadow: none; }
@@ -55,7 +55,10 @@ main { padding: 1rem var(--gutter) 3rem; }
 .lever input { width: 100%; margin: 0; }
 
 @media (width < 36rem) {
+  .masthead [role=tablist] { flex: 1 0 100%; margin: 0; }
+  .masthead [role=tab] { flex: 1; justify-content: center; }
   .panel { padding: .8rem .7rem; }
+  .panel .figures table { font-size: .8rem; }
   .tiles [role=tab] { font-size: .78rem; }
   .levers { grid-template-columns: 1fr; }
 }
@@ -64,3 +67,4 @@ main { padding: 1rem var(--gutter) 3rem; }
 .panel thead th { background: var(--card); }
 .panel .figures { margin-top: .75rem; font-variant-numeric: tabular-nums; }
 .panel .figures :is(td, th) { height: auto; padding-block: .3rem; white-space: nowrap; }
+.panel .figures tr > :first-child { min-width: 8.5rem; white-space: normal; }

@@ -72,7 +72,7 @@ fn free_share(plan: Plan) -> Goal {
 fn safety(plan: Plan) -> Goal {
   overdrawn = first_overdrawn(plan, feared_fall)
   Goal {
-    wish: "Need no overdraft with {feared_fall.description()}",
+    wish: "Avoid an overdraft with {feared_fall.description()}",
     is_met: overdrawn is none,
     standing: overdrawn.map(year => "You'd be overdrawn in {calendar_year(year)}.")
       else "The reserve would hold.",

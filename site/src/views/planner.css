@@ -3,4 +3,5 @@
 
 @media (width < 60rem) {
   .planner { grid-template-columns: minmax(0, 1fr); }
+  .outlook { order: -1; grid-template: auto / repeat(auto-fit, minmax(min(20rem, 100%), 1fr)); }
 }

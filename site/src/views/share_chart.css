@@ -9,3 +9,8 @@ text { text-anchor: middle; }
 @media (prefers-reduced-motion: no-preference) {
   .band { transition: y .2s, height .2s; }
 }
+
+@media (width < 60rem) {
+  .share { font-size: 20px; }
+  .year { font-size: 16px; }
+}

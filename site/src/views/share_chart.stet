@@ -56,14 +56,16 @@ fn headline(years: [Accounts]) -> Text {
 
 pub view ShareChart(years: [Accounts]) {
   live all_bands = years.flat_map(year => bands(year))
-  live scale = Scale(@all_bands.flat_map(it => [it.low, it.high]), 10.0, 160.0)
+  live scale = Scale(@all_bands.flat_map(it => [it.low, it.high]), 10.0, 176.0)
 
   <section class="panel share-chart">
     <h2>{headline(years)}</h2>
     <p class="muted">"That's the part of revenue left once the bills that can't wait are paid."</p>
-    <svg viewBox="0 0 540 204" role="group" aria-label="The free share in each year">
+    <svg viewBox="0 0 540 234" role="group" aria-label="The free share in each year">
       <Gridlines scale={@scale} left={left} right={536.0}>
-        view label(tick) { "{tick}%" }
+        view label(tick) {
+          if tick < 0 { "−{-tick}%" } else { "{tick}%" }
+        }
       </Gridlines>
       for year in years key year.year { <Column year={year} scale={@scale}/> }
     </svg>
@@ -89,9 +91,10 @@ view Column(year: Accounts, scale: Scale) {
         data-tip="{it.part.label}: {dollars(it.amount)}"
       />
     }
-    <text class="share" class.negative={year.free_money() < 0} x={middle} y="181">
+    <text class="share" class.negative={year.free_money() < 0} x={middle} y="198">
       {share_text(year.free_share())}
     </text>
-    <text class="year" x={middle} y="198">"{calendar_year(year.year)}"</text>
+    <text class="year" x={middle} y="216">"{calendar_year(year.year)}"</text>
+    if year.year == budget_years { <text class="year" x={middle} y="231">"handed on"</text> }
   </g>
 }

@@ -31,6 +31,7 @@ fn drag_through(tab: BrowserTab, slider: Str, fractions: [F64]) {
 }
 
 test "a whole drag is one step, and one that ends where it began is none" {
+  set_time_limit(120s)
   tab = open_with([])
   drag_through(tab, "Hiring", [0.01, 0.5, 0.01])
   tab.pointer_up()

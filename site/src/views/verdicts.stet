@@ -52,7 +52,7 @@ pub view Verdicts(budgets: [Budget], fall: Fall) {
     column("safe_fall", "Survives a fall of"),
     column("closing", "Ends with"),
     column("usual_closing", "Ends with, if no fall"),
-    column("usual_share", "Free in {calendar_year(budget_years)}, if no fall"),
+    column("usual_share", "{calendar_year(budget_years)} free share, if no fall"),
     actions_column("Actions", width: 120),
   ]
   live table = data_table.table(@rows, row => "{row.number}", @columns)

@@ -1,4 +1,5 @@
-// A picture of the nation in one year of the plan. A click on a district picks its ministry.
+// A picture of the nation in one year of the plan. A click on a district picks its ministry, which
+// the desk's tabs do for the keyboard.
 import ../../rules/accounts { Accounts }
 import ../../rules/ministries
 import ../../rules/money { Money, dollars }
@@ -44,6 +45,7 @@ pub view Island(plan: Plan, year: Accounts, selected: Ministry, on.select: Minis
     </g>
     for ministry in Ministry.all {
       <g
+        role="presentation"
         class="district"
         class.selected={ministry == selected}
         data-ministry={ministry.name}

@@ -11,7 +11,7 @@ pub view Scenery() {
   <rect width="600" height="72" fill="#cdeef2"/>
   <circle cx="372" cy="30" r="15" fill="#ffe08a"/>
   <path d="M372 42a8 8 0 0 1 9-9a11 11 0 0 1 21-1a8 8 0 0 1 12 10z" fill="white"/>
-  <path d="M190 34a7 7 0 0 1 8-8a9 9 0 0 1 17 0a7 7 0 0 1 10 8z" fill="white"/>
+  <path d="M226 30a7 7 0 0 1 8-8a9 9 0 0 1 17 0a7 7 0 0 1 10 8z" fill="white"/>
   <rect y="68" width="600" height="282" fill="#1583a3"/>
   for i, (x, y) in waves key i {
     <path d="M{x} {y}q5-4 10 0t10 0" fill="none" stroke="#7fd0de" stroke-linecap="round"/>
