@@ -58,7 +58,9 @@ main { padding: 1rem var(--gutter) 3rem; }
   .masthead [role=tablist] { flex: 1 0 100%; margin: 0; }
   .masthead [role=tab] { flex: 1; justify-content: center; }
   .panel { padding: .8rem .7rem; }
-  .panel .figures table { font-size: .8rem; }
+  .panel .figures table { font-size: .75rem; }
+  .panel .figures tr > :first-child { min-width: 6rem; }
+  .panel .figures tr > :not(:first-child) { padding-inline: .2rem; }
   .tiles [role=tab] { font-size: .78rem; }
   .levers { grid-template-columns: 1fr; }
 }

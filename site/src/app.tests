@@ -26,6 +26,15 @@ test "every screen fits a phone, even with the longest name" {
   }
 }
 
+test "a phone shows all five years of the accounts, so a late deficit isn't out of sight" {
+  set_time_limit(120s)
+  tab = open_tab("/")
+  tab.resize(390, 800)
+  tab.click("Accounts")
+  deficit = tab.bounding_box(css(".ledger .danger"))
+  expect deficit.x + deficit.width < 378.0
+}
+
 test "random use never breaks the page" {
   set_time_limit(120s)
   tab = open_tab("/")

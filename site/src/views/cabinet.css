@@ -1,5 +1,6 @@
 .introduction { display: flex; flex-wrap: wrap; align-items: center; justify-content: space-between; gap: .25rem 1rem; margin: -.25rem .25rem .7rem; }
-.introduction a { display: flex; align-items: center; gap: 3px; margin: 0; font-weight: 600; }
+.introduction p { margin: 0; }
+.introduction a { display: flex; align-items: center; gap: 3px; font-weight: 600; }
 .score { margin-inline-start: .35rem; }
 .pip { width: .7rem; height: .7rem; }
 .pip, .mark { border: 1.5px solid var(--input); border-radius: 50%; }
