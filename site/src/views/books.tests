@@ -14,6 +14,7 @@ test "the accounts show every line, with the deficit and the overdraft" {
 
   // The airport's match is 0.10 short, so it has no grant.
   tab.click("Accounts")
+  expect tab.texts(css(".ledger thead th"))[1..] == ["2028", "2029", "2030", "2031", "2032"]
   expect table_rows(tab, ".ledger") == [
     "Opening balance|3.00|−1.00|2.32|4.72|8.02",
     "Fishing licenses|18.00|18.00|18.00|18.00|18.00",

@@ -25,3 +25,17 @@ test "each commitment is stacked on the free money, to scale" {
   expect tab.attribute(css("[data-year='2030'] .ink-upkeep"), "data-tip") == "Repairs: $2.00m"
   expect tab.is_visible("The free share shrinks from 17.5% to 15.4%")
 }
+
+test "interest takes its part of the year after an overdraft" {
+  tab = open_with([
+    (0, :fund(:wharf, 3.00)),
+    (0, :fund(:airport, 2.50)),
+    (0, :fund(:hospital, 2.00)),
+    (0, :fund(:school, 1.50)),
+  ])
+
+  // 2028 ends 2.00 overdrawn, which takes 0.16 of the 7.30 that 2029 would have had.
+  expect band_span(tab, 2029, "interest") == "17.7 to 18.1"
+  expect tab.texts(css(".share-chart [data-year='2029'] text")) == ["17.7%", "2029"]
+  expect tab.texts(css(".share-chart [data-tick='10']")) == ["10%"]
+}

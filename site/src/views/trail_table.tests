@@ -1,4 +1,4 @@
-import test_tabs
+import test_tabs { css }
 import ../helpers { open_with, table_rows }
 import ../rules/nation { Ministry }
 import ../rules/plan { Choice }
@@ -28,6 +28,7 @@ test "each choice has its costs in the right years" {
     "Airport terminal|||||0.50|Never built",
     "All together|1.00|1.58|−0.54|−0.44|1.36|",
   ]
+  expect tab.texts(css(".chosen")) == ["1.00", "0.18", "0.18", "−0.30", "−0.20", "0.50", "0.50"]
 }
 
 test "with no choices, it says how to make one" {

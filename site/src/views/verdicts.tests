@@ -1,5 +1,8 @@
+import json
 import test_tabs
 import ../helpers { open_with, table_rows }
+import ../rules/plan { Plan }
+import ../rules/shelf { Shelf }
 
 with test_tabs
 
@@ -45,4 +48,24 @@ test "deleting asks first, and the examples stay deleted" {
   tab.reload()
   tab.click("Stress test")
   expect tab.is_visible("Save a budget, and it will be tested here too.")
+}
+
+test "the largest safe fall follows the fall's timing, and one point more is too much" {
+  tab = open_with([])
+  tab.click("Stress test")
+  tab.type("Starting", "in 2028")
+  tab.type("Lasting", "for one year")
+  tab.type("License income falls by", "38")
+  expect table_rows(tab, ".verdicts")[0].starts_with("On your desk|Holds|Up to 38%|")
+  tab.type("License income falls by", "39")
+  expect table_rows(tab, ".verdicts")[0].starts_with("On your desk|Overdrawn in 2028|Up to 38%|")
+}
+
+test "a budget that's past the table's first page can be reached" {
+  tab = open_with([])
+  budgets = List.filled_by(30, i => Budget { name: "Try {i}", plan: Plan() })
+  tab.store(:local, "budgets", json.encode(Shelf { budgets }))
+  tab.click("Stress test")
+  tab.click("Next page")
+  expect tab.is_visible("Open Try 29")
 }

@@ -67,7 +67,7 @@ pub view OldHouse(is_run_down: Bool) {
   <path d="M-10-11h6v5h-6zM3 0v-11h7v11z" fill="#53606b"/>
   if is_run_down {
     <path d="M-19-12l7-13l9 2l3 5l4-6l8-2l7 12z" fill="#8f4a25"/>
-    <circle cx="-14" cy="-28" r="7.5" fill="#c4321c" stroke="white"/>
+    <circle class="alarm" cx="-14" cy="-28" r="7.5" fill="#c4321c" stroke="white"/>
     <path d="M-14-32.5v5.5m0 1.5v2" stroke="white" stroke-width="2"/>
   } else {
     <path d="M-19-14l7-12h24l7 12z" fill="#0b7a80"/>
@@ -75,7 +75,13 @@ pub view OldHouse(is_run_down: Bool) {
 }
 
 pub view Crane() {
-  <path d="M18 0v-42M26-38H-10M18-44L-4-38" fill="none" stroke="#d97a06" stroke-width="2.5"/>
+  <path
+    class="crane"
+    d="M18 0v-42M26-38H-10M18-44L-4-38"
+    fill="none"
+    stroke="#d97a06"
+    stroke-width="2.5"
+  />
   <path d="M-6-38v12" stroke="#333"/>
   <path d="M-13-26H1v4h-14z" fill="#53606b"/>
   <Fence/>

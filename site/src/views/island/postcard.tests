@@ -15,12 +15,14 @@ test "the picture follows the plan from year to year" {
   expect tab.attribute(solar, "data-tip") == "Solar farm: Being built"
   expect tab.attribute(depot, "data-tip") == "In good repair"
   expect tab.count(css(".tuna-boat")) == 6
+  expect tab.count(css(".crane")) == 1 and tab.count(css(".alarm")) == 0
 
   pick(tab, "2029")
   expect tab.count(css(".stage-open")) == 1 and tab.count(css("[data-plot=solar] .stage-open")) == 1
   expect tab.attribute(depot, "data-tip") == "Run down, with $1.00m of repairs to come"
   expect tab.texts(css(".sign"))
     == ["Health +15", "Education", "Transport", "Utilities", "Fisheries"]
+  expect tab.count(css(".crane")) == 0 and tab.count(css("[data-ministry=transport] .alarm")) == 1
   pick(tab, "2031")
   expect tab.attribute(depot, "data-tip") == "In good repair"
 
