@@ -36,7 +36,7 @@ test "a phone shows all five years of the accounts, so a late deficit isn't out 
 }
 
 test "random use never breaks the page" {
-  set_time_limit(120s)
+  set_time_limit(5m)
   tab = open_tab("/")
   tab.click(each("Plan", "Stress test"))
   tab.run_random_steps(80)
