@@ -16,6 +16,18 @@ fn line(label: Str, kind: Kind, years: [Accounts], amount: fn(Accounts) -> Money
 }
 
 pub fn lines(years: [Accounts]) -> List<Line> {
+  // A fall in the balance is always shown, as a negative amount, and so is an overdraft.
+  spec opening = result[0]
+  spec surplus = result[result.size - 2]
+  spec closing = result[result.size - 1]
+  claim opening.label == "Opening balance" and closing.label == "Closing balance"
+  claim surplus.label == "Surplus or deficit"
+  claim every year, it in years {
+    opening.amounts[year] == it.opening
+      and surplus.amounts[year] == it.closing - it.opening
+      and closing.amounts[year] == it.closing
+  }
+
   [line("Opening balance", :balance, years, it => it.opening)] + income(years) + spending(years) + [
     line("Surplus or deficit", :balance, years, it => it.surplus()),
     line("Closing balance", :balance, years, it => it.closing),

@@ -1,3 +1,4 @@
+import csv
 import test_tabs { css }
 import ../helpers { open_with, table_rows }
 
@@ -45,5 +46,22 @@ test "the accounts show every line, with the deficit and the overdraft" {
   tab.click("Download CSV")
   file = tab.downloads()[0].text().lines()
   expect file[0] == `"$ millions","2028","2029","2030","2031","2032"`
+  expect file[21] == `"Surplus or deficit","-4.00","3.32","2.40","3.30","3.60"`
   expect file[22] == `"Closing balance","-1.00","2.32","4.72","8.02","11.62"`
+}
+
+test "the CSV has just what the screen has, even when every year is in deficit" {
+  tab = open_with([(0, :fund(:hospital, 2.00)), (1, :hire(:health, 3)), (1, :maintain(:health, 0))])
+  tab.click("Stress test")
+  tab.type("License income falls by", "60")
+  tab.type("Starting", "in 2028")
+  tab.type("Lasting", "for good")
+  tab.click("Show this fall in the plan and the accounts")
+  tab.click("Accounts")
+
+  // There are five deficits, five overdrafts at a year's end, and four at its start.
+  expect tab.count(css(".ledger .danger")) == 14
+  tab.click("Download CSV")
+  written = csv.rows(tab.downloads()[0].text(), ',').map(row => row.join("|"))
+  expect written[1..] == table_rows(tab, ".ledger").map(row => row.replace("−", "-"))
 }
