@@ -22,8 +22,21 @@ fn Fall.hits(self, year: Int) -> Bool {
   @percent > 0 and year >= @from and not is_over
 }
 
+// The years that each length promises. It doesn't read Length's `years`, which is what it checks.
+spec fn is_during(fall: Fall, year: Int) -> Bool {
+  match fall.length {
+    :one_year => year == fall.from
+    :two_years => year == fall.from or year == fall.from + 1
+    :three_years => year == fall.from or year == fall.from + 1 or year == fall.from + 2
+    :for_good => year >= fall.from
+  }
+}
+
 pub fn Fall.loss_in(self, year: Int) -> Money {
   claim 0 <= result <= usual_fishing_income
+
+  // The loss is just the stated percentage, with nothing rounded away.
+  claim result * 100 == if is_during(self, year) { usual_fishing_income * @percent } else { 0 }
 
   if @hits(year) { percent_of(usual_fishing_income, @percent) } else { 0 }
 }

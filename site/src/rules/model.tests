@@ -1,7 +1,7 @@
 // A second way to keep the books, as a clerk would, with running totals that are carried from one
 // year to the next. It shares only the tables of facts with the code that it checks.
 import ./accounts { forecast }
-import ./fishing { Fall }
+import ./fishing { Fall, Length }
 import ./ministries
 import ./money { Money }
 import ./nation { Ministry, Year }
@@ -22,9 +22,16 @@ fn Books.open_projects(self, year: Int) -> List<Project> {
   Project.all.filter(project => @opens_in.get(project) is some(opens) and opens <= year)
 }
 
+table years_of(length: Length) -> Int {
+  :one_year    => 1
+  :two_years   => 2
+  :three_years => 3
+  :for_good    => 99
+}
+
 fn Books.free_money(self, year: Int, fall: Fall) -> Money {
   var free = Money.units(4000 + 30 * year) - @payroll - 9 - (@repair_bills.get(year) else 0)
-  if fall.from <= year < fall.from + (fall.length.years else 99) {
+  if fall.from <= year < fall.from + years_of(fall.length) {
     free -= Money.units(18 * fall.percent)
   }
 

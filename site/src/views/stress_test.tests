@@ -30,6 +30,25 @@ test "each line follows its own budget's balance under the chosen fall" {
   expect line_heights(tab, 0) == ["6.10", "7.70", "9.60", "11.80", "14.30"]
 }
 
+test "a fall lasts as long as its words say" {
+  (words, lost, income) = each(
+    ("for one year", "$1.80m", "16.20|18.00|18.00|18.00|18.00"),
+    ("for two years", "$3.60m", "16.20|16.20|18.00|18.00|18.00"),
+    ("for three years", "$5.40m", "16.20|16.20|16.20|18.00|18.00"),
+    ("for good", "$9.00m", "16.20|16.20|16.20|16.20|16.20"),
+  )
+
+  tab = open_with([])
+  tab.click("Stress test")
+  tab.type("License income falls by", "10")
+  tab.type("Starting", "in 2028")
+  tab.type("Lasting", words)
+  expect tab.is_visible("{lost} is lost by the end of 2032.")
+  tab.click("Show this fall in the plan and the accounts")
+  tab.click("Accounts")
+  expect table_rows(tab, ".ledger")[1] == "Fishing licenses|{income}"
+}
+
 test "the fall reaches the plan and the accounts only while it's switched on" {
   tab = open_with([])
   tab.click("Stress test")
