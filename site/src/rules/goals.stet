@@ -2,7 +2,7 @@
 import ./accounts { forecast }
 import ./fishing { Fall, no_fall }
 import ./ministries { repairs_to_come, teams_hired_before }
-import ./money { dollars, share_text }
+import ./money { Percent, dollars, reaches_share, share_text }
 import ./nation { Ministry, budget_years, calendar_year, last_year, team_size }
 import ./plan { Plan }
 import ./projects { Project }
@@ -13,11 +13,21 @@ pub const feared_fall = Fall { percent: 25, from: 2, length: :two_years }
 
 pub data Goal { key wish: Text, is_met: Bool, standing: Text }
 
+// The claims below spell out each wish's figures, so that a slip in the code can't move them too.
 pub fn goals(plan: Plan) -> List<Goal> {
   [staff(plan), hospital(plan), buildings(plan), no_repairs(plan), free_share(plan), safety(plan)]
 }
 
+spec fn people_hired_by_2030(plan: Plan, ministry: Ministry) -> Int {
+  5 * (
+    plan.teams_hired(ministry, 0) + plan.teams_hired(ministry, 1) + plan.teams_hired(ministry, 2)
+  )
+}
+
 fn staff(plan: Plan) -> Goal {
+  claim result.is_met
+    == (people_hired_by_2030(plan, :health) + people_hired_by_2030(plan, :education) >= 100)
+
   (wanted, deadline) = (100, 2)
   teams = [Ministry.health, :education].sum(it => teams_hired_before(plan, it, deadline + 1))
   Goal {
@@ -28,6 +38,8 @@ fn staff(plan: Plan) -> Goal {
 }
 
 fn hospital(plan: Plan) -> Goal {
+  claim result.is_met == (works_in(plan, :hospital, 3).stage == :open)
+
   deadline = 3
   opens = opening_year(plan, :hospital)
   Goal {
@@ -39,6 +51,10 @@ fn hospital(plan: Plan) -> Goal {
 }
 
 fn buildings(plan: Plan) -> Goal {
+  // What's finished by the end of 2032 is what the successor finds open.
+  claim result.is_met
+    == (Project.all.count(project => works_in(plan, project, 5).stage == :open) >= 6)
+
   wanted = 6
   finished = Project.all.count(project => works_in(plan, project, last_year).is_finished())
   Goal {
@@ -49,6 +65,11 @@ fn buildings(plan: Plan) -> Goal {
 }
 
 fn no_repairs(plan: Plan) -> Goal {
+  // Any upkeep at all that's skipped in 2031 or 2032 is billed to the successor.
+  claim result.is_met == every ministry in Ministry.all {
+    plan.upkeep_percent(ministry, 3) == 100 and plan.upkeep_percent(ministry, 4) == 100
+  }
+
   bills = Ministry.all.sum(ministry => repairs_to_come(plan, ministry, last_year))
   Goal {
     wish: "Leave no repair bills to your successor",
@@ -58,18 +79,24 @@ fn no_repairs(plan: Plan) -> Goal {
 }
 
 fn free_share(plan: Plan) -> Goal {
-  wanted = 15.0
-  share = forecast(plan, no_fall)[budget_years].free_share()
+  // 14.95% is the least that's shown as 15.0%.
+  spec in_2033 = forecast(plan, no_fall)[5]
+  claim result.is_met == (in_2033.free_money() * 10_000 >= in_2033.revenue.total() * 1495)
 
-  // A share that's shown as the target counts as reaching it.
+  wanted: Percent = 15
+  handed_on = forecast(plan, no_fall)[budget_years]
+  share = handed_on.free_share()
   Goal {
-    wish: "Hand on a free share of at least {share_text(wanted)}",
-    is_met: share >= wanted or share_text(share) == share_text(wanted),
+    wish: "Hand on a free share of at least {share_text(F64(wanted))}",
+    is_met: reaches_share(handed_on.free_money(), handed_on.revenue.total(), wanted),
     standing: "With usual income, it's {share_text(share)} in {calendar_year(budget_years)}.",
   }
 }
 
 fn safety(plan: Plan) -> Goal {
+  spec years = forecast(plan, Fall { percent: 25, from: 2, length: :two_years })
+  claim result.is_met == every year in 0..5 { years[year].closing >= 0 }
+
   overdrawn = first_overdrawn(plan, feared_fall)
   Goal {
     wish: "Avoid an overdraft with {feared_fall.description()}",

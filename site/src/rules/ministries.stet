@@ -37,6 +37,8 @@ pub fn added_salaries(plan: Plan, ministry: Ministry, year: Int) -> Money {
 
 // A building adds to its ministry's upkeep once it's open.
 pub fn upkeep_due(plan: Plan, ministry: Ministry, year: Int) -> Money {
+  claim result > 0
+
   ministry.upkeep + works_of(plan, ministry, year).sum(works => works.upkeep_due())
 }
 
@@ -45,6 +47,9 @@ fn upkeep_paid(plan: Plan, ministry: Ministry, year: Int) -> Money {
 }
 
 pub fn upkeep_skipped(plan: Plan, ministry: Ministry, year: Int) -> Money {
+  claim result >= 0
+  claim (result == 0) == (year < 0 or plan.upkeep_percent(ministry, year) == 100)
+
   if year < 0 { return 0 }
   upkeep_due(plan, ministry, year) - upkeep_paid(plan, ministry, year)
 }
@@ -55,6 +60,8 @@ pub fn repairs(plan: Plan, ministry: Ministry, year: Int) -> Money {
 
 // The repair bills that have been run up by the end of a year, and haven't yet come.
 pub fn repairs_to_come(plan: Plan, ministry: Ministry, year: Int) -> Money {
+  claim result == repairs(plan, ministry, year + 1) + repairs(plan, ministry, year + 2)
+
   List.filled_by(repair_delay, later => repairs(plan, ministry, year + 1 + later)).sum()
 }
 

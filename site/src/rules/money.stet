@@ -31,6 +31,11 @@ pub fn share_text(percentage: F64) -> Text {
   "{sign}{percentage.abs().to_fixed(1)}%"
 }
 
+// A share that's shown as the target, to a tenth of a point, counts as reaching it.
+pub fn reaches_share(part: Money, whole: Money, target: Percent) -> Bool {
+  part * 10_000 >= whole * (target * 100 - 5)
+}
+
 expect percent_of(0.70, 30) == 0.21
 expect percent_of(0.99, 8) == 0.07
 expect figure(-0.50) == "−0.50" and figure(12) == "12.00"

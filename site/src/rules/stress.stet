@@ -6,6 +6,10 @@ import ./nation { Year, budget_years }
 import ./plan { Plan }
 
 pub fn first_overdrawn(plan: Plan, fall: Fall) -> Int? {
+  spec years = forecast(plan, fall)
+  claim if result is some(first) { 0 <= first < budget_years and years[first].closing < 0 }
+  claim every year in 0..(result else budget_years) { years[year].closing >= 0 }
+
   forecast(plan, fall)[..budget_years].find_where(year => year.is_overdrawn())
 }
 

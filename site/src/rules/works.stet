@@ -84,6 +84,12 @@ pub fn works_in(plan: Plan, project: Project, year: Int) -> Works {
 
 // The first year in which the building is open, if the plan ever pays all of its local cost.
 pub fn opening_year(plan: Plan, project: Project) -> Int? {
+  claim (result is none) == not is_matched_by(plan, project, nation.last_year)
+  claim if result is some(opens) {
+    works_in(plan, project, opens - 1).stage == :building
+      and works_in(plan, project, opens).stage == :open
+  }
+
   start = try all_years.first_where(year => works_in(plan, project, year).stage == :building)
   start + project.terms().build_years
 }

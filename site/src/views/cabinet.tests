@@ -17,6 +17,18 @@ test "the ministers' draft meets only one goal" {
   ]
 }
 
+test "a fall that's shown in the plan doesn't move the goals" {
+  tab = open_with([])
+  before = tab.texts(css(".cabinet li p"))
+  tab.click("Stress test")
+  tab.type("License income falls by", "90")
+  tab.type("Lasting", "for good")
+  tab.click("Show this fall in the plan and the accounts")
+  tab.click("Plan")
+  expect tab.texts(css(".cabinet li p")) == before
+  expect tab.count(css(".pip.met")) == 3 and tab.count(css(".met [aria-label='Met']")) == 3
+}
+
 test "one budget can meet every goal, and a year's delay misses two" {
   tab = open_with([
     (0, :fund(:solar, 2.40)),
@@ -37,4 +49,5 @@ test "one budget can meet every goal, and a year's delay misses two" {
   pick(tab, "2031")
   tab.type("Hiring", "1")
   expect tab.texts(css(".cabinet li:not(.met) p")) == ["95 are hired by then.", "It opens in 2032."]
+  expect not tab.is_visible("Every goal is met. Save this budget, and take it to parliament.")
 }
