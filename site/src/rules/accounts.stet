@@ -29,6 +29,8 @@ pub type Accounts {
   claim @spending() + @closing == @income() + @opening
   // Donor money never reaches the reserve, and never pays for anything that the nation chose.
   claim @closing == @opening + @free_money() - @allocation.total()
+  claim @revenue.is_bounded() and @commitments.is_bounded() and is_bounded(@allocation)
+  claim is_reachable(@opening, budget_years) and @works.size == Project.all.size
 
 // A grant comes in and goes out to its project's builders in the same year.
 pub fn Accounts.grants(self) -> Money { @works.sum(works => works.donor_payment) }
@@ -61,6 +63,10 @@ fn free_money(revenue: Revenue, commitments: Commitments) -> Money {
 }
 
 fn revenue_in(year: Int, fall: Fall, works: [Works]) -> Revenue {
+  proved require 0 <= year <= budget_years and works.size == Project.all.size
+  claim never panics
+  claim result.is_bounded()
+
   Revenue {
     fishing: nation.usual_fishing_income - fall.loss_in(year),
     taxes: nation.taxes_in(year),
@@ -70,6 +76,11 @@ fn revenue_in(year: Int, fall: Fall, works: [Works]) -> Revenue {
 }
 
 fn commitments_in(year: Int, plan: Plan, works: [Works], opening: Money) -> Commitments {
+  proved require 0 <= year <= budget_years and works.size == Project.all.size
+  proved require is_reachable(opening, year)
+  claim never panics
+  claim result.is_bounded()
+
   Commitments {
     salaries: Ministry.all.sum(ministry => ministries.added_salaries(plan, ministry, year)),
     running_costs: works.sum(it => it.running_cost()),
@@ -79,6 +90,11 @@ fn commitments_in(year: Int, plan: Plan, works: [Works], opening: Money) -> Comm
 }
 
 fn allocation_in(year: Int, plan: Plan, works: [Works]) -> Allocation {
+  proved require works.size == Project.all.size
+  claim never panics
+  claim is_bounded(result)
+
+  prove every it in works { is_modest(it.local_payment * 10) }
   shares = Ministry.all.map(ministry => ministries.allocation(plan, ministry, year))
   Allocation {
     hiring: shares.sum(share => share.hiring),
@@ -87,7 +103,20 @@ fn allocation_in(year: Int, plan: Plan, works: [Works]) -> Allocation {
   }
 }
 
+// What the forecast's proof needs to know about each year by itself.
+spec fn is_drawn_up_from(it: Accounts, plan: Plan, year: Int) -> Bool {
+  it.year == year
+    and it.works == Project.all.map(project => works_in(plan, project, it.year))
+    and it.commitments.running_costs == it.works.sum(works => works.running_cost())
+    and it.allocation.construction == it.works.sum(works => works.local_payment)
+}
+
 fn accounts_for(year: Int, plan: Plan, fall: Fall, opening: Money) -> Accounts {
+  proved require 0 <= year <= budget_years and is_reachable(opening, year)
+  claim never panics
+  claim is_reachable(result.closing, year + 1)
+  claim is_drawn_up_from(result, plan, year)
+
   works = Project.all.map(project => works_in(plan, project, year))
   revenue = revenue_in(year, fall, works)
   commitments = commitments_in(year, plan, works, opening)
@@ -98,6 +127,8 @@ fn accounts_for(year: Int, plan: Plan, fall: Fall, opening: Money) -> Accounts {
 
 // Returns the plan's five years, and then the year that's handed on.
 pub fn forecast(plan: Plan, fall: Fall) -> List<Accounts> {
+  claim never panics
+  claim terminates
   claim result.size == budget_years + 1
 
   // No money appears or goes missing between years.
@@ -118,9 +149,42 @@ pub fn forecast(plan: Plan, fall: Fall) -> List<Accounts> {
 
   var years = List<Accounts>()
   for year in 0..=budget_years {
+    invariant years.size == year
+    invariant every earlier, it in years { is_drawn_up_from(it, plan, earlier) }
+    invariant if year > 0 { is_reachable(years[year - 1].closing, year) }
+
     opening = years.last()?.closing else nation.opening_reserve
     years.push(accounts_for(year, plan, fall, opening))
   }
 
   years
+}
+
+// No line of the accounts is negative, and there's always some revenue to take a share of. The
+// upper bounds are loose, and are only here to show that no sum overflows.
+spec fn is_modest(amount: Money) -> Bool { 0 <= amount <= 1000 }
+
+spec fn Revenue.is_bounded(self) -> Bool {
+  is_modest(@fishing)
+    and is_modest(@taxes)
+    and is_modest(@trust_fund)
+    and is_modest(@earnings)
+    and @taxes > 0
+}
+
+spec fn Commitments.is_bounded(self) -> Bool {
+  is_modest(@salaries)
+    and is_modest(@running_costs)
+    and is_modest(@repairs)
+    and 0 <= @interest <= 5000
+}
+
+spec fn is_bounded(chosen: Allocation) -> Bool {
+  is_modest(chosen.hiring) and is_modest(chosen.upkeep) and is_modest(chosen.construction)
+}
+
+// Whether so many years of such lines could add up to this balance.
+spec fn is_reachable(balance: Money, years: Int) -> Bool {
+  most_in_a_year: Money = 12_000
+  -most_in_a_year * years <= balance - nation.opening_reserve <= most_in_a_year * years
 }

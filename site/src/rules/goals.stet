@@ -15,6 +15,9 @@ pub data Goal { key wish: Text, is_met: Bool, standing: Text }
 
 // The claims below spell out each wish's figures, so that a slip in the code can't move them too.
 pub fn goals(plan: Plan) -> List<Goal> {
+  claim never panics
+  claim terminates
+
   [staff(plan), hospital(plan), buildings(plan), no_repairs(plan), free_share(plan), safety(plan)]
 }
 

@@ -16,6 +16,9 @@ fn line(label: Str, kind: Kind, years: [Accounts], amount: fn(Accounts) -> Money
 }
 
 pub fn lines(years: [Accounts]) -> List<Line> {
+  claim never panics
+  claim terminates
+
   // A fall in the balance is always shown, as a negative amount, and so is an overdraft.
   spec opening = result[0]
   spec surplus = result[result.size - 2]
@@ -69,7 +72,7 @@ fn grants(heading: Str, years: [Accounts]) -> List<Line> {
     line("{heading}: {project.title}", :item, years, it => it.works[Int(project)].donor_payment)
   })
 
-  all.filter(it => it.amounts.sum() > 0)
+  all.filter(it => it.amounts.any(amount => amount > 0))
 }
 
 pub fn to_csv(years: [Accounts]) -> Text {

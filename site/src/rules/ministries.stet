@@ -1,7 +1,7 @@
 // What a ministry's choices cost in the year that they're made, and in the years after.
 import ./money { Money, percent_of }
-import ./nation { Ministry, Year, repair_delay, repair_multiple }
-import ./plan { Plan }
+import ./nation { Ministry, Year, all_years, budget_years, repair_delay, repair_multiple }
+import ./plan { Plan, max_teams }
 import ./projects { Project }
 import ./works { Works, works_in }
 
@@ -24,20 +24,23 @@ pub fn works_of(plan: Plan, ministry: Ministry, year: Int) -> List<Works> {
 }
 
 pub fn teams_hired_before(plan: Plan, ministry: Ministry, year: Int) -> Int {
-  claim result >= 0
+  claim never panics
+  claim 0 <= result <= max_teams * budget_years
 
-  if year <= 0 { return 0 }
-  teams_hired_before(plan, ministry, year - 1) + plan.teams_hired(ministry, year - 1)
+  all_years.sum(earlier => if earlier < year { plan.teams_hired(ministry, earlier) } else { 0 })
 }
 
 // The pay of those who were hired in earlier years of the plan.
 pub fn added_salaries(plan: Plan, ministry: Ministry, year: Int) -> Money {
+  claim never panics
+  claim 0 <= result <= 100
+
   ministry.team_salary * teams_hired_before(plan, ministry, year)
 }
 
 // A building adds to its ministry's upkeep once it's open.
 pub fn upkeep_due(plan: Plan, ministry: Ministry, year: Int) -> Money {
-  claim result > 0
+  claim 0 < result <= 10
 
   ministry.upkeep + works_of(plan, ministry, year).sum(works => works.upkeep_due())
 }
@@ -47,7 +50,7 @@ fn upkeep_paid(plan: Plan, ministry: Ministry, year: Int) -> Money {
 }
 
 pub fn upkeep_skipped(plan: Plan, ministry: Ministry, year: Int) -> Money {
-  claim result >= 0
+  claim 0 <= result <= 10
   claim (result == 0) == (year < 0 or plan.upkeep_percent(ministry, year) == 100)
 
   if year < 0 { return 0 }

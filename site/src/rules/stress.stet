@@ -21,6 +21,8 @@ pub fn survives(plan: Plan, fall: Fall) -> Bool {
 
 // Returns none if the plan is overdrawn even with no fall.
 pub fn largest_safe_fall(plan: Plan, from: Year, length: Length) -> Percent? {
+  claim never panics
+  claim terminates
   claim (result is none) == not survives(plan, Fall { percent: 0, from, length })
   claim if result is some(largest) {
     every percent in 0..=largest { survives(plan, Fall { percent, from, length }) }

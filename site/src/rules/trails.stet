@@ -13,6 +13,9 @@ pub type Cause = hiring(Ministry) | skipping(Ministry) | project(Project)
 pub data Trail { year: Year, cause: Cause, costs: List<Money> }
 
 pub fn trails(plan: Plan) -> List<Trail> {
+  claim never panics
+  claim terminates
+
   all_years.flat_map(year => causes_in(plan, year).map(cause => {
     Trail { year, cause, costs: all_years.map(later => cost(plan, cause, year, later)) }
   }))

@@ -50,6 +50,8 @@ pub fn Works.earnings(self) -> Money {
 
 // Any part of the pledge that the project doesn't need stays in the treasury.
 fn Works.next_year(self, pledge: Pledge) -> Works {
+  claim never panics
+
   terms = @project.terms()
   local_payment = min(pledge, @shortfall())
   local_paid = @local_paid + local_payment
@@ -76,10 +78,24 @@ table stage_for(was_finished: Bool, is_funded: Bool, has_money: Bool) -> Stage {
 
 // Before year 0, every project is just a proposal.
 pub fn works_in(plan: Plan, project: Project, year: Int) -> Works {
+  claim never panics
   claim result.project == project
+  claim result == works_by_induction(plan, project, year)
 
+  var works = Works { project }
+  for next in 0..=year {
+    invariant works.project == project and works == works_by_induction(plan, project, next - 1)
+
+    works = works.next_year(plan.pledge(project, next))
+  }
+
+  works
+}
+
+// The same walk as a recursion, so that the lemmas below can take it a year at a time.
+spec fn works_by_induction(plan: Plan, project: Project, year: Int) -> Works {
   if year < 0 { return Works { project } }
-  works_in(plan, project, year - 1).next_year(plan.pledge(project, year))
+  works_by_induction(plan, project, year - 1).next_year(plan.pledge(project, year))
 }
 
 // The first year in which the building is open, if the plan ever pays all of its local cost.
