@@ -7,6 +7,8 @@ import ./plan { Plan }
 import ./projects { Project }
 import ./works { Works, works_in }
 
+part proofs/accounts
+
 // The nation's own income. Grants aren't part of it, since they can't be spent on anything else.
 pub data Revenue { fishing: Money, taxes: Money, trust_fund: Money, earnings: Money }
 
@@ -80,6 +82,8 @@ fn commitments_in(year: Int, plan: Plan, works: [Works], opening: Money) -> Comm
   proved require is_reachable(opening, year)
   claim never panics
   claim result.is_bounded()
+  claim result.salaries == pay_of_earlier_hires(plan, year)
+  claim result.repairs == skipped_upkeep(plan, year - 2) * 2
 
   Commitments {
     salaries: Ministry.all.sum(ministry => ministries.added_salaries(plan, ministry, year)),
@@ -90,9 +94,12 @@ fn commitments_in(year: Int, plan: Plan, works: [Works], opening: Money) -> Comm
 }
 
 fn allocation_in(year: Int, plan: Plan, works: [Works]) -> Allocation {
-  proved require works.size == Project.all.size
+  proved require year >= 0 and works.size == Project.all.size
   claim never panics
   claim is_bounded(result)
+  claim result.hiring == pay_of_hires(plan, year)
+  claim result.upkeep + skipped_upkeep(plan, year)
+    == Ministry.all.sum(ministry => ministries.upkeep_due(plan, ministry, year))
 
   prove every it in works { is_modest(it.local_payment * 10) }
   shares = Ministry.all.map(ministry => ministries.allocation(plan, ministry, year))
@@ -103,21 +110,24 @@ fn allocation_in(year: Int, plan: Plan, works: [Works]) -> Allocation {
   }
 }
 
-// What the forecast's proof needs to know about each year by itself.
-spec fn is_drawn_up_from(it: Accounts, plan: Plan, year: Int) -> Bool {
-  it.year == year
-    and it.works == Project.all.map(project => works_in(plan, project, it.year))
-    and it.commitments.running_costs == it.works.sum(works => works.running_cost())
-    and it.allocation.construction == it.works.sum(works => works.local_payment)
+spec fn pay_of_hires(plan: Plan, year: Int) -> Money {
+  Ministry.all.sum(ministry => ministry.team_salary * plan.teams_hired(ministry, year))
+}
+
+// What the old buildings and the open new ones needed, less what the accounts say was spent.
+spec fn unpaid_upkeep(year: Accounts) -> Money {
+  needed = Ministry.all.sum(ministry => ministry.upkeep) + year.works.sum(it => it.upkeep_due())
+  needed - year.allocation.upkeep
 }
 
 fn accounts_for(year: Int, plan: Plan, fall: Fall, opening: Money) -> Accounts {
   proved require 0 <= year <= budget_years and is_reachable(opening, year)
   claim never panics
   claim is_reachable(result.closing, year + 1)
-  claim is_drawn_up_from(result, plan, year)
+  claim is_drawn_up_from(result, plan, fall, year)
 
   works = Project.all.map(project => works_in(plan, project, year))
+  proof ministries.each_building_has_one_ministry(plan, year)
   revenue = revenue_in(year, fall, works)
   commitments = commitments_in(year, plan, works, opening)
   allocation = allocation_in(year, plan, works)
@@ -147,44 +157,48 @@ pub fn forecast(plan: Plan, fall: Fall) -> List<Accounts> {
     it.allocation.construction == it.works.sum(works => works.local_payment)
   }
 
+  // Every hire is charged in its own year, and as a salary in every year after.
+  claim every year, it in result { it.allocation.hiring == pay_of_hires(plan, year) }
+  claim result[0].commitments.salaries == 0
+  claim every year in 1..result.size {
+    result[year].commitments.salaries
+      == result[year - 1].commitments.salaries + result[year - 1].allocation.hiring
+  }
+
+  // Whatever upkeep a year doesn't pay for is charged twice over, two years later.
+  claim result[0].commitments.repairs == 0 and result[1].commitments.repairs == 0
+  claim every year in 2..result.size {
+    result[year].commitments.repairs == unpaid_upkeep(result[year - 2]) * 2
+  }
+
+  // An overdraft costs 8% in the next year, rounded down, and a reserve costs nothing.
+  claim every it in result {
+    it.commitments.interest.units == max(-it.opening.units, 0) * 8 / 100
+  }
+
+  // A fall takes its loss from the fishing income, and the buildings' earnings all come in.
+  claim every year, it in result {
+    it.revenue.fishing + fall.loss_in(year) == nation.usual_fishing_income
+      and it.revenue.earnings == it.works.sum(works => works.earnings())
+  }
+
   var years = List<Accounts>()
   for year in 0..=budget_years {
     invariant years.size == year
-    invariant every earlier, it in years { is_drawn_up_from(it, plan, earlier) }
+    invariant every earlier, it in years { is_drawn_up_from(it, plan, fall, earlier) }
     invariant if year > 0 { is_reachable(years[year - 1].closing, year) }
 
     opening = years.last()?.closing else nation.opening_reserve
     years.push(accounts_for(year, plan, fall, opening))
   }
 
+  proof nothing_is_inherited(plan)
+  prove every year in 0..budget_years {
+    pay_of_earlier_hires(plan, year + 1)
+      == pay_of_earlier_hires(plan, year) + pay_of_hires(plan, year)
+  } by {
+    payroll_grows(plan, year)
+  }
+
   years
-}
-
-// No line of the accounts is negative, and there's always some revenue to take a share of. The
-// upper bounds are loose, and are only here to show that no sum overflows.
-spec fn is_modest(amount: Money) -> Bool { 0 <= amount <= 1000 }
-
-spec fn Revenue.is_bounded(self) -> Bool {
-  is_modest(@fishing)
-    and is_modest(@taxes)
-    and is_modest(@trust_fund)
-    and is_modest(@earnings)
-    and @taxes > 0
-}
-
-spec fn Commitments.is_bounded(self) -> Bool {
-  is_modest(@salaries)
-    and is_modest(@running_costs)
-    and is_modest(@repairs)
-    and 0 <= @interest <= 5000
-}
-
-spec fn is_bounded(chosen: Allocation) -> Bool {
-  is_modest(chosen.hiring) and is_modest(chosen.upkeep) and is_modest(chosen.construction)
-}
-
-// Whether so many years of such lines could add up to this balance.
-spec fn is_reachable(balance: Money, years: Int) -> Bool {
-  most_in_a_year: Money = 12_000
-  -most_in_a_year * years <= balance - nation.opening_reserve <= most_in_a_year * years
 }

@@ -11,6 +11,15 @@ pub data Allocation { hiring: Money, upkeep: Money, construction: Money }
 pub fn Allocation.total(self) -> Money { @hiring + @upkeep + @construction }
 
 pub fn allocation(plan: Plan, ministry: Ministry, year: Int) -> Allocation {
+  claim never panics
+  claim result.hiring == ministry.team_salary * plan.teams_hired(ministry, year)
+  claim result.upkeep.units
+    == upkeep_due(plan, ministry, year).units * plan.upkeep_percent(ministry, year) / 100
+  claim 0 <= result.hiring <= 10 and 0 <= result.upkeep <= 10
+  claim if year >= 0 {
+    result.upkeep + upkeep_skipped(plan, ministry, year) == upkeep_due(plan, ministry, year)
+  }
+
   Allocation {
     hiring: ministry.team_salary * plan.teams_hired(ministry, year),
     upkeep: upkeep_paid(plan, ministry, year),
@@ -38,9 +47,17 @@ pub fn added_salaries(plan: Plan, ministry: Ministry, year: Int) -> Money {
   ministry.team_salary * teams_hired_before(plan, ministry, year)
 }
 
+// What one project adds to one ministry's upkeep, in Money's units.
+spec fn upkeep_of(plan: Plan, ministry: Ministry, project: Project, year: Int) -> Int {
+  if project.ministry == ministry { works_in(plan, project, year).upkeep_due().units } else { 0 }
+}
+
 // A building adds to its ministry's upkeep once it's open.
 pub fn upkeep_due(plan: Plan, ministry: Ministry, year: Int) -> Money {
+  claim never panics
   claim 0 < result <= 10
+  claim (result - ministry.upkeep).units
+    == Project.all.sum(project => upkeep_of(plan, ministry, project, year))
 
   ministry.upkeep + works_of(plan, ministry, year).sum(works => works.upkeep_due())
 }
@@ -50,6 +67,7 @@ fn upkeep_paid(plan: Plan, ministry: Ministry, year: Int) -> Money {
 }
 
 pub fn upkeep_skipped(plan: Plan, ministry: Ministry, year: Int) -> Money {
+  claim never panics
   claim 0 <= result <= 10
   claim (result == 0) == (year < 0 or plan.upkeep_percent(ministry, year) == 100)
 
@@ -83,4 +101,19 @@ pub proof fn skipping_upkeep_never_pays(plan: Plan, ministry: Ministry, year: Ye
   } else {
     paid + bill > upkeep_due(plan, ministry, year)
   }
+}
+
+// So no building's upkeep is left out, or counted twice.
+pub proof fn each_building_has_one_ministry(plan: Plan, year: Int) {
+  spec all_works = Project.all.map(project => works_in(plan, project, year))
+  claim Ministry.all.sum(ministry => upkeep_due(plan, ministry, year))
+    == Ministry.all.sum(ministry => ministry.upkeep) + all_works.sum(works => works.upkeep_due())
+
+  sum_by_rows_or_columns(
+    Ministry.all,
+    Project.all,
+    (ministry, project) => upkeep_of(plan, ministry, project, year),
+    ministry => (upkeep_due(plan, ministry, year) - ministry.upkeep).units,
+    project => works_in(plan, project, year).upkeep_due().units,
+  )
 }

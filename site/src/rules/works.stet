@@ -153,6 +153,8 @@ pub proof fn timetable(plan: Plan, project: Project, year: Int) {
 
   claim works.donor_payment == if is_building { terms.installment } else { 0 }
   claim works.running_cost() == if is_finished { terms.running_cost } else { 0 }
+  claim works.upkeep_due() == if is_finished { terms.upkeep } else { 0 }
+  claim works.earnings() == if is_finished { terms.earnings } else { 0 }
 
   if year >= 0 { timetable(plan, project, year - 1) }
 }
