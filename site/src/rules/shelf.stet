@@ -1,13 +1,22 @@
 // The budgets that have been saved under names.
-import json { Json }
+import json { Json, RawJson }
 import unicode
 import ./plan { Plan }
 
 pub data Budget { key name: Text, plan: Plan }
 pub Budget is Json
 
-pub data Shelf { budgets: List<Budget> }
-pub Shelf is Json
+// What can't be read is kept, and stored again with the budgets, since it may yet be mended.
+pub data Shelf { budgets: List<Budget>, unreadable: List<RawJson> = [] }
+
+pub Shelf is Json {
+  is_saved = true
+  skip unreadable
+}
+
+// A shelf as it's stored, with its entries not yet read.
+data Stored { budgets: List<RawJson> }
+Stored is Json
 
 // Names that differ only in case or in the spaces round them are the same name.
 fn Budget.is_named(self, name: Str) -> Bool { unicode.name_key(@name) == unicode.name_key(name) }
@@ -26,3 +35,61 @@ pub fn Shelf.save(edit self, budget: Budget) {
 }
 
 pub fn Shelf.remove(edit self, name: Str) { @budgets.retain(budget => not budget.is_named(name)) }
+
+pub fn Shelf.to_stored(self) -> Text {
+  json.encode(Stored { budgets: @budgets.map(budget => json.encode_raw(budget)) + @unreadable })
+}
+
+pub fn from_stored(text: Str) -> Shelf {
+  if json.try_decode<Shelf>(text) is some(sound) { return sound }
+  match json.try_decode<Stored>(text) {
+    some(stored) => read_entries(stored.budgets)
+    none => Shelf { budgets: salvage(text), unreadable: [json.encode_raw(text)] }
+  }
+}
+
+fn read_entry(entry: RawJson) -> Budget? { json.try_decode<Budget>(entry.text()) }
+
+fn read_entries(entries: [RawJson]) -> Shelf {
+  // No entry is lost, whatever is wrong with the others, and none is made up.
+  claim every entry in entries {
+    match read_entry(entry) {
+      some(budget) => result.budgets.has(budget)
+      none => result.unreadable.has(entry)
+    }
+  }
+
+  claim result.budgets.size + result.unreadable.size == entries.size
+
+  var shelf = Shelf { budgets: [] }
+  for entry in entries {
+    match read_entry(entry) {
+      some(budget) => shelf.budgets.push(budget)
+      none => shelf.unreadable.push(entry)
+    }
+  }
+
+  shelf
+}
+
+// Finds the whole budgets in text that's been cut short or garbled. A name can't be mistaken for
+// the start of one, since its quotes are escaped.
+fn salvage(text: Str) -> List<Budget> {
+  start = `{"name":`
+  text.split_text(start).list()[1..].filter_map(rest => leading_budget(start + rest))
+}
+
+fn leading_budget(text: Str) -> Budget? {
+  for end in 0..text.size {
+    if text[end] == '}' and json.try_decode<Budget>(text[..end + 1]) is some(budget) {
+      return budget
+    }
+  }
+
+  none
+}
+
+// The name of an entry that can't be read, if that much of it is left.
+pub fn name_in(entry: RawJson) -> Text? {
+  json.parse(entry.text()).at("name").text() catch _ { none }
+}

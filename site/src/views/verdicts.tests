@@ -1,6 +1,6 @@
 import json
-import test_tabs
-import ../helpers { open_with, table_rows }
+import test_tabs { css }
+import ../helpers { open_with, save_as, table_rows }
 import ../rules/plan { Plan }
 import ../rules/shelf { Shelf }
 
@@ -59,6 +59,27 @@ test "the largest safe fall follows the fall's timing, and one point more is too
   expect table_rows(tab, ".verdicts")[0].starts_with("On your desk|Holds|Up to 38%|")
   tab.type("License income falls by", "39")
   expect table_rows(tab, ".verdicts")[0].starts_with("On your desk|Overdrawn in 2028|Up to 38%|")
+}
+
+test "a budget that can't be read hides no other, and brings no example back" {
+  tab = open_with([])
+  tab.store(
+    :local,
+    "budgets",
+    each(
+      `{"budgets":[{"name":"Bad","plan":{"hires":[[["health",0],-4]]}},{"name":"Sound","plan":{}}]}`,
+      `{"budgets":[{"name":"Sound","plan":{}},{"name":"Bad","plan":{"hir`,
+    ),
+  )
+  tab.reload()
+  tab.click("Stress test")
+  expect table_rows(tab, ".verdicts")[1..] == ["Sound|Holds|Up to 57%|$17.00m|$26.00m|20.5%|Open"]
+
+  save_as(tab, "New")
+  tab.reload()
+  tab.click("Stress test")
+  expect tab.texts(css(".verdicts tbody b")) == ["On your desk", "Sound", "New"]
+  expect (tab.stored(:local, "budgets") else "").contains("Bad")
 }
 
 test "a budget that's past the table's first page can be reached" {
