@@ -8,6 +8,7 @@ import ./rules/nation { budget_years }
 import ./state/draft
 import ./state/selection { Screen }
 import ./views/books { Books }
+import ./views/damage_notices { DraftNotice, ShelfNotice }
 import ./views/fall_form { FallNotice }
 import ./views/planner { Planner }
 import ./views/stress_test { StressTest }
@@ -34,7 +35,8 @@ view Page() {
     <Masthead/>
     <main>
       <tabs.Panel id="screens">
-        if selection.screen != :stress_test { <FallNotice/> }
+        <DraftNotice/>
+        if selection.screen == :stress_test { <ShelfNotice/> } else { <FallNotice/> }
         match selection.screen {
           :planner => <Planner/>
           :books => <Books years={draft.years[..budget_years]}/>

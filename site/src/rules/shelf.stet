@@ -36,6 +36,12 @@ pub fn Shelf.save(edit self, budget: Budget) {
 
 pub fn Shelf.remove(edit self, name: Str) { @budgets.retain(budget => not budget.is_named(name)) }
 
+pub fn Shelf.discard(edit self, entries: [RawJson]) {
+  claim @budgets == old @budgets
+
+  @unreadable.retain(entry => not entries.has(entry))
+}
+
 pub fn Shelf.to_stored(self) -> Text {
   json.encode(Stored { budgets: @budgets.map(budget => json.encode_raw(budget)) + @unreadable })
 }

@@ -16,6 +16,7 @@ var history = History<Plan>.new()
 var before_slide: Plan? = none
 
 pub live plan = @store.value
+pub live is_unreadable = @store.is_unreadable
 pub live years = forecast(@plan, scenario.applied_fall)
 
 live has_slid = @before_slide is some(before) and before != @plan

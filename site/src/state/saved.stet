@@ -1,4 +1,5 @@
 // The saved budgets, which are kept in the browser.
+import json { RawJson }
 import storage
 import ../rules/examples
 import ../rules/shelf { Budget, Shelf }
@@ -20,3 +21,5 @@ pub fn has(name: Str) -> Bool { @store.value.has(name) }
 pub fn save(budget: Budget) { @store.change(it => it.save(budget)) }
 
 pub fn remove(name: Str) { @store.change(it => it.remove(name)) }
+
+pub fn discard(entries: [RawJson]) { @store.change(it => it.discard(entries)) }

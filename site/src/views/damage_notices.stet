@@ -1,0 +1,40 @@
+// Tells the officer when something that was saved in the browser can't be read.
+import json { RawJson }
+import widgets/dialog
+import ../rules/shelf { name_in }
+import ../state/draft
+import ../state/saved
+
+pub view DraftNotice() {
+  if draft.is_unreadable {
+    <p class="alert warning damage" role="alert">
+      "The plan that was on your desk can't be read, so the ministers' draft is there instead."
+    </p>
+  }
+}
+
+fn describe(entry: RawJson) -> Text {
+  match name_in(entry) {
+    some(name) => "A budget saved as “{name}” can't be read, so it isn't tested here."
+    none => "Some of what was saved can't be read, so budgets may be missing here."
+  }
+}
+
+action discard(entries: List<RawJson>) {
+  skip if running
+
+  if await dialog.confirm("Delete what can't be read?", accept: "Delete", is_destructive: true) {
+    saved.discard(entries)
+  }
+}
+
+pub view ShelfNotice() {
+  if not saved.unreadable.is_empty() {
+    <div class="alert warning damage">
+      <div role="alert">
+        for i, entry in saved.unreadable key i { <p>{describe(entry)}</p> }
+      </div>
+      <button class="link" on.click={discard(saved.unreadable)}>"Delete what can't be read"</button>
+    </div>
+  }
+}

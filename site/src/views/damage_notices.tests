@@ -1,0 +1,63 @@
+import test_tabs { BrowserTab, css, open_tab }
+import ../helpers { save_as }
+
+with test_tabs
+
+fn open_stress_test(stored: Str) -> BrowserTab {
+  tab = open_tab("/")
+  tab.store(:local, "budgets", stored)
+  tab.reload()
+  tab.click("Stress test")
+  tab
+}
+
+fn listed(tab: BrowserTab) -> List<Text> { tab.texts(css(".verdicts tbody b")) }
+
+test "what can't be read is reported until it's deleted, and deleting asks first" {
+  tab = open_stress_test(`{"budgets":[{"name":"Bad"},{"name":"Sound","plan":{}},7]}`)
+  save_as(tab, "New")
+  tab.click("Delete what can't be read")
+  tab.click("Cancel")
+  expect tab.texts(css(".damage p")) == [
+    "A budget saved as “Bad” can't be read, so it isn't tested here.",
+    "Some of what was saved can't be read, so budgets may be missing here.",
+  ]
+
+  tab.click("Delete what can't be read")
+  tab.click("Delete")
+  tab.reload()
+  tab.click("Stress test")
+  expect tab.count(css(".damage")) == 0 and listed(tab) == ["On your desk", "Sound", "New"]
+}
+
+test "if nothing can be read, the page says so, and the examples don't come back" {
+  tab = open_stress_test(each("oops", "", "[]"))
+  expect tab.count(css(".damage")) == 1 and listed(tab) == ["On your desk"]
+  save_as(tab, "New")
+  expect tab.count(css(".damage")) == 1 and listed(tab) == ["On your desk", "New"]
+}
+
+test "deleting spares whatever another tab stores while the question is open" {
+  tab = open_stress_test(`{"budgets":[{"name":"Bad"}]}`)
+  tab.click("Delete what can't be read")
+  tab.store(
+    :local,
+    "budgets",
+    `{"budgets":[{"name":"Yours","plan":{}},{"name":"Bad"},{"name":"Late"}]}`,
+  )
+  tab.click("Delete")
+  expect tab.texts(css(".damage p"))
+    == ["A budget saved as “Late” can't be read, so it isn't tested here."]
+  expect listed(tab) == ["On your desk", "Yours"]
+}
+
+test "a plan on the desk that can't be read is reported until there's a new one" {
+  tab = open_tab("/")
+  expect tab.count(css(".damage")) == 0
+  tab.store(:local, "draft", "oops")
+  tab.reload()
+  expect tab.texts(css(".damage"))
+    == ["The plan that was on your desk can't be read, so the ministers' draft is there instead."]
+  tab.type("Hiring", "1")
+  expect tab.count(css(".damage")) == 0 and tab.stored(:local, "draft.unread") == "oops"
+}
