@@ -6,6 +6,7 @@ import widgets/toasts
 import widgets/tooltips
 import ./rules/nation { budget_years }
 import ./state/draft
+import ./state/saved
 import ./state/selection { Screen }
 import ./views/books { Books }
 import ./views/damage_notices { DraftNotice, ShelfNotice }
@@ -13,6 +14,10 @@ import ./views/fall_form { FallNotice }
 import ./views/planner { Planner }
 import ./views/stress_test { StressTest }
 import ./views/toolbar { Toolbar }
+
+// Deleting can't be undone, so it always waits for a yes.
+claim before saved.remove(_) { dialog.confirm returned true }
+claim before saved.discard(_) { dialog.confirm returned true }
 
 type Command = undo | redo
 

@@ -48,6 +48,22 @@ pub fn Plan.choose(edit self, year: Year, choice: Choice) {
     :fund(project, amount) => @pledge(project, year) == amount
   }
 
+  // No other year, ministry or project is touched.
+  claim every ministry: Ministry, other: Int {
+    (other == year and choice is :hire(chosen, _) and chosen == ministry)
+      or @teams_hired(ministry, other) == (old self).teams_hired(ministry, other)
+  }
+
+  claim every ministry: Ministry, other: Int {
+    (other == year and choice is :maintain(chosen, _) and chosen == ministry)
+      or @upkeep_percent(ministry, other) == (old self).upkeep_percent(ministry, other)
+  }
+
+  claim every project: Project, other: Int {
+    (other == year and choice is :fund(chosen, _) and chosen == project)
+      or @pledge(project, other) == (old self).pledge(project, other)
+  }
+
   match choice {
     :hire(ministry, 0) => _ = @hires.swap_remove((ministry, year))
     :hire(ministry, teams) => @hires[(ministry, year)] = teams
@@ -60,6 +76,12 @@ pub fn Plan.choose(edit self, year: Year, choice: Choice) {
 
 // Takes back every year's pledge to the project.
 pub fn Plan.cancel(edit self, project: Project) {
+  claim every other: Project, year: Int {
+    @pledge(other, year) == if other == project { 0 } else { (old self).pledge(other, year) }
+  }
+
+  claim @hires == old @hires and @upkeep == old @upkeep
+
   @pledges.retain((pledged, _) => pledged.0 != project)
 }
 

@@ -27,6 +27,7 @@ pub fn Shelf.has(self, name: Str) -> Bool { @budgets.any(budget => budget.is_nam
 pub fn Shelf.save(edit self, budget: Budget) {
   claim @budgets.has(budget)
   claim every i, other in old @budgets { other.is_named(budget.name) or @budgets.get(i) == other }
+  claim @unreadable == old @unreadable
 
   match @budgets.find_where(other => other.is_named(budget.name)) {
     some(place) => @budgets[place] = budget
@@ -34,7 +35,12 @@ pub fn Shelf.save(edit self, budget: Budget) {
   }
 }
 
-pub fn Shelf.remove(edit self, name: Str) { @budgets.retain(budget => not budget.is_named(name)) }
+pub fn Shelf.remove(edit self, name: Str) {
+  claim every budget in old @budgets { @budgets.has(budget) == not budget.is_named(name) }
+  claim @unreadable == old @unreadable
+
+  @budgets.retain(budget => not budget.is_named(name))
+}
 
 pub fn Shelf.discard(edit self, entries: [RawJson]) {
   claim @budgets == old @budgets

@@ -40,6 +40,18 @@ test "a match can be paid over two years" {
   expect standing(tab, :hospital) == "Open: Open from 2031."
 }
 
+test "a later payment shrinks when an earlier one is raised, and comes back when it's lowered" {
+  tab = open_with([(0, :fund(:hospital, 0.50)), (1, :fund(:hospital, 1.50))])
+  for (early, later) in [("120", "$0.80m"), ("50", "$1.50m"), ("20", "$1.50m")] {
+    pick(tab, "2028")
+    tab.type("Payment for Hospital wing", early)
+    pick(tab, "2029")
+    expect tab.is_visible("Pay {later} in 2029")
+  }
+
+  expect standing(tab, :hospital) == "Part funded: $0.30m short, so the donor pays nothing."
+}
+
 test "dropping a project takes back every year's payment, and no other project's" {
   tab = open_with([
     (0, :fund(:hospital, 1.00)), (1, :fund(:hospital, 1.00)), (0, :fund(:clinic, 0.90)),
