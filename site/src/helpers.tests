@@ -44,3 +44,12 @@ pub fn save_as(tab: BrowserTab, name: Str) {
   tab.type("Name", name)
   tab.click("Save")
 }
+
+// Shows a fall that starts in 2028 in the plan and the accounts.
+pub fn apply_fall(tab: BrowserTab, percent: Int, lasting: Str) {
+  tab.click("Stress test")
+  tab.type("License income falls by", "{percent}")
+  tab.type("Starting", "in 2028")
+  tab.type("Lasting", lasting)
+  tab.click("Show this fall in the plan and the accounts")
+}

@@ -1,6 +1,6 @@
 import csv
 import test_tabs { css }
-import ../helpers { open_with, table_rows }
+import ../helpers { apply_fall, open_with, table_rows }
 
 with test_tabs
 
@@ -52,11 +52,7 @@ test "the accounts show every line, with the deficit and the overdraft" {
 
 test "the CSV has just what the screen has, even when every year is in deficit" {
   tab = open_with([(0, :fund(:hospital, 2.00)), (1, :hire(:health, 3)), (1, :maintain(:health, 0))])
-  tab.click("Stress test")
-  tab.type("License income falls by", "60")
-  tab.type("Starting", "in 2028")
-  tab.type("Lasting", "for good")
-  tab.click("Show this fall in the plan and the accounts")
+  apply_fall(tab, 60, "for good")
   tab.click("Accounts")
 
   // There are five deficits, five overdrafts at a year's end, and four at its start.
@@ -64,4 +60,18 @@ test "the CSV has just what the screen has, even when every year is in deficit" 
   tab.click("Download CSV")
   written = csv.rows(tab.downloads()[0].text(), ',').map(row => row.join("|"))
   expect written[1..] == table_rows(tab, ".ledger").map(row => row.replace("−", "-"))
+}
+
+test "all five years are shown to balance, even once the overdraft is more than the income" {
+  tab = open_with([])
+  apply_fall(tab, 100, "for good")
+  tab.click("Accounts")
+  expect tab.texts(css(".sums dt")) == ["2028", "2029", "2030", "2031", "2032"]
+  expect tab.texts(css(".sums dd")) == [
+    "22.00 + 3.00 = 36.00 − 11.00 = 25.00",
+    "22.30 − 11.00 = 36.88 − 25.58 = 11.30",
+    "22.60 − 25.58 = 38.04 − 41.02 = −2.98",
+    "22.90 − 41.02 = 39.28 − 57.40 = −18.12",
+    "23.20 − 57.40 = 40.59 − 74.79 = −34.20",
+  ]
 }

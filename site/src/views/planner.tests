@@ -39,6 +39,22 @@ test "a deficit shows, even when the reserve covers it" {
   expect tab.attribute(css(".bar .excess"), "style") == "width: 12.5%;"
 }
 
+test "the smallest deficit shows everywhere, and breaking even isn't one" {
+  tab = open_with([(0, :fund(:wharf, 3.00)), (0, :fund(:hospital, 1.00))])
+  expect tab.texts(css(".outcome")) == ["$0 is left over. The reserve ends the year at $3.00m."]
+  expect tab.is_visible("$0 left") and tab.count(css(".outcome.deficit")) == 0
+
+  tab.type("Payment for Hospital wing", "90")
+  pick(tab, "Fisheries")
+  expect tab.is_visible("A team of 5 costs $0.11m, every year.")
+  tab.type("Hiring", "1")
+  expect tab.texts(css(".outcome.deficit"))
+    == ["The deficit is $0.01m. The reserve ends the year at $2.99m."]
+  expect tab.is_visible("$0.01m deficit")
+  tab.click("Accounts")
+  expect tab.texts(css(".ledger .danger")) == ["−0.01"]
+}
+
 test "an overdraft shows, and an empty reserve isn't one" {
   tab = open_with([(0, :fund(:wharf, 3.00)), (0, :fund(:airport, 2.50)), (0, :fund(:school, 1.50))])
   expect tab.is_visible("The deficit is $3.00m. The reserve ends the year at $0.")

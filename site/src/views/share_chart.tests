@@ -1,5 +1,5 @@
 import test_tabs { css }
-import ../helpers { band_span, open_with }
+import ../helpers { apply_fall, band_span, open_with }
 
 with test_tabs
 
@@ -38,4 +38,19 @@ test "interest takes its part of the year after an overdraft" {
   expect band_span(tab, 2029, "interest") == "17.7 to 18.1"
   expect tab.texts(css(".share-chart [data-year='2029'] text")) == ["17.7%", "2029"]
   expect tab.texts(css(".share-chart [data-tick='10']")) == ["10%"]
+}
+
+test "a share is negative when the bills are more than the revenue" {
+  tab = open_with([])
+  apply_fall(tab, 100, "for good")
+  tab.click("Plan")
+  expect tab.texts(css(".share.negative"))
+    == ["−50.0%", "−51.9%", "−55.0%", "−58.4%", "−62.0%", "−65.9%"]
+  expect tab.is_visible("The free share shrinks from −50.0% to −65.9%")
+}
+
+test "a change that's too small to show isn't called shrinking" {
+  // 2033 has 7.26 free of 41.50, which is 17.49%.
+  tab = open_with([(0, :hire(:utilities, 10)), (0, :hire(:education, 3))])
+  expect tab.is_visible("The free share ends where it began, at 17.5%")
 }

@@ -1,5 +1,7 @@
 import test_tabs { BrowserTab, css }
-import ../helpers { band_span, number_at, open_with, pick, read_axis, save_as, table_rows }
+import ../helpers {
+  apply_fall, band_span, number_at, open_with, pick, read_axis, save_as, table_rows,
+}
 
 with test_tabs
 
@@ -39,12 +41,8 @@ test "a fall lasts as long as its words say" {
   )
 
   tab = open_with([])
-  tab.click("Stress test")
-  tab.type("License income falls by", "10")
-  tab.type("Starting", "in 2028")
-  tab.type("Lasting", words)
+  apply_fall(tab, 10, words)
   expect tab.is_visible("{lost} is lost by the end of 2032.")
-  tab.click("Show this fall in the plan and the accounts")
   tab.click("Accounts")
   expect table_rows(tab, ".ledger")[1] == "Fishing licenses|{income}"
 }
@@ -67,4 +65,27 @@ test "the fall reaches the plan and the accounts only while it's switched on" {
 
   tab.click("Back to usual income")
   expect tab.is_visible("$7.60m is free in 2030")
+}
+
+test "a line runs unbroken from the opening reserve, and is in the shade when it's overdrawn" {
+  tab = open_with([])
+  apply_fall(tab, 50, "for one year")
+  (chart, desk) = (".balances .wide-only", ".wide-only [data-series='0']")
+  starts = List.filled_by(5, year => number_at(tab, "{desk} line:nth-of-type({year + 1})", "y1"))
+  expect starts.map(y => read_axis(tab, chart, y).to_fixed(2))
+    == ["3.00", "-2.00", "2.14", "6.74", "11.64"]
+  expect tab.attribute(css("{desk} circle:nth-of-type(2)"), "data-tip")
+    == "On your desk, 2028: −$2.00m"
+  expect read_axis(tab, chart, number_at(tab, "{chart} .overdraft", "y")) == 0.0
+}
+
+test "a budget has the same color in the chart, the legend and the table" {
+  tab = open_with([])
+  tab.click("Stress test")
+  for color, name in ["On your desk", "The ministers' draft", "Take every gift", "Earn first"] {
+    expect tab.attribute(css(".wide-only .color-{color} circle:nth-of-type(1)"), "data-tip")
+      == "{name}, Start: $3.00m"
+    expect tab.texts(css(".legend li:has(.color-{color})")) == [name]
+    expect tab.texts(css(".verdicts b:has(.color-{color})")) == [name]
+  }
 }

@@ -1,7 +1,8 @@
 import json
 import test_tabs { css }
 import ../helpers { open_with, save_as, table_rows }
-import ../rules/plan { Plan }
+import ../rules/nation { Ministry, Year }
+import ../rules/plan { Choice, Plan }
 import ../rules/shelf { Shelf }
 
 with test_tabs
@@ -18,6 +19,18 @@ test "each budget gets its own verdict" {
     "Take every gift|Overdrawn in 2030|None|−$9.84m|−$0.15m|13.0%|Open",
     "Earn first|Holds|Up to 43%|$12.30m|$21.30m|21.4%|Open",
   ]
+}
+
+test "a budget that holds can still hand on a negative share" {
+  // Hiring costs 4.40 in 2031 and 8.80 after, when 2033 would have had 8.50 free.
+  var choices = List<(Year, Choice)>()
+  for ministry in Ministry.all {
+    choices.extend([(3, :hire(ministry, 10)), (4, :hire(ministry, 10))])
+  }
+
+  tab = open_with(choices)
+  tab.click("Stress test")
+  expect table_rows(tab, ".verdicts")[0] == "On your desk|Holds|Up to 35%|$3.80m|$12.80m|−0.7%|"
 }
 
 test "opening a budget can be undone, and changing the desk leaves the saved one alone" {
