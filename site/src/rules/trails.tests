@@ -1,7 +1,7 @@
 import ./accounts { forecast }
 import ./fishing { no_fall }
 import ./model { busy_plan }
-import ./plan { Choice }
+import ./plan { Choice, plan_of }
 
 test "the trails and the interest explain all that a plan changes" (
   choices: List<(Year, Choice)>,
@@ -13,4 +13,10 @@ test "the trails and the interest explain all that a plan changes" (
     explained = found.sum(trail => trail.costs[year]) + planned[year].commitments.interest
     expect usual[year].surplus() - planned[year].surplus() == explained
   }
+}
+
+test "a choice in the last year leaves its whole cost to the years after" {
+  plan = plan_of([(4, :fund(:airport, 2.50)), (4, :hire(:health, 2)), (4, :maintain(:health, 50))])
+  expect trails(plan).map(trail => trail.legacy(plan))
+    == [:yearly(0.65), :yearly(0.18), :repair_bill(0.60, 6)]
 }

@@ -1,5 +1,5 @@
 import test_tabs { BrowserTab, css }
-import ../helpers { open_with, pick }
+import ../helpers { open_with, pick, table_rows }
 
 with test_tabs
 
@@ -40,6 +40,16 @@ test "a match can be paid over two years" {
   expect standing(tab, :hospital) == "Open: Open from 2031."
 }
 
+test "a payment lands in the year that's shown, and Fund in full tops it up" {
+  tab = open_with([(0, :fund(:hospital, 0.50))])
+  pick(tab, "2030")
+  expect tab.attribute("Payment for Hospital wing", "max") == "150"
+  tab.type("Payment for Hospital wing", "40")
+  expect tab.is_visible("Pay $0.40m in 2030")
+  tab.click("Fund in full: Hospital wing")
+  expect table_rows(tab, ".trails")[0] == "Hospital wing|0.50||1.50||1.40|1.40 a year"
+}
+
 test "a later payment shrinks when an earlier one is raised, and comes back when it's lowered" {
   tab = open_with([(0, :fund(:hospital, 0.50)), (1, :fund(:hospital, 1.50))])
   for (early, later) in [("120", "$0.80m"), ("50", "$1.50m"), ("20", "$1.50m")] {
@@ -60,4 +70,12 @@ test "dropping a project takes back every year's payment, and no other project's
   expect standing(tab, :hospital) == "Proposed: Takes 2 years to build."
   expect not tab.is_visible("Drop Hospital wing")
   expect standing(tab, :clinic) == "Being built: Opens in 2029, and the bills begin."
+}
+
+test "a project can be dropped from a year before it's paid for, and Undo brings it back" {
+  tab = open_with([(4, :fund(:hospital, 2.00))])
+  tab.click("Drop Hospital wing")
+  expect standing(tab, :hospital) == "Proposed: Takes 2 years to build."
+  tab.click("Undo")
+  expect standing(tab, :hospital) == "Proposed: Work starts in 2032. Opens in 2034."
 }

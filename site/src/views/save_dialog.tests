@@ -1,6 +1,7 @@
 import json
 import test_tabs { BrowserTab, open_tab }
 import ../helpers { open_with, save_as }
+import ../rules/plan { plan_of }
 import ../rules/shelf { Shelf }
 
 with test_tabs
@@ -28,6 +29,14 @@ test "a name that's taken warns, and then replaces just that budget" {
   expect tab.is_visible("A saved budget has this name, and will be replaced.")
   tab.click("Replace")
   expect stored_names(tab) == ["The ministers' draft", "take EVERY gift", "Earn first"]
+}
+
+test "what's saved is the plan on the desk, with its latest change" {
+  tab = open_with([(2, :fund(:solar, 1.00))])
+  tab.type("Hiring", "7")
+  save_as(tab, "Mine")
+  expect json.decode<Shelf>(tab.stored(:local, "budgets") else "").budgets[3].plan
+    == plan_of([(2, :fund(:solar, 1.00)), (0, :hire(:health, 7))])
 }
 
 test "two tabs that are saving at once keep both budgets" {

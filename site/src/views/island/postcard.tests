@@ -15,6 +15,8 @@ test "the picture follows the plan from year to year" {
   expect tab.attribute(solar, "data-tip") == "Solar farm: Being built"
   expect tab.attribute(depot, "data-tip") == "In good repair"
   expect tab.count(css(".tuna-boat")) == 6
+  expect tab.attribute(css(".postcard > svg"), "aria-label")
+    == "The island in 2028, with 0 new buildings open and 1 being built"
   expect tab.count(css(".crane")) == 1 and tab.count(css(".alarm")) == 0
 
   pick(tab, "2029")
@@ -37,6 +39,15 @@ test "playing goes from the first year to the last" {
   expect tab.is_visible("Motuvai in 2028")
   wait(6s)
   expect tab.is_visible("Motuvai in 2032") and tab.is_visible("Play five years")
+}
+
+test "Stop leaves the year where it is" {
+  tab = open_with([])
+  tab.click("Play five years")
+  wait(2s)
+  tab.click("Stop")
+  wait(6s)
+  expect tab.is_visible("Motuvai in 2029")
 }
 
 test "touching the desk stops the playing, so that a choice can't land in the wrong year" {
