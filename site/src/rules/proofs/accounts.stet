@@ -61,8 +61,6 @@ proof fn payroll_grows(plan: Plan, year: nation.Year) {
     ministries.added_salaries(plan, ministry, year + 1)
       == ministries.added_salaries(plan, ministry, year)
         + ministry.team_salary * plan.teams_hired(ministry, year)
-  } by {
-    ministries.new_staff_stay_on_the_payroll(plan, ministry, year)
   }
 }
 
