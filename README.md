@@ -24,28 +24,45 @@ It's written in Stet, whose pages are experimental. It has been tried only in Ch
 - **Running costs begin when a building is finished,** which is as its last year of work ends. So they first show in the next year, along with its upkeep and any earnings.
 - **New staff stay.** Their first year is paid from free money, and every later one comes off the top.
 - **Skipped upkeep returns doubled,** two years later, as repairs that have to be paid.
+- **A goal is met at its figure, and not short of it.** The free share is judged as it's shown, so 14.95% counts as 15.0%.
+- **A saved budget that can't be read hides no other.** The stress test lists the sound ones and says that something can't be read. The damaged text stays in the browser until you delete it there, and the examples don't come back. If the plan on the desk can't be read, the page says so and shows the ministers' draft.
 
 The *free share* is the part of the nation's own revenue, without grants, that's left after salaries, running costs, repairs and interest. Its chart goes on to 2033, the year that you hand on. All the figures are made up, and prices are constant.
 
 ## What's proved
 
-These hold for every plan and every fall in income, whenever the calculation returns. That it never panics is only tested.
+These hold for every plan and every fall in income.
 
+- The forecast always returns, with no panic or overflow. So do the lines of the accounts, each choice's costs over the five years, the goals and the search for the largest safe fall.
 - Each year's totals balance, its deficit is just what the balance fell by, and it opens with what the last year closed with. Grants never change the closing balance, and every local payment to a project is charged to the budget (accounts.stet).
-- A donor pays nothing until the match is complete, then pays in just the years of work, and never pays more than it promised that project. No choice about anything else changes a project's grant or its dates (works.stet).
-- A building's running cost is charged in every year after it's finished, and in none before (works.stet, accounts.stet).
-- A ministry's hires are added to its later salaries, and its repair bill is twice what it skipped two years before, so skipping never costs less in the end (ministries.stet). Carrying those two sums into the accounts is only tested.
-- A budget is never overdrawn at any whole percentage up to its largest safe fall, and is at one point more (stress.stet).
-- Saving puts a budget in the list, and leaves those with other names as they were (shelf.stet). Which names count as the same, and writing the list to the browser, are only tested.
+- The lines for the opening balance, the surplus or deficit and the closing balance hold just those amounts, with their signs (ledger.stet). Writing them to the screen and the CSV is only tested.
+- A donor pays nothing until the match is complete, then pays in just the years of work, and never pays more than it promised that project. No project takes more than its local cost, and no choice about anything else changes its grant or its dates (works.stet).
+- A building's running cost, upkeep and earnings count in every year after it's finished, and in none before (works.stet, accounts.stet).
+- The accounts charge every hire in its own year and in all later ones. They charge twice the upkeep that went unpaid two years before, and 8% of the last year's overdraft (accounts.stet). Skipping upkeep always costs more in the end (ministries.stet).
+- A fall takes exactly its percentage of the fishing income in the accounts, in just its one, two or three years, or for good (fishing.stet, accounts.stet). The words for each length are only tested.
+- A budget is never overdrawn in its five years at any whole percentage up to its largest safe fall, and is at one point more. The year that's given for an overdraft is the first (stress.stet).
+- Each of the six goals is met just when the plan reaches its figure (goals.stet). That all six are listed, in words that name the same figures, is only tested.
+
+These are about keeping plans and budgets, and hold whenever the call returns.
+
+- A choice changes no other choice, and Drop takes back all of one project's payments and nothing else (plan.stet).
+- Saving puts a budget in the list and deleting takes it out, and both keep those with other names. When a damaged list is read entry by entry, each is either listed or set aside, and none is lost (shelf.stet). Which names count as the same, splitting the stored text into entries, and writing it to the browser are only tested.
+- The page calls its two functions that delete only after a yes in a dialog (app.stet). This rests on Stet's experimental model of a page.
+
+The proofs take the nation's figures and the projects' terms as given. They don't cover what the views draw, or that a view never panics.
 
 ## What's only tested
 
-- The forecast's free money, grants and balances, which take in revenue, upkeep and interest, agree with a separately written model on generated plans (model.tests).
+- The forecast's free money, grants and balances agree with a separately written model on generated plans (model.tests).
 - The lines of the accounts add up to their totals, and the table of choices explains all that a plan changes.
-- What the page shows, including deficits and the cabinet's goals. Page tests read back the figures, tables and charts against answers worked out by hand. They also try Undo, saving, two tabs at once, damaged storage, a phone's width and random use.
+- Every amount in the CSV reads back with its sign, its years balance, and it matches the screen.
+- What the page shows. Page tests read back the figures, tables and charts against answers worked out by hand, down to a deficit of $0.01m. They also try Undo, saving, two tabs at once, a phone's width and random use.
+- Damaged storage, both for the plan on the desk and for the saved budgets, whose text is cut and garbled at every position.
+
+The limits on a stored plan's hires, upkeep and payments are checked at run time, as it's read. Damage that leaves a valid plan isn't noticed.
 
 ## The code
 
-In site/src, rules/ has the plain functions and their claims, state/ has the vars, and views/ draws them. The nation's figures are in rules/nation.stet and rules/projects.stet.
+In site/src, rules/ has the plain functions and their claims, rules/proofs/ has the accounts' lemmas, state/ has the vars, and views/ draws them. The nation's figures are in rules/nation.stet and rules/projects.stet.
 
 The page uses Stet's look, data tables, tabs, dialogs, toasts, tooltips, shortcuts, icons and undo. The charts and the island are SVG drawn here, since this copy of Stet has no part for charts.
