@@ -1,5 +1,5 @@
 import json
-import test_tabs { BrowserTab, open_tab }
+import test_tabs { BrowserTab, css, open_tab }
 import ../helpers { open_with, save_as }
 import ../rules/plan { plan_of }
 import ../rules/shelf { Shelf }
@@ -54,4 +54,18 @@ test "a save that fails isn't announced as done" {
   tab.set_storage_full(true)
   save_as(tab, "Mine")
   expect not tab.is_visible("Saved “Mine”. It's under Stress test.")
+}
+
+test "a budget that the browser refuses isn't listed as saved, and can be tried again" {
+  tab = open_with([])
+  tab.click("Stress test")
+  tab.set_storage_full(true)
+  save_as(tab, "Mine")
+  expect tab.count(css("[aria-label='Open Mine']")) == 0
+  expect tab.texts(css("dialog .danger"))
+    == ["This budget wasn't saved. The browser's storage is full or turned off."]
+
+  tab.set_storage_full(false)
+  tab.click("Save")
+  expect tab.count(css("[aria-label='Open Mine']")) == 1 and stored_names(tab)[3..] == ["Mine"]
 }
