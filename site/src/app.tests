@@ -1,5 +1,5 @@
-import test_tabs { css, open_tab }
-import ./helpers { save_as }
+import test_tabs { BrowserTab, css, open_tab }
+import ./helpers { save_as, table_rows }
 
 with test_tabs
 
@@ -12,6 +12,48 @@ test "a saved plan that breaks a rule isn't used" {
     tab.store(:local, "draft", damaged)
     tab.reload()
     expect tab.is_visible("Hire 15 nurses")
+  }
+}
+
+type Step = hire | save | delete
+
+// Each step's number makes it differ from the others.
+fn take_step(tab: BrowserTab, step: Step, number: Int) {
+  match step {
+    :hire => {
+      tab.click("Plan")
+      tab.type("Hiring", "{number}")
+      tab.click("Stress test")
+    }
+    :save => save_as(tab, "Try {number}")
+    :delete => {
+      tab.click(css(".verdicts tbody tr:nth-child(2) .icon"))
+      tab.click("Delete")
+    }
+  }
+}
+
+test "whichever writes the browser refuses, the page says so, and passes nothing off as kept" {
+  set_time_limit(120s)
+  tab = open_tab("/")
+  tab.click("Stress test")
+  for number in 0..2 {
+    is_refused = each(true, false)
+    tab.set_storage_full(is_refused)
+    take_step(tab, each(Step.all), number)
+    if is_refused {
+      expect tab.texts(css("[role=alert]")).any(it => not it.is_empty())
+    }
+
+    for way_out in ["Cancel", "Dismiss"] {
+      if tab.is_visible(way_out) { tab.click(way_out) }
+    }
+
+    next_visit = open_tab("/")
+    next_visit.click("Stress test")
+    (shown, kept) = (table_rows(tab, ".verdicts"), table_rows(next_visit, ".verdicts"))
+    expect shown[1..] == kept[1..]
+    expect tab.is_visible(css(".unkept")) == (shown[0] != kept[0])
   }
 }
 
