@@ -26,6 +26,7 @@ It's written in Stet, whose pages are experimental. It has been tried only in Ch
 - **Skipped upkeep returns doubled,** two years later, as repairs that have to be paid.
 - **A goal is met at its figure, and not short of it.** The free share is judged as it's shown, so 14.95% counts as 15.0%.
 - **A saved budget that can't be read hides no other.** The stress test lists the sound ones and says that something can't be read. The damaged text stays in the browser until you delete it there, and the examples don't come back. If the plan on the desk can't be read, the page says so and shows the ministers' draft.
+- **What the browser won't store isn't passed off as saved.** A refused save or deletion is reported and taken back. The plan on the desk can still be changed, under a warning that stays until it's stored.
 
 The *free share* is the part of the nation's own revenue, without grants, that's left after salaries, running costs, repairs and interest. Its chart goes on to 2033, the year that you hand on. All the figures are made up, and prices are constant.
 

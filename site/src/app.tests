@@ -1,5 +1,8 @@
+import json
 import test_tabs { BrowserTab, css, open_tab }
-import ./helpers { save_as, table_rows }
+import ./helpers { save_as, store_budgets, stored_names }
+import ./rules/plan { Plan, plan_of }
+import ./rules/shelf { Budget }
 
 with test_tabs
 
@@ -35,25 +38,30 @@ fn take_step(tab: BrowserTab, step: Step, number: Int) {
 
 test "whichever writes the browser refuses, the page says so, and passes nothing off as kept" {
   set_time_limit(120s)
+
+  // This is overdrawn with no fall at all, which keeps the stress test quick.
+  plan = plan_of([(0, :fund(:wharf, 3.00)), (0, :fund(:airport, 2.50)), (0, :fund(:solar, 2.40))])
   tab = open_tab("/")
+  tab.store(:local, "draft", json.encode(plan))
+  store_budgets(tab, [Budget { name: "A", plan }, Budget { name: "B", plan }])
   tab.click("Stress test")
-  for number in 0..2 {
-    is_refused = each(true, false)
+  var teams = 0
+  for number in 1..=2 {
+    (step, is_refused) = (each(Step.all), each(true, false))
     tab.set_storage_full(is_refused)
-    take_step(tab, each(Step.all), number)
+    take_step(tab, step, number)
+    if step == :hire { teams = number }
     if is_refused {
-      expect tab.texts(css("[role=alert]")).any(it => not it.is_empty())
+      expect tab.has_text(css("[role=alert], [aria-live]"), "storage is full or turned off")
     }
 
     for way_out in ["Cancel", "Dismiss"] {
       if tab.is_visible(way_out) { tab.click(way_out) }
     }
 
-    next_visit = open_tab("/")
-    next_visit.click("Stress test")
-    (shown, kept) = (table_rows(tab, ".verdicts"), table_rows(next_visit, ".verdicts"))
-    expect shown[1..] == kept[1..]
-    expect tab.is_visible(css(".unkept")) == (shown[0] != kept[0])
+    expect tab.texts(css(".verdicts tbody b"))[1..] == stored_names(tab)
+    kept = json.decode<Plan>(tab.stored(:local, "draft") else "")
+    expect tab.is_visible(css(".unkept")) == (kept.teams_hired(:health, 0) != teams)
   }
 }
 

@@ -2,6 +2,7 @@ import json
 import test_tabs { BrowserTab, css, open_tab }
 import ./rules/nation { Year }
 import ./rules/plan { Choice, plan_of }
+import ./rules/shelf { Budget, Shelf }
 
 // Opens the page with just these choices on the desk.
 pub fn open_with(choices: [(Year, Choice)]) -> BrowserTab {
@@ -9,6 +10,14 @@ pub fn open_with(choices: [(Year, Choice)]) -> BrowserTab {
   tab.store(:local, "draft", json.encode(plan_of(choices)))
   tab.reload()
   tab
+}
+
+pub fn store_budgets(tab: BrowserTab, budgets: List<Budget>) {
+  tab.store(:local, "budgets", json.encode(Shelf { budgets }))
+}
+
+pub fn stored_names(tab: BrowserTab) -> List<Text> {
+  json.decode<Shelf>(tab.stored(:local, "budgets") else "").budgets.map(budget => budget.name)
 }
 
 pub fn number_at(tab: BrowserTab, selector: Str, attribute: Str) -> F64 {

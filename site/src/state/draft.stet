@@ -8,7 +8,12 @@ import ../rules/plan { Choice, Plan }
 import ../rules/projects { Project }
 import ./scenario
 
-live store = storage.slot("draft", examples.ministers_draft(), on.outside_change: forget_history())
+live store = storage.slot(
+  "draft",
+  examples.ministers_draft(),
+  shows_notice: false,
+  on.outside_change: forget_history(),
+)
 
 var history = History<Plan>.new()
 
@@ -17,6 +22,7 @@ var before_slide: Plan? = none
 
 pub live plan = @store.value
 pub live is_unreadable = @store.is_unreadable
+pub live has_failed = @store.has_failed
 pub live years = forecast(@plan, scenario.applied_fall)
 
 live has_slid = @before_slide is some(before) and before != @plan

@@ -9,17 +9,35 @@ fn read_shelf(text: Str) -> Shelf? { shelf.from_stored(text) }
 
 fn write_shelf(it: Shelf) -> Text { it.to_stored() }
 
-live store =
-  storage.slot("budgets", examples.first_shelf(), from_text: read_shelf, to_text: write_shelf)
+live store = storage.slot(
+  "budgets",
+  examples.first_shelf(),
+  from_text: read_shelf,
+  to_text: write_shelf,
+  shows_notice: false,
+)
 
 pub live budgets = @store.value.budgets
 pub live unreadable = @store.value.unreadable
-pub live has_failed = @store.has_failed
 
 pub fn has(name: Str) -> Bool { @store.value.has(name) }
 
-pub fn save(budget: Budget) { @store.change(it => it.save(budget)) }
+pub fn save(budget: Budget) -> Bool { change(it => it.save(budget)) }
 
-pub fn remove(name: Str) { @store.change(it => it.remove(name)) }
+pub fn remove(name: Str) -> Bool { change(it => it.remove(name)) }
 
-pub fn discard(entries: [RawJson]) { @store.change(it => it.discard(entries)) }
+pub fn discard(entries: [RawJson]) -> Bool { change(it => it.discard(entries)) }
+
+// Returns false if the browser refuses to store the change. It's then taken back, so that the page
+// lists only what the next visit will find.
+fn change(make_change: pure fn(edit Shelf)) -> Bool {
+  before = @store.change(it => {
+    found = copy it
+    make_change(edit it)
+    found
+  })
+
+  if not @store.has_failed { return true }
+  @store.set(before)
+  false
+}

@@ -1,11 +1,23 @@
-// Tells the officer when something that was saved in the browser can't be read.
+// Tells the officer when something can't be stored in the browser, or can't be read back.
 import json { RawJson }
 import widgets/dialog
+import widgets/toasts
 import ../rules/shelf { name_in }
 import ../state/draft
 import ../state/saved
 
+pub const storage_refusal = "The browser's storage is full or turned off."
+
+pub fn report_failed_deletion() {
+  toasts.show("Nothing was deleted. {storage_refusal}", kind: :error)
+}
+
 pub view DraftNotice() {
+  if draft.has_failed {
+    <p class="alert danger damage unkept" role="alert">
+      "Your latest changes will be lost when you leave this page. {storage_refusal}"
+    </p>
+  }
   if draft.is_unreadable {
     <p class="alert warning damage" role="alert">
       "The plan that was on your desk can't be read, so the ministers' draft is there instead."
@@ -24,7 +36,7 @@ action discard(entries: List<RawJson>) {
   skip if running
 
   if await dialog.confirm("Delete what can't be read?", accept: "Delete", is_destructive: true) {
-    saved.discard(entries)
+    if not saved.discard(entries) { report_failed_deletion() }
   }
 }
 

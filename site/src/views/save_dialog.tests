@@ -1,14 +1,10 @@
 import json
-import test_tabs { BrowserTab, css, open_tab }
-import ../helpers { open_with, save_as }
+import test_tabs { css, open_tab }
+import ../helpers { open_with, save_as, stored_names }
 import ../rules/plan { plan_of }
 import ../rules/shelf { Shelf }
 
 with test_tabs
-
-fn stored_names(tab: BrowserTab) -> List<Text> {
-  json.decode<Shelf>(tab.stored(:local, "budgets") else "").budgets.map(budget => budget.name)
-}
 
 test "a budget needs a name, and Cancel saves nothing" {
   tab = open_with([])

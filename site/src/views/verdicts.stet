@@ -14,6 +14,7 @@ import ../state/draft
 import ../state/saved
 import ../state/selection
 import ./balance_chart { LineSample }
+import ./damage_notices { report_failed_deletion }
 
 // `number` is the budget's place in the list, where the one on the desk comes first.
 data Row {
@@ -102,7 +103,7 @@ action delete(name: Text) {
   skip if running
 
   if await dialog.confirm("Delete “{name}”?", accept: "Delete", is_destructive: true) {
-    saved.remove(name)
+    if not saved.remove(name) { report_failed_deletion() }
   }
 }
 
