@@ -1,8 +1,8 @@
 import json
-import test_tabs { css }
-import ../helpers { open_with, save_as, table_rows }
+import test_tabs { css, open_tab }
+import ../helpers { open_with, save_as, store_budgets, stored_names, table_rows }
 import ../rules/nation { Ministry, Year }
-import ../rules/plan { Choice, Plan }
+import ../rules/plan { Choice, Plan, plan_of }
 import ../rules/shelf { Shelf }
 
 with test_tabs
@@ -61,6 +61,31 @@ test "deleting asks first, and the examples stay deleted" {
   tab.reload()
   tab.click("Stress test")
   expect tab.is_visible("Save a budget, and it will be tested here too.")
+}
+
+test "deleting spares what another tab saves under that name while the question is open" {
+  first = open_with([(0, :hire(:health, 7))])
+  first.click("Stress test")
+  first.click("Delete Earn first")
+  second = open_tab("/")
+  second.click("Save budget")
+  second.type("Name", "Earn first")
+  second.click("Replace")
+  first.click("Delete")
+  expect stored_names(first) == ["The ministers' draft", "Take every gift", "Earn first"]
+  expect first.is_visible("“Earn first” has changed in another tab, so it wasn't deleted here.")
+}
+
+test "if damage has given two budgets one name, deleting one spares the other" {
+  tab = open_with([])
+  store_budgets(tab, [
+    Budget { name: "Try a", plan: Plan() },
+    Budget { name: "Try A", plan: plan_of([(0, :hire(:health, 7))]) },
+  ])
+  tab.click("Stress test")
+  tab.click("Delete Try A")
+  tab.click("Delete")
+  expect stored_names(tab) == ["Try a"]
 }
 
 test "the largest safe fall follows the fall's timing, and one point more is too much" {
