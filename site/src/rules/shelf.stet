@@ -39,6 +39,9 @@ pub fn Shelf.remove(edit self, name: Str) {
   claim every budget in old @budgets { @budgets.has(budget) == not budget.is_named(name) }
   claim @unreadable == old @unreadable
 
+  // One deletion never costs the officer two budgets.
+  claim @budgets.size >= (old @budgets).size - 1
+
   @budgets.retain(budget => not budget.is_named(name))
 }
 
