@@ -47,7 +47,7 @@ These hold for every plan and every fall in income.
 These are about keeping plans and budgets, and hold whenever the call returns.
 
 - A choice changes no other choice, and Drop takes back all of one project's payments and nothing else (plan.stet).
-- Saving puts a budget in the list and deleting takes it out, and both keep those with other names. When a damaged list is read entry by entry, each is either listed or set aside, and none is lost (shelf.stet). Which names count as the same, splitting the stored text into entries, and writing it to the browser are only tested.
+- Saving puts a budget in the list, and keeps those with other names. Deleting takes out one budget, and only if it still has the name and the plan that were chosen. When a damaged list is read entry by entry, each is either listed or set aside, and none is lost (shelf.stet). Which names count as the same, splitting the stored text into entries, and writing it to the browser are only tested.
 - The page calls its two functions that delete only after a yes in a dialog (app.stet). This rests on Stet's experimental model of a page.
 
 The proofs take the nation's figures and the projects' terms as given. They don't cover what the views draw, or that a view never panics.

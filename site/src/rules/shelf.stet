@@ -35,14 +35,17 @@ pub fn Shelf.save(edit self, budget: Budget) {
   }
 }
 
-pub fn Shelf.remove(edit self, name: Str) {
-  claim every budget in old @budgets { @budgets.has(budget) == not budget.is_named(name) }
+// It takes the whole budget that the officer chose, since its name may hold other work by now.
+pub fn Shelf.remove(edit self, chosen: Budget) {
+  claim every other in old @budgets { other == chosen or @budgets.has(other) }
   claim @unreadable == old @unreadable
 
   // One deletion never costs the officer two budgets.
-  claim @budgets.size >= (old @budgets).size - 1
+  spec removed = if (old @budgets).has(chosen) { 1 } else { 0 }
+  claim @budgets.size == (old @budgets).size - removed
+  claim @budgets.count(it => it == chosen) == (old @budgets).count(it => it == chosen) - removed
 
-  @budgets.retain(budget => not budget.is_named(name))
+  if @budgets.find(chosen) is some(place) { _ = @budgets.remove(place) }
 }
 
 pub fn Shelf.discard(edit self, entries: [RawJson]) {

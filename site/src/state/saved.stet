@@ -24,7 +24,7 @@ pub fn has(name: Str) -> Bool { @store.value.has(name) }
 
 pub fn save(budget: Budget) -> Bool { change(it => it.save(budget)) }
 
-pub fn remove(name: Str) -> Bool { change(it => it.remove(name)) }
+pub fn remove(budget: Budget) -> Bool { change(it => it.remove(budget)) }
 
 pub fn discard(entries: [RawJson]) -> Bool { change(it => it.discard(entries)) }
 

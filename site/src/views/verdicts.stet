@@ -99,22 +99,22 @@ fn open(budget: Budget) {
   selection.show_screen(:planner)
 }
 
-action delete(name: Text) {
+action delete(budget: Budget) {
   skip if running
 
-  if await dialog.confirm("Delete “{name}”?", accept: "Delete", is_destructive: true) {
-    if not saved.remove(name) { report_failed_deletion() }
+  name = "“{budget.name}”"
+  if not await dialog.confirm("Delete {name}?", accept: "Delete", is_destructive: true) { return }
+  if not saved.budgets.has(budget) {
+    toasts.show("{name} has changed in another tab, so it wasn't deleted here.", kind: :warning)
+  } else if not saved.remove(budget) {
+    report_failed_deletion()
   }
 }
 
 view Actions(budget: Budget) {
   <div class="actions">
     <button class="small" aria-label="Open {budget.name}" on.click={open(budget)}>"Open"</button>
-    <button
-      class="small ghost icon"
-      aria-label="Delete {budget.name}"
-      on.click={delete(budget.name)}
-    >
+    <button class="small ghost icon" aria-label="Delete {budget.name}" on.click={delete(budget)}>
       <Icon name={icons.trash_2}/>
     </button>
   </div>
