@@ -61,3 +61,17 @@ test "a plan on the desk that can't be read is reported until there's a new one"
   tab.type("Hiring", "1")
   expect tab.count(css(".damage")) == 0 and tab.stored(:local, "draft.unread") == "oops"
 }
+
+test "a garbled word or an impossible year is reported, and doesn't just drop choices" {
+  damaged = each(`{"hirez":[[["health",0],9]]}`, `{"hires":[[["health",7],9]]}`)
+  tab = open_stress_test(`{"budgets":[{"name":"Mine","plan":` + damaged + "}]}")
+  expect listed(tab) == ["On your desk"]
+  save_as(tab, "New")
+  expect (tab.stored(:local, "budgets") else "").contains(damaged)
+
+  tab.store(:local, "draft", damaged)
+  expect tab.texts(css(".damage[role=alert], .damage p")) == [
+    "The plan that was on your desk can't be read, so the ministers' draft is there instead.",
+    "A budget saved as “Mine” can't be read, so it isn't tested here.",
+  ]
+}
