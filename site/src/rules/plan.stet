@@ -38,6 +38,17 @@ pub fn Plan.pledge(self, project: Project, year: Int) -> Pledge {
   @pledges.get((project, year)) else 0
 }
 
+// However a plan was made or read, it has no choice in a year that the officer can't see or change.
+pub proof fn choices_are_within_the_five_years(plan: Plan, year: Int) {
+  require year < 0 or year > 4
+
+  claim every ministry: Ministry {
+    plan.teams_hired(ministry, year) == 0 and plan.upkeep_percent(ministry, year) == 100
+  }
+
+  claim every project: Project { plan.pledge(project, year) == 0 }
+}
+
 pub type Choice = hire(Ministry, Teams) | maintain(Ministry, Percent) | fund(Project, Pledge)
 
 // Takes the place of that year's earlier choice about the same thing.

@@ -41,3 +41,14 @@ test "wherever the text is cut or garbled, the budgets that it spares are read" 
     }
   }
 }
+
+test "whichever character is changed, what's read is all that the text says" {
+  text = Shelf { budgets: [sample("A"), sample("B")] }.to_stored()
+  typo = each("x", "7", "-", ",", "]", "}", "\"")
+  for at in 0..text.size {
+    damaged = text[..at] + typo + text[at + 1..]
+    shelf = from_stored(damaged)
+    expect shelf.budgets.all(budget => damaged.contains(json.encode(budget)))
+    if shelf.unreadable.is_empty() { expect shelf.to_stored() == damaged }
+  }
+}
