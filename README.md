@@ -60,7 +60,7 @@ The proofs take the nation's figures and the projects' terms as given. They don'
 - What the page shows. Page tests read back the figures, tables and charts against answers worked out by hand, down to a deficit of $0.01m. They also try Undo, saving, two tabs at once, a phone's width and random use.
 - Damaged storage, both for the plan on the desk and for the saved budgets, whose text is cut and garbled at every position.
 
-The limits on a stored plan's hires, upkeep and payments are checked at run time, as it's read. Damage that leaves a valid plan isn't noticed.
+A stored plan's words and years, and the limits on its hires, upkeep and payments, are checked at run time, as it's read. There's no checksum, so damage that leaves another valid plan, such as 7 teams for 4, isn't noticed.
 
 ## The code
 

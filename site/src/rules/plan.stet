@@ -1,7 +1,7 @@
 // A plan holds the officer's choices for five years. All else is worked out from it.
 import json { Json }
 import ./money { Money, Percent }
-import ./nation { Ministry, Year }
+import ./nation { Ministry, Year, budget_years }
 import ./projects { Project }
 
 pub const max_teams = 10
@@ -21,6 +21,10 @@ pub type Plan {
   upkeep: Map<(Ministry, Int), Percent> = Map(),
   pledges: Map<(Project, Int), Pledge> = Map(),
 }
+  // However it was made or read, it has no choice in a year that the officer can't see or change.
+  claim every place, _ in @hires { 0 <= place.1 < budget_years }
+  claim every place, _ in @upkeep { 0 <= place.1 < budget_years }
+  claim every place, _ in @pledges { 0 <= place.1 < budget_years }
 
 pub Plan is Json
 
@@ -36,17 +40,6 @@ pub fn Plan.upkeep_percent(self, ministry: Ministry, year: Int) -> Percent {
 
 pub fn Plan.pledge(self, project: Project, year: Int) -> Pledge {
   @pledges.get((project, year)) else 0
-}
-
-// However a plan was made or read, it has no choice in a year that the officer can't see or change.
-pub proof fn choices_are_within_the_five_years(plan: Plan, year: Int) {
-  require year < 0 or year > 4
-
-  claim every ministry: Ministry {
-    plan.teams_hired(ministry, year) == 0 and plan.upkeep_percent(ministry, year) == 100
-  }
-
-  claim every project: Project { plan.pledge(project, year) == 0 }
 }
 
 pub type Choice = hire(Ministry, Teams) | maintain(Ministry, Percent) | fund(Project, Pledge)

@@ -58,15 +58,20 @@ pub fn Shelf.to_stored(self) -> Text {
   json.encode(Stored { budgets: @budgets.map(budget => json.encode_raw(budget)) + @unreadable })
 }
 
+// A garbled field's name would otherwise be skipped, and its choices lost without a word.
+pub fn read_exactly<T: Json + Owned>(text: Str) -> T? {
+  json.decode_strict<T>(text) catch _ { none }
+}
+
 pub fn from_stored(text: Str) -> Shelf {
-  if json.try_decode<Shelf>(text) is some(sound) { return sound }
-  match json.try_decode<Stored>(text) {
+  if read_exactly<Shelf>(text) is some(sound) { return sound }
+  match read_exactly<Stored>(text) {
     some(stored) => read_entries(stored.budgets)
     none => Shelf { budgets: salvage(text), unreadable: [json.encode_raw(text)] }
   }
 }
 
-fn read_entry(entry: RawJson) -> Budget? { json.try_decode<Budget>(entry.text()) }
+fn read_entry(entry: RawJson) -> Budget? { read_exactly<Budget>(entry.text()) }
 
 fn read_entries(entries: [RawJson]) -> Shelf {
   // No entry is lost, whatever is wrong with the others, and none is made up.
@@ -99,9 +104,7 @@ fn salvage(text: Str) -> List<Budget> {
 
 fn leading_budget(text: Str) -> Budget? {
   for end in 0..text.size {
-    if text[end] == '}' and json.try_decode<Budget>(text[..end + 1]) is some(budget) {
-      return budget
-    }
+    if text[end] == '}' and read_exactly<Budget>(text[..end + 1]) is some(budget) { return budget }
   }
 
   none

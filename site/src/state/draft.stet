@@ -6,11 +6,13 @@ import ../rules/examples
 import ../rules/nation { Year }
 import ../rules/plan { Choice, Plan }
 import ../rules/projects { Project }
+import ../rules/shelf { read_exactly }
 import ./scenario
 
 live store = storage.slot(
   "draft",
   examples.ministers_draft(),
+  from_text: read_exactly<Plan>,
   shows_notice: false,
   on.outside_change: forget_history(),
 )
