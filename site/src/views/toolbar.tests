@@ -56,3 +56,11 @@ test "Undo can't erase another tab's work" {
   second.type("Hiring", "5")
   expect first.is_visible("Hire 25 nurses") and first.is_disabled("Undo")
 }
+
+test "one click and a reload can't lose a plan that was never saved" {
+  tab = open_with([(0, :hire(:health, 9))])
+  tab.click("Stress test")
+  tab.click(each("Start afresh", "Open Earn first"))
+  tab.reload()
+  expect tab.value("Hiring") == "9"
+}
