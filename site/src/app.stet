@@ -19,6 +19,11 @@ import ./views/toolbar { Toolbar }
 claim before saved.remove(_) { dialog.confirm returned true }
 claim before saved.discard(_) { dialog.confirm returned true }
 
+// Undo doesn't outlast the tab, so work that's only on the desk is never replaced without a yes.
+claim before draft.open(_) {
+  draft.is_only_copy returned false or dialog.confirm returned true
+}
+
 type Command = undo | redo
 
 const commands = [

@@ -7,6 +7,7 @@ import ../rules/nation { Year }
 import ../rules/plan { Choice, Plan }
 import ../rules/projects { Project }
 import ../rules/shelf { read_exactly }
+import ./saved
 import ./scenario
 
 live store = storage.slot(
@@ -44,6 +45,11 @@ pub fn end_slide() {
 pub fn choose(year: Year, choice: Choice) { change(it => it.choose(year, choice)) }
 
 pub fn cancel(project: Project) { change(it => it.cancel(project)) }
+
+// Whether the desk holds choices that no saved budget could bring back.
+pub fn is_only_copy() -> Bool {
+  @plan != Plan() and not saved.budgets.any(budget => budget.plan == @plan)
+}
 
 pub fn open(other: Plan) { change(it => it = other) }
 
