@@ -6,7 +6,7 @@ You're the budget officer of Motuvai, an invented Pacific nation. Once salaries 
 - **Accounts** has every line of every year, and offers them as CSV.
 - **Stress test** tries the saved budgets, and the one on your desk, against a fall in fishing license income. It finds the largest fall that each survives.
 
-The page opens on a draft that gets tighter every year. **Start afresh** clears it, and Undo (Ctrl+Z or ⌘Z) takes back changes to the plan until you reload or change it in another tab. Budgets are kept in your browser, and there's no server.
+The page opens on a draft that gets tighter every year. **Start afresh** clears it, and Undo (Ctrl+Z or ⌘Z) takes back changes to the plan until you reload or change it in another tab. So Start afresh and Open ask first, if the plan on your desk isn't saved. Budgets are kept in your browser, and there's no server.
 
 It's written in Stet, whose pages are experimental. It has been tried only in Chromium.
 
@@ -48,7 +48,7 @@ These are about keeping plans and budgets, and hold whenever the call returns.
 
 - A choice changes no other choice, and Drop takes back all of one project's payments and nothing else (plan.stet).
 - Saving puts a budget in the list, and keeps those with other names. Deleting takes out one budget, and only if it still has the name and the plan that were chosen. When a damaged list is read entry by entry, each is either listed or set aside, and none is lost (shelf.stet). Which names count as the same, splitting the stored text into entries, and writing it to the browser are only tested.
-- The page calls its two functions that delete only after a yes in a dialog (app.stet). This rests on Stet's experimental model of a page.
+- The page calls its two functions that delete only after a yes in a dialog. It puts another plan on the desk only after a yes, or after finding that the desk has no unsaved work, and that finding is only tested (app.stet). Saving over a name has just a warning. These rest on Stet's experimental model of a page.
 
 The proofs take the nation's figures and the projects' terms as given. They don't cover what the views draw, or that a view never panics.
 

@@ -2,6 +2,13 @@ import icons { Icon }
 import ../rules/plan { Plan }
 import ../state/draft
 import ./save_dialog { SaveDialog }
+import ./unsaved_work { may_replace_desk }
+
+action start_afresh() {
+  skip if running
+
+  if await may_replace_desk() { draft.open(Plan()) }
+}
 
 pub view Toolbar() {
   var is_saving = false
@@ -25,7 +32,7 @@ pub view Toolbar() {
     >
       <Icon name={icons.redo_2}/>
     </button>
-    <button disabled={draft.plan == Plan()} on.click={draft.open(Plan())}>"Start afresh"</button>
+    <button disabled={draft.plan == Plan()} on.click={start_afresh()}>"Start afresh"</button>
     <button on.click={@is_saving = true}><Icon name={icons.save}/>"Save budget"</button>
   </div>
   if @is_saving { <SaveDialog on.close={@is_saving = false}/> }

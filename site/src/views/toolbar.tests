@@ -9,6 +9,7 @@ test "each change can be undone and redone, by button or by key" {
   tab.type("Hiring", "2")
   tab.click("Fund in full: Hospital wing")
   tab.click("Start afresh")
+  tab.click("Discard")
   expect tab.is_visible("Hire no nurses")
   tab.click("Undo")
   expect tab.is_visible("Hire 10 nurses") and tab.is_visible("Pay $2.00m in 2028")

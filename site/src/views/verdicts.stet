@@ -15,6 +15,7 @@ import ../state/saved
 import ../state/selection
 import ./balance_chart { LineSample }
 import ./damage_notices { report_failed_deletion }
+import ./unsaved_work { may_replace_desk }
 
 // `number` is the budget's place in the list, where the one on the desk comes first.
 data Row {
@@ -90,7 +91,10 @@ view Cell(row: Row, field: Str, budget: Budget) {
   }
 }
 
-fn open(budget: Budget) {
+action open(budget: Budget) {
+  skip if running
+
+  if not await may_replace_desk() { return }
   if budget.plan != draft.plan {
     toasts.show("“{budget.name}” is on your desk. Undo brings back what was there.")
   }

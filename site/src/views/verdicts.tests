@@ -38,6 +38,7 @@ test "opening a budget can be undone, and changing the desk leaves the saved one
   tab.click("Stress test")
   before = table_rows(tab, ".verdicts")
   tab.click("Open The ministers' draft")
+  tab.click("Discard")
   expect tab.is_visible("Hire 15 nurses")
   tab.type("Hiring", "0")
   tab.click("Stress test")
