@@ -89,3 +89,15 @@ test "a budget has the same color in the chart, the legend and the table" {
     expect tab.texts(css(".verdicts b:has(.color-{color})")) == [name]
   }
 }
+
+test "a budget isn't called never overdrawn when most of the fall is still to come" {
+  // This closes 2032 at 8.00, and the same forecast closes 2033 at −4.50.
+  tab = open_with([])
+  tab.click("Stress test")
+  tab.type("License income falls by", "100")
+  tab.type("Starting", "in 2032")
+  tab.type("Lasting", "for three years")
+  expect tab.texts(css(".balances h2")) == ["Budgets with no overdraft up to 2032: 2 of 4"]
+  expect tab.texts(css(".verdicts .horizon"))
+    == ["This fall goes on after 2032, and those years aren't tested."]
+}
