@@ -1,6 +1,6 @@
 import test_tabs { BrowserTab, css }
 import ../helpers {
-  apply_fall, band_span, number_at, open_with, pick, read_axis, save_as, table_rows,
+  apply_fall, band_span, number_at, open_with, pick, read_axis, save_as, store_budgets, table_rows,
 }
 
 with test_tabs
@@ -100,4 +100,24 @@ test "a budget isn't called never overdrawn when most of the fall is still to co
   expect tab.texts(css(".balances h2")) == ["Budgets with no overdraft up to 2032: 2 of 4"]
   expect tab.texts(css(".verdicts .horizon"))
     == ["This fall goes on after 2032, and those years aren't tested."]
+}
+
+test "whenever less is lost than the fall's words promise, the verdicts say so" {
+  set_time_limit(120s)
+  tab = open_with([])
+  store_budgets(tab, [])
+  tab.click("Stress test")
+  tab.type("License income falls by", "10")
+  (words, whole_loss) = each(
+    ("for one year", "$1.80m"),
+    ("for two years", "$3.60m"),
+    ("for three years", "$5.40m"),
+    ("for good", "no end of it"),
+  )
+
+  tab.type("Lasting", words)
+  for year in 2028..=2032 {
+    tab.type("Starting", "in {year}")
+    expect tab.is_visible(css(".horizon")) == (tab.texts(css(".loss b")) != [whole_loss])
+  }
 }
