@@ -1,6 +1,6 @@
 // Income from fishing licenses, which falls when the tuna move to other waters.
 import ./money { Money, Percent, percent_of }
-import ./nation { Year, calendar_year, usual_fishing_income }
+import ./nation { Year, budget_years, calendar_year, usual_fishing_income }
 
 pub table Length | label: Str        | years: Int? {
   one_year       | "for one year"    | 1
@@ -39,6 +39,13 @@ pub fn Fall.loss_in(self, year: Int) -> Money {
   claim result * 100 == if is_during(self, year) { usual_fishing_income * @percent } else { 0 }
 
   if @hits(year) { percent_of(usual_fishing_income, @percent) } else { 0 }
+}
+
+pub fn Fall.outlasts_plan(self) -> Bool {
+  claim result == is_during(self, budget_years)
+
+  years = @length.years else return true
+  @from + years > budget_years
 }
 
 test "a fall begins in its first year, and lasts as long as it says" {

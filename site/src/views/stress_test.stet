@@ -1,7 +1,7 @@
 // The screen that tests the saved budgets, and the one on the desk, against the same fall.
 import ../rules/accounts { forecast }
 import ../rules/fishing { Fall }
-import ../rules/nation { budget_years, opening_reserve }
+import ../rules/nation { budget_years, calendar_year, last_year, opening_reserve }
 import ../rules/shelf { Budget }
 import ../rules/stress { survives }
 import ../state/draft
@@ -27,7 +27,9 @@ pub view StressTest() {
   <div class="stress-test">
     <FallForm fall={scenario.fall}/>
     <section class="panel balances">
-      <h2>"Budgets that are never overdrawn: {@survivors} of {@budgets.size}"</h2>
+      <h2>
+        "Budgets with no overdraft up to {calendar_year(last_year)}: {@survivors} of {@budgets.size}"
+      </h2>
       <p class="muted">"This is the balance at each year's end, if no choice is changed."</p>
       <div class="wide-only"><BalanceChart all_series={@all_series} width={820.0}/></div>
       <div class="narrow-only"><BalanceChart all_series={@all_series} width={380.0}/></div>

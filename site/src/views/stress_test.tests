@@ -19,7 +19,7 @@ test "each line follows its own budget's balance under the chosen fall" {
   tab.type("Hiring", "10")
   tab.click("Stress test")
   expect tab.is_visible("$9.00m is lost by the end of 2032.")
-  expect tab.is_visible("Budgets that are never overdrawn: 3 of 5")
+  expect tab.is_visible("Budgets with no overdraft up to 2032: 3 of 5")
   expect line_heights(tab, 4) == ["7.00", "11.30", "11.40", "11.80", "17.00"]
   expect tab.texts(css(".wide-only .year")) == ["Start", "2028", "2029", "2030", "2031", "2032"]
   expect tab.texts(css(".wide-only [data-tick='-10']")) == ["−$10m"]

@@ -61,6 +61,11 @@ pub view Verdicts(budgets: [Budget], fall: Fall) {
 
   <section class="panel verdicts" tabindex="-1">
     <h2>"How each budget fares"</h2>
+    if fall.outlasts_plan() {
+      <p class="warning horizon">
+        "This fall goes on after {calendar_year(last_year)}, and those years aren't tested."
+      </p>
+    }
     <data_table.Table table={@table} label="Budgets">
       view cell(row, field) {
         <Cell row={row} field={field} budget={budgets[row.number]}/>
