@@ -75,3 +75,12 @@ test "all five years are shown to balance, even once the overdraft is more than 
     "23.20 − 57.40 = 40.59 − 74.79 = −34.20",
   ]
 }
+
+test "a CSV of accounts under a fall says so" {
+  tab = open_with([])
+  apply_fall(tab, 10, "for good")
+  tab.click("Accounts")
+  tab.click("Download CSV")
+  expect csv.rows(tab.downloads()[0].text(), ',')[0][0]
+    == "$ millions, with fishing income down 10% from 2028, for good"
+}
