@@ -1,6 +1,6 @@
 import csv
 import test_tabs { css }
-import ../helpers { apply_fall, open_with, table_rows }
+import ../helpers { apply_fall, open_with, store_budgets, table_rows }
 
 with test_tabs
 
@@ -83,4 +83,19 @@ test "a CSV of accounts under a fall says so" {
   tab.click("Download CSV")
   expect csv.rows(tab.downloads()[0].text(), ',')[0][0]
     == "$ millions, with fishing income down 10% from 2028, for good"
+}
+
+test "a CSV names a fall just when its figures have one, and in the screen's words" {
+  tab = open_with([])
+  store_budgets(tab, [])
+  apply_fall(tab, each(0, 1, 100), each("for one year", "for good"))
+  tab.click("Accounts")
+  if each(false, true) { tab.click("Back to usual income") }
+  tab.click("Download CSV")
+  rows = csv.rows(tab.downloads()[0].text(), ',')
+  if rows[2].join("|") == "Fishing licenses|18.00|18.00|18.00|18.00|18.00" {
+    expect rows[0][0] == "$ millions"
+  } else {
+    expect tab.is_visible(rows[0][0].replace("$ millions, with", "These figures have") + ".")
+  }
 }
