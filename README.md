@@ -3,7 +3,7 @@
 You're the budget officer of Motuvai, an invented Pacific nation. Once salaries and running costs are paid, only 17.5% of its revenue is free. Divide that among five ministries for 2028 to 2032, and see what each choice claims from the years after.
 
 - **Plan.** Pick a year and a ministry, and move the sliders for hiring, upkeep and construction. The island, the chart of the free share and the table of each choice's later costs all follow. The cabinet has six goals, and one budget can meet them all.
-- **Accounts** has every line of every year, and offers them as CSV.
+- **Accounts** has every line of every year, and offers them as CSV, whose first cell names any fall that they include.
 - **Stress test** tries the saved budgets, and the one on your desk, against a fall in fishing license income. It finds the largest fall that each survives up to the end of 2032, and says when a fall goes on past that.
 
 The page opens on a draft that gets tighter every year. **Start afresh** clears it, and Undo (Ctrl+Z or ⌘Z) takes back changes to the plan until you reload or change it in another tab. So Start afresh and Open ask first, if the plan on your desk isn't saved. Budgets are kept in your browser, and there's no server.

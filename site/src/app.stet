@@ -14,6 +14,7 @@ import ./views/fall_form { FallNotice }
 import ./views/planner { Planner }
 import ./views/stress_test { StressTest }
 import ./views/toolbar { Toolbar }
+import ./state/scenario
 
 // Deleting can't be undone, so it always waits for a yes.
 claim before saved.remove(_) { dialog.confirm returned true }
@@ -49,7 +50,7 @@ view Page() {
         if selection.screen == :stress_test { <ShelfNotice/> } else { <FallNotice/> }
         match selection.screen {
           :planner => <Planner/>
-          :books => <Books years={draft.years[..budget_years]}/>
+          :books => <Books years={draft.years[..budget_years]} fall={scenario.applied_fall}/>
           :stress_test => <StressTest/>
         }
       </tabs.Panel>

@@ -2,6 +2,7 @@
 import csv
 import fields
 import ./accounts { Accounts }
+import ./fishing { Fall }
 import ./money { Money }
 import ./nation { calendar_year }
 import ./projects { Project }
@@ -75,9 +76,11 @@ fn grants(heading: Str, years: [Accounts]) -> List<Line> {
   all.filter(it => it.amounts.any(amount => amount > 0))
 }
 
-pub fn to_csv(years: [Accounts]) -> Text {
+// The file is read away from the page, so it names any fall that the years were forecast with.
+pub fn to_csv(years: [Accounts], fall: Fall) -> Text {
+  heading = if fall.percent == 0 { "$ millions" } else { "$ millions, with {fall.description()}" }
   var out = csv.Writer.for_people(',')
-  out.write_row(["$ millions"] + years.map(it => "{calendar_year(it.year)}"))
+  out.write_row([heading] + years.map(it => "{calendar_year(it.year)}"))
   for it in lines(years) {
     out.write_row([it.label] + it.amounts.map(amount => "{amount}"))
   }

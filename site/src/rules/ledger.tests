@@ -23,7 +23,7 @@ test "every amount in the CSV reads back, with its sign" (
   fall: Fall,
 ) {
   years = forecast(busy_plan(choices, funded), fall)
-  rows = csv.rows(to_csv(years), ',')
+  rows = csv.rows(to_csv(years, fall), ',')
   expect rows[1..].map(row => row[0]) == lines(years).map(it => it.label)
   for i, it in lines(years) {
     expect rows[i + 1][1..].map(cell => Money.read(cell)) == it.amounts.map(amount => some(amount))
@@ -35,7 +35,7 @@ test "an auditor who has only the CSV finds that every year balances" (
   funded: List<(Year, Project)>,
   fall: Fall,
 ) {
-  rows = csv.rows(to_csv(forecast(busy_plan(choices, funded), fall)), ',')
+  rows = csv.rows(to_csv(forecast(busy_plan(choices, funded), fall), fall), ',')
   for year in nation.all_years {
     surplus = amount_in(rows, "Surplus or deficit", year)
     expect surplus

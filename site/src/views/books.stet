@@ -3,12 +3,13 @@ import browser
 import icons { Icon }
 import extra/data_table
 import ../rules/accounts { Accounts }
+import ../rules/fishing { Fall }
 import ../rules/ledger { Line }
 import ../rules/money { Money, figure }
 import ../rules/nation { calendar_year }
 import ./year_table { one_page, year_columns, year_of }
 
-pub view Books(years: [Accounts]) {
+pub view Books(years: [Accounts], fall: Fall) {
   live columns = [data_table.column("label", "$ millions", sortable: false)] + year_columns()
   live table = data_table.table(ledger.lines(years), line => line.label, @columns, one_page)
 
@@ -18,7 +19,7 @@ pub view Books(years: [Accounts]) {
         <h2>"The accounts"</h2>
         <button
           class="small end"
-          on.click={Files.download(File([ledger.to_csv(years)], "accounts.csv"))}
+          on.click={Files.download(File([ledger.to_csv(years, fall)], "accounts.csv"))}
         >
           <Icon name={icons.download}/>"Download CSV"
         </button>
