@@ -129,3 +129,11 @@ test "a budget that's past the table's first page can be reached" {
   tab.click("Next page")
   expect tab.is_visible("Open Try 29")
 }
+
+test "a budget that survives no fall sorts as the weakest" {
+  tab = open_with([])
+  tab.click("Stress test")
+  tab.click("Survives a fall of")
+  expect tab.texts(css(".verdicts tbody b"))
+    == ["Take every gift", "The ministers' draft", "Earn first", "On your desk"]
+}
