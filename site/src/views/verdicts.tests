@@ -137,3 +137,31 @@ test "a budget that survives no fall sorts as the weakest" {
   expect tab.texts(css(".verdicts tbody b"))
     == ["Take every gift", "The ministers' draft", "Earn first", "On your desk"]
 }
+
+fn hiring_spree(name: Str, ministries: Int, years: [Year]) -> Budget {
+  var plan = Plan()
+  for ministry in Ministry.all[..ministries] {
+    for year in years { plan.choose(year, :hire(ministry, 10)) }
+  }
+
+  Budget { name, plan }
+}
+
+test "every column sorts from worst to best, and back" {
+  // By every measure, A is worse than B, B than C, and C than the empty desk.
+  tab = open_with([])
+  store_budgets(tab, [
+    hiring_spree("B", 5, [0]),
+    hiring_spree("A", 5, [0, 1]),
+    hiring_spree("C", 4, [0]),
+  ])
+  tab.click("Stress test")
+  headings = tab.texts(css(".verdicts thead button"))
+  expect headings.size == 6
+  for heading in headings {
+    tab.click(heading)
+    expect tab.texts(css(".verdicts tbody b")) == ["A", "B", "C", "On your desk"]
+    tab.click(heading)
+    expect tab.texts(css(".verdicts tbody b")) == ["On your desk", "C", "B", "A"]
+  }
+}
