@@ -17,12 +17,13 @@ import ./balance_chart { LineSample }
 import ./damage_notices { report_failed_deletion }
 import ./unsaved_work { may_replace_desk }
 
-// `number` is the budget's place in the list, where the one on the desk comes first.
+// `number` is the budget's place in the list, where the one on the desk comes first. No field is
+// optional, since the table would sort a none last, whether it's the best result or the worst.
 data Row {
   number: Int,
   name: Text,
-  overdrawn_in: Int?,
-  safe_fall: Percent?,
+  years_held: Int,
+  smallest_unsafe_fall: Int,
   closing: Money,
   usual_closing: Money,
   usual_share: F64,
@@ -35,8 +36,8 @@ fn row_for(number: Int, budget: Budget, fall: Fall, safe_fall: Percent?) -> Row 
   Row {
     number,
     name: budget.name,
-    overdrawn_in: first_overdrawn(budget.plan, fall),
-    safe_fall,
+    years_held: first_overdrawn(budget.plan, fall) else budget_years,
+    smallest_unsafe_fall: safe_fall.map(percent => percent + 1) else 0,
     closing: forecast(budget.plan, fall)[last_year].closing,
     usual_closing: usual[last_year].closing,
     usual_share: usual[budget_years].free_share(),
@@ -50,8 +51,8 @@ pub view Verdicts(budgets: [Budget], fall: Fall) {
   live rows = List.filled_by(budgets.size, i => row_for(i, budgets[i], fall, @safe_falls[i]))
   live columns = [
     column("name", "Budget", cell_class: "wrap"),
-    column("overdrawn_in", "With this fall"),
-    column("safe_fall", "Survives a fall of"),
+    column("years_held", "With this fall"),
+    column("smallest_unsafe_fall", "Survives a fall of"),
     column("closing", "Ends with"),
     column("usual_closing", "Ends with, if no fall"),
     column("usual_share", "{calendar_year(budget_years)} free share, if no fall"),
@@ -81,12 +82,15 @@ pub view Verdicts(budgets: [Budget], fall: Fall) {
 view Cell(row: Row, field: Str, budget: Budget) {
   match field {
     "name" => <b><LineSample number={row.number}/>{row.name}</b>
-    "overdrawn_in" => if row.overdrawn_in is some(year) {
-      <span class="badge danger">"Overdrawn in {calendar_year(year)}"</span>
+    "years_held" => if row.years_held < budget_years {
+      <span class="badge danger">"Overdrawn in {calendar_year(row.years_held)}"</span>
     } else {
       <span class="badge success">"Holds"</span>
     }
-    "safe_fall" => if row.safe_fall is some(percent) { "Up to {percent}%" } else { "None" }
+    "smallest_unsafe_fall" => match row.smallest_unsafe_fall {
+      0 => "None"
+      percent => "Up to {percent - 1}%"
+    }
     "closing" => <span class.danger={row.closing < 0}>{dollars(row.closing)}</span>
     "usual_closing" => <span class.danger={row.usual_closing < 0}>
       {dollars(row.usual_closing)}
