@@ -1,4 +1,4 @@
-import test_tabs { css }
+import test_tabs { css, open_tab, role, wait }
 import ../helpers { apply_fall, band_span, open_with }
 
 with test_tabs
@@ -53,4 +53,14 @@ test "a change that's too small to show isn't called shrinking" {
   // 2033 has 7.26 free of 41.50, which is 17.49%.
   tab = open_with([(0, :hire(:utilities, 10)), (0, :hire(:education, 3))])
   expect tab.is_visible("The free share ends where it began, at 17.5%")
+}
+
+test "the keyboard can find out what the successor is handed" {
+  set_time_limit(120s)
+  tab = open_tab("/")
+  tab.focus("Play five years")
+  for _ in 2028..=2033 { tab.press("tab") }
+  wait(1s)
+  expect tab.texts(role(:tooltip))
+    == ["2033. Free: $2.27m. New salaries: $1.19m. New running costs: $2.90m. Repairs: $2.14m."]
 }
