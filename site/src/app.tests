@@ -65,6 +65,16 @@ test "whichever writes the browser refuses, the page says so, and passes nothing
   }
 }
 
+// The island's tips only repeat the desk, the table of choices and the accounts.
+test "on every screen, the focus can reach whatever has a tooltip, or its group" {
+  tab = open_tab("/")
+  tab.click(each(Screen.all).label)
+  expect tab.count(css("[data-tip]")) > 0
+  expect tab.count(
+    css("[data-tip]:not(button, [tabindex='0'], [data-tip][tabindex='0'] > *, .postcard *)")
+  ) == 0
+}
+
 test "every screen fits a phone, even with the longest name" {
   set_time_limit(120s)
   tab = open_tab("/")
