@@ -27,6 +27,14 @@ fn point_label(point: Int) -> Text {
   if point == 0 { "Start" } else { "{calendar_year(point - 1)}" }
 }
 
+fn Series.point_text(self, point: Int) -> Text {
+  "{point_label(point)}: {dollars(@balances[point])}"
+}
+
+fn Series.summary(self) -> Text {
+  "{@name}. {List.filled_by(@balances.size, point => @point_text(point)).join(". ")}."
+}
+
 pub view BalanceChart(all_series: [Series], width: F64) {
   live scale = Scale(all_series.flat_map(it => it.balances.map(millions)), top, bottom)
   zero = @scale.y(0.0)
@@ -58,18 +66,20 @@ pub view BalanceChart(all_series: [Series], width: F64) {
 view Line(series: Series, scale: Scale, width: F64) {
   heights = series.balances.map(balance => scale.y(millions(balance)))
 
-  <g class="series color-{color(series.number)}" data-series={series.number}>
+  <g
+    class="series color-{color(series.number)}"
+    data-series={series.number}
+    tabindex="0"
+    role="group"
+    aria-label={series.summary()}
+    data-tip={series.summary()}
+  >
     for point, y in heights key point {
       x = x_of(point, width)
       if point > 0 {
         <line x1={x_of(point - 1, width)} y1={heights[point - 1]} x2={x} y2={y}/>
       }
-      <circle
-        cx={x}
-        cy={y}
-        r="4"
-        data-tip="{series.name}, {point_label(point)}: {dollars(series.balances[point])}"
-      />
+      <circle cx={x} cy={y} r="4" data-tip="{series.name}, {series.point_text(point)}"/>
     }
   </g>
 }

@@ -46,6 +46,13 @@ fn bands(year: Accounts) -> List<Band> {
   found.filter(it => it.amount > 0)
 }
 
+fn Band.text(self) -> Text { "{@part.label}: {dollars(@amount)}" }
+
+fn summary(year: Accounts) -> Text {
+  amounts = bands(year).sorted_by(it => Int(it.part)).map(it => it.text())
+  "{calendar_year(year.year)}. {amounts.join(". ")}."
+}
+
 fn headline(years: [Accounts]) -> Text {
   (first, last) = (years[0].free_share(), years[budget_years].free_share())
   (from, to) = (share_text(first), share_text(last))
@@ -80,7 +87,13 @@ pub view ShareChart(years: [Accounts]) {
 view Column(year: Accounts, scale: Scale) {
   middle = left + column_width * (F64(year.year) + 0.5)
 
-  <g data-year={calendar_year(year.year)}>
+  <g
+    data-year={calendar_year(year.year)}
+    tabindex="0"
+    role="group"
+    aria-label={summary(year)}
+    data-tip={summary(year)}
+  >
     for it in bands(year) {
       <rect
         class="band ink-{it.part.ink.name}"
@@ -88,7 +101,7 @@ view Column(year: Accounts, scale: Scale) {
         y={scale.y(it.high)}
         width={bar_width}
         height={scale.y(it.low) - scale.y(it.high)}
-        data-tip="{it.part.label}: {dollars(it.amount)}"
+        data-tip={it.text()}
       />
     }
     <text class="share" class.negative={year.free_money() < 0} x={middle} y="198">

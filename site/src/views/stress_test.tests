@@ -1,4 +1,4 @@
-import test_tabs { BrowserTab, css }
+import test_tabs { BrowserTab, css, role, wait }
 import ../helpers {
   apply_fall, band_span, number_at, open_with, pick, read_axis, save_as, store_budgets, table_rows,
 }
@@ -120,4 +120,17 @@ test "whenever less is lost than the fall's words promise, the verdicts say so" 
     tab.type("Starting", "in {year}")
     expect tab.is_visible(css(".horizon")) == (tab.texts(css(".loss b")) != [whole_loss])
   }
+}
+
+test "the keyboard can read a saved budget's balances without opening it" {
+  set_time_limit(120s)
+  tab = open_with([])
+  save_as(tab, "Nothing new")
+  tab.click("Stress test")
+  tab.press_in("Show this fall in the plan and the accounts", "tab")
+  wait(1s)
+  expect tab.texts(role(:tooltip)) == [
+    "Nothing new. Start: $3.00m. 2028: $7.00m. 2029: $11.30m. 2030: $11.40m. 2031: $11.80m. "
+      + "2032: $17.00m.",
+  ]
 }
