@@ -37,9 +37,28 @@ pub type Accounts {
 // A grant comes in and goes out to its project's builders in the same year.
 pub fn Accounts.grants(self) -> Money { @works.sum(works => works.donor_payment) }
 
-pub fn Accounts.income(self) -> Money { @revenue.total() + @grants() }
+// These two claims name every line, since a subtotal that left one out would still balance.
+pub fn Accounts.income(self) -> Money {
+  claim result
+    == @revenue.fishing
+      + @revenue.taxes
+      + @revenue.trust_fund
+      + @revenue.earnings
+      + @works.sum(works => works.donor_payment)
+
+  @revenue.total() + @grants()
+}
 
 pub fn Accounts.spending(self) -> Money {
+  spec owed = @commitments
+  spec chosen = @allocation
+  claim result
+    == nation.existing_salaries
+      + nation.existing_running_costs
+      + (owed.salaries + owed.running_costs + owed.repairs + owed.interest)
+      + (chosen.hiring + chosen.upkeep + chosen.construction)
+      + @works.sum(works => works.donor_payment)
+
   existing = nation.existing_salaries + nation.existing_running_costs
   existing + @commitments.total() + @allocation.total() + @grants()
 }
@@ -180,6 +199,11 @@ pub fn forecast(plan: Plan, fall: Fall) -> List<Accounts> {
   claim every year, it in result {
     it.revenue.fishing + fall.loss_in(year) == nation.usual_fishing_income
       and it.revenue.earnings == it.works.sum(works => works.earnings())
+  }
+
+  // Nothing in a plan moves the rest of the revenue, so no grant can come in as the nation's own.
+  claim every year, it in result {
+    it.revenue.taxes == nation.taxes_in(year) and it.revenue.trust_fund == nation.trust_fund_income
   }
 
   var years = List<Accounts>()

@@ -51,6 +51,8 @@ spec fn is_drawn_up_from(it: Accounts, plan: Plan, fall: Fall, year: Int) -> Boo
     and unpaid_upkeep(it) == skipped_upkeep(plan, year)
     and it.revenue.fishing + fall.loss_in(year) == nation.usual_fishing_income
     and it.revenue.earnings == it.works.sum(works => works.earnings())
+    and it.revenue.taxes == nation.taxes_in(year)
+    and it.revenue.trust_fund == nation.trust_fund_income
 }
 
 proof fn payroll_grows(plan: Plan, year: nation.Year) {
