@@ -16,6 +16,18 @@ fn line(label: Str, kind: Kind, years: [Accounts], amount: fn(Accounts) -> Money
   Line { label, kind, amounts: years.map(amount) }
 }
 
+spec fn shows(all: [Line], label: Str, amounts: [Money]) -> Bool {
+  any it in all { it.label == label and it.amounts == amounts }
+}
+
+// Each grant that's paid is shown in full under its own project's name.
+spec fn shows_grants(all: [Line], heading: Str, years: [Accounts]) -> Bool {
+  every project in Project.all {
+    paid = years.map(it => it.works[Int(project)].donor_payment)
+    if paid.any(amount => amount > 0) { shows(all, "{heading}: {project.title}", paid) }
+  }
+}
+
 pub fn lines(years: [Accounts]) -> List<Line> {
   claim never panics
   claim terminates
@@ -31,6 +43,11 @@ pub fn lines(years: [Accounts]) -> List<Line> {
       and surplus.amounts[year] == it.closing - it.opening
       and closing.amounts[year] == it.closing
   }
+
+  // The totals that are shown are the ones that balance.
+  claim shows(result, "Total income", years.map(it => it.income()))
+  claim shows(result, "Total spending", years.map(it => it.spending()))
+  claim shows_grants(result, "Grant received", years) and shows_grants(result, "Grant spent", years)
 
   [line("Opening balance", :balance, years, it => it.opening)] + income(years) + spending(years) + [
     line("Surplus or deficit", :balance, years, it => it.surplus()),
@@ -69,6 +86,8 @@ fn spending(years: [Accounts]) -> List<Line> {
 
 // Each grant has a line under its project's name, unless none of it is ever paid.
 fn grants(heading: Str, years: [Accounts]) -> List<Line> {
+  claim shows_grants(result, heading, years)
+
   all = Project.all.map(project => {
     line("{heading}: {project.title}", :item, years, it => it.works[Int(project)].donor_payment)
   })
