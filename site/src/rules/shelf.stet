@@ -27,6 +27,7 @@ pub fn Shelf.has(self, name: Str) -> Bool { @budgets.any(budget => budget.is_nam
 pub fn Shelf.save(edit self, budget: Budget) {
   claim @budgets.has(budget)
   claim every i, other in old @budgets { other.is_named(budget.name) or @budgets.get(i) == other }
+  claim @budgets.size == (old @budgets).size + if (old self).has(budget.name) { 0 } else { 1 }
   claim @unreadable == old @unreadable
 
   match @budgets.find_where(other => other.is_named(budget.name)) {
@@ -49,6 +50,7 @@ pub fn Shelf.remove(edit self, chosen: Budget) {
 }
 
 pub fn Shelf.discard(edit self, entries: [RawJson]) {
+  claim every entry in old @unreadable { @unreadable.has(entry) == not entries.has(entry) }
   claim @budgets == old @budgets
 
   @unreadable.retain(entry => not entries.has(entry))
