@@ -65,3 +65,13 @@ test "a budget that the browser refuses isn't listed as saved, and can be tried 
   tab.click("Save")
   expect tab.count(css("[aria-label='Open Mine']")) == 1 and stored_names(tab)[3..] == ["Mine"]
 }
+
+test "trying a refused save again keeps what another tab has saved since" {
+  (first, second) = (open_tab("/"), open_tab("/"))
+  first.set_storage_full(true)
+  save_as(first, "Mine")
+  first.set_storage_full(false)
+  save_as(second, "Yours")
+  first.click("Save")
+  expect stored_names(first)[3..] == ["Yours", "Mine"]
+}
