@@ -1,6 +1,7 @@
 import json
 import test_tabs { BrowserTab, css, open_tab }
 import ./helpers { save_as, store_budgets, stored_names }
+import ./rules/examples { ministers_draft }
 import ./rules/plan { Plan, plan_of }
 import ./rules/shelf { Budget }
 
@@ -63,6 +64,36 @@ test "whichever writes the browser refuses, the page says so, and passes nothing
     kept = json.decode<Plan>(tab.stored(:local, "draft") else "")
     expect tab.is_visible(css(".unkept")) == (kept.teams_hired(:health, 0) != teams)
   }
+}
+
+test "no step after a refused write erases what another tab has stored since" {
+  set_time_limit(120s)
+  tab = open_tab("/")
+  budgets = [
+    Budget { name: "A", plan: ministers_draft() },
+    Budget { name: "Yours", plan: ministers_draft() },
+  ]
+  store_budgets(tab, budgets[..1])
+  tab.click("Stress test")
+  tab.set_storage_full(true)
+  for step in Step.all {
+    take_step(tab, step, 1)
+    if tab.is_visible("Cancel") { tab.click("Cancel") }
+  }
+
+  tab.set_storage_full(false)
+  store_budgets(tab, budgets)
+  tab.store(:local, "draft", json.encode(plan_of([(4, :hire(:fisheries, 6))])))
+  match each("hire", "save", "delete", "Undo", "Drop Hospital wing") {
+    name if Step.from_name(name) is some(step) => take_step(tab, step, 2)
+    button => {
+      tab.click("Plan")
+      tab.click(button)
+    }
+  }
+
+  expect stored_names(tab).has("Yours")
+  expect json.decode<Plan>(tab.stored(:local, "draft") else "").teams_hired(:fisheries, 4) == 6
 }
 
 // The island's tips only repeat the desk, the table of choices and the accounts.
