@@ -57,20 +57,23 @@ fn change(make_change: fn(edit Plan)) {
   end_slide()
   var next = copy @plan
   @history.change(edit next, make_change)
-  @store.set(next)
+  put(next)
 }
 
 pub fn undo() {
   end_slide()
   var next = copy @plan
-  if @history.undo(edit next) { @store.set(next) }
+  if @history.undo(edit next) { put(next) }
 }
 
 pub fn redo() {
   end_slide()
   var next = copy @plan
-  if @history.redo(edit next) { @store.set(next) }
+  if @history.redo(edit next) { put(next) }
 }
+
+// After a refused write the slot stops following other tabs, and its `set` would erase their work.
+fn put(next: Plan) { @store.change(it => it = copy next) }
 
 // Otherwise an Undo here would erase what was done in another tab.
 fn forget_history() {

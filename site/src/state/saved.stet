@@ -4,18 +4,15 @@ import storage
 import ../rules/examples
 import ../rules/shelf { Budget, Shelf }
 
+const storage_key = "budgets"
+
 // This is never none, or the examples would take the place of a damaged shelf.
 fn read_shelf(text: Str) -> Shelf? { shelf.from_stored(text) }
 
 fn write_shelf(it: Shelf) -> Text { it.to_stored() }
 
-live store = storage.slot(
-  "budgets",
-  examples.first_shelf(),
-  from_text: read_shelf,
-  to_text: write_shelf,
-  shows_notice: false,
-)
+live store =
+  storage.slot(storage_key, examples.first_shelf(), from_text: read_shelf, to_text: write_shelf)
 
 pub live budgets = @store.value.budgets
 pub live unreadable = @store.value.unreadable
@@ -28,16 +25,13 @@ pub fn remove(budget: Budget) -> Bool { change(it => it.remove(budget)) }
 
 pub fn discard(entries: [RawJson]) -> Bool { change(it => it.discard(entries)) }
 
-// Returns false if the browser refuses to store the change. It's then taken back, so that the page
-// lists only what the next visit will find.
-fn change(make_change: pure fn(edit Shelf)) -> Bool {
-  before = @store.change(it => {
-    found = copy it
-    make_change(edit it)
-    found
-  })
-
-  if not @store.has_failed { return true }
-  @store.set(before)
-  false
+// Returns false if the browser refuses to store the change. The slot's own `change` would keep it
+// in memory even then, and the page would list a budget that the next visit won't find.
+fn change(make_change: fn(edit Shelf)) -> Bool {
+  @store.read_again()
+  var next = copy @store.value
+  make_change(edit next)
+  is_stored = Storage.set(:local, storage_key, write_shelf(next))
+  @store.read_again()
+  is_stored
 }
