@@ -15,6 +15,17 @@ It's written in Stet, whose pages are experimental. It has been tried only in Ch
     stet test           # runs the tests, a few of which need Chromium
     stet release        # writes the site to site/dist
 
+## Questions for the owner
+
+The spec doesn't settle these. Each says what the page does today.
+
+1. **Should the stress test judge 2033 too?** It stops at 2032. The ministers' draft holds against a 7% fall in 2030 and 2031, though its bills would then overdraw 2033 by $1.24m.
+2. **Should bills that begin after 2033 count against the free share that's handed on?** They don't. A stadium that's funded in 2032 can leave all six goals met, and costs $1.20m a year from 2034.
+3. **Should a match that's never completed be refunded?** It counts as spent. The ministers' draft loses $1.00m that way, on the solar farm.
+4. **Should funding a project earlier clear its later payments?** They're kept out of sight, and come back if the early one is lowered.
+5. **Should saving over a name ask first, as deleting does?** It shows a warning, and then Enter replaces the budget for good.
+6. **Do budgets need a safer home, such as a file to download?** A browser that's killed can lose the last minute's saves, and of two tabs that save within a few milliseconds, one can lose. A changed digit may go unnoticed, and the page can't recover a desk plan that it can't read.
+
 ## The rules
 
 - **The books balance.** Each year's spending and closing balance equal its income and opening balance. Money is counted and shown in steps of $0.01m, so the figures on the page add up exactly.
@@ -35,8 +46,8 @@ The *free share* is the part of the nation's own revenue, without grants, that's
 These hold for every plan and every fall in income.
 
 - The forecast always returns, with no panic or overflow. So do the lines of the accounts, each choice's costs over the five years, the goals and the search for the largest safe fall.
-- Each year's totals balance, its deficit is just what the balance fell by, and it opens with what the last year closed with. Grants never change the closing balance, and every local payment to a project is charged to the budget (accounts.stet).
-- The lines for the opening balance, the surplus or deficit and the closing balance hold just those amounts, with their signs (ledger.stet). Writing them to the screen and the CSV is only tested.
+- Each year's totals count every line and balance, its deficit is just what the balance fell by, and it opens with what the last year closed with. Grants never change the closing balance or count as the nation's own revenue, and every local payment to a project is charged to the budget (accounts.stet).
+- The lines for the opening balance, total income, total spending, the surplus or deficit and the closing balance hold just those amounts, with their signs. Each grant is listed, as received and as spent, under its own project's name (ledger.stet). The other lines, and writing them all to the screen and the CSV, are only tested.
 - A donor pays nothing until the match is complete, then pays in just the years of work, and never pays more than it promised that project. No project takes more than its local cost, and no choice about anything else changes its grant or its dates (works.stet).
 - A building's running cost, upkeep and earnings count in every year after it's finished, and in none before (works.stet, accounts.stet).
 - The accounts charge every hire in its own year and in all later ones. They charge twice the upkeep that went unpaid two years before, and 8% of the last year's overdraft (accounts.stet). Skipping upkeep always costs more in the end (ministries.stet).
@@ -47,7 +58,7 @@ These hold for every plan and every fall in income.
 These are about keeping plans and budgets, and hold whenever the call returns.
 
 - A choice changes no other choice, and Drop takes back all of one project's payments and nothing else (plan.stet).
-- Saving puts a budget in the list, and keeps those with other names. Deleting takes out one budget, and only if it still has the name and the plan that were chosen. When a damaged list is read entry by entry, each is either listed or set aside, and none is lost (shelf.stet). Which names count as the same, splitting the stored text into entries, and writing it to the browser are only tested.
+- Saving puts a budget in the list, in place of one with the same name, and keeps those with other names. Deleting takes out one budget, and only if it still has the name and the plan that were chosen. When a damaged list is read entry by entry, each is either listed or set aside, and none is lost. Deleting damaged entries spares the rest (shelf.stet). Which names count as the same, splitting the stored text into entries, and writing it to the browser are only tested.
 - The page calls its two functions that delete only after a yes in a dialog. It puts another plan on the desk only after a yes, or after finding that the desk has no unsaved work, and that finding is only tested (app.stet). Saving over a name has just a warning. These rest on Stet's experimental model of a page.
 
 The proofs take the nation's figures and the projects' terms as given. They don't cover what the views draw, or that a view never panics.
@@ -57,8 +68,9 @@ The proofs take the nation's figures and the projects' terms as given. They don'
 - The forecast's free money, grants and balances agree with a separately written model on generated plans (model.tests).
 - The lines of the accounts add up to their totals, and the table of choices explains all that a plan changes.
 - Every amount in the CSV reads back with its sign, its years balance, and it matches the screen.
-- What the page shows. Page tests read back the figures, tables and charts against answers worked out by hand, down to a deficit of $0.01m. They also try Undo, saving, two tabs at once, a phone's width and random use.
+- What the page shows. Page tests read back the figures, tables and charts against answers worked out by hand, down to a deficit of $0.01m. They also try Undo, saving, sorting, two tabs at once, reading the charts by keyboard, a phone's width and random use.
 - Damaged storage, both for the plan on the desk and for the saved budgets, whose text is cut and garbled at every position.
+- Storage that refuses writes, with one tab or two.
 
 A stored plan's words and years, and the limits on its hires, upkeep and payments, are checked at run time, as it's read. There's no checksum, so damage that leaves another valid plan, such as 7 teams for 4, isn't noticed.
 
