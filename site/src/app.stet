@@ -7,6 +7,7 @@ import widgets/tooltips
 import ./rules/nation { budget_years }
 import ./state/draft
 import ./state/saved
+import ./state/scenario
 import ./state/selection { Screen }
 import ./views/books { Books }
 import ./views/damage_notices { DraftNotice, ShelfNotice }
@@ -14,7 +15,6 @@ import ./views/fall_form { FallNotice }
 import ./views/planner { Planner }
 import ./views/stress_test { StressTest }
 import ./views/toolbar { Toolbar }
-import ./state/scenario
 
 // Deleting can't be undone, so it always waits for a yes.
 claim before saved.remove(_) { dialog.confirm returned true }
