@@ -15,31 +15,30 @@ It's written in Stet, whose pages are experimental. It has been tried only in Ch
     stet test           # runs the tests, a few of which need Chromium
     stet release        # writes the site to site/dist
 
-## Questions for the owner
-
-The spec doesn't settle these. Each says what the page does today.
-
-1. **Should the stress test judge 2033 too?** It stops at 2032. The ministers' draft holds against a 7% fall in 2030 and 2031, though its bills would then overdraw 2033 by $1.24m.
-2. **Should bills that begin after 2033 count against the free share that's handed on?** They don't. A stadium that's funded in 2032 can leave all six goals met, and costs $1.20m a year from 2034.
-3. **Should a match that's never completed be refunded?** It counts as spent. The ministers' draft loses $1.00m that way, on the solar farm.
-4. **Should funding a project earlier clear its later payments?** They're kept out of sight, and come back if the early one is lowered.
-5. **Should saving over a name ask first, as deleting does?** It shows a warning, and then Enter replaces the budget for good.
-6. **Do budgets need a safer home, such as a file to download?** A browser that's killed can lose the last minute's saves, and of two tabs that save within a few milliseconds, one can lose. A changed digit may go unnoticed, and the page can't recover a desk plan that it can't read.
-
 ## The rules
 
 - **The books balance.** Each year's spending and closing balance equal its income and opening balance. Money is counted and shown in steps of $0.01m, so the figures on the page add up exactly.
 - **A deficit is allowed, and shown.** It comes out of the reserve. Past that it's an overdraft, which costs 8% in the next year, rounded down. Choices are never cut to fit, even when fishing income falls.
-- **Donor money goes only to its named project, once the local match is paid in full.** A match can be paid over several years, and counts as spent when it's paid, even if it's never completed. Work starts in the year that completes it, and the grant comes in equal parts, one for each year of work.
+- **Donor money goes only to its named project, once the local match is paid in full.** A match can be paid over several years, and counts as spent when it's paid. One that's never completed stays spent. Work starts in the year that completes it, and the grant comes in equal parts, one for each year of work.
 - **A project takes no more than its local cost.** If you raise an early payment, the later ones shrink to what's still needed, and they come back if you lower it again. **Drop** takes back all of them.
 - **Running costs begin when a building is finished,** which is as its last year of work ends. So they first show in the next year, along with its upkeep and any earnings.
 - **New staff stay.** Their first year is paid from free money, and every later one comes off the top.
 - **Skipped upkeep returns doubled,** two years later, as repairs that have to be paid.
 - **A goal is met at its figure, and not short of it.** The free share is judged as it's shown, so 14.95% counts as 15.0%.
+- **The share that's handed on counts the buildings still under way.** A building is *under way* if its local cost is paid in full by 2032 and it isn't open in 2033. The share *once all are open* is 2033's free share, with those buildings' yearly earnings added to the revenue and their running costs to the bills. The goal needs both shares to reach 15.0%, with usual income. A sentence by the chart gives the second share with any fall that the chart's 2033 has, and the stress test gives it with none. It never enters the accounts or the CSV.
+- **The stress test stops at 2032,** since 2033's choices are the successor's.
+- **Saving over a name asks first,** and names the budget that would go. Cancel changes nothing, and keeps the typed name. If another tab changes or deletes that budget meanwhile, nothing is replaced, and the page says so.
 - **A saved budget that can't be read hides no other.** The stress test lists the sound ones and says that something can't be read. The damaged text stays in the browser until you delete it there, and the examples don't come back. If the plan on the desk can't be read, the page says so and shows the ministers' draft.
 - **What the browser won't store isn't passed off as saved.** A refused save or deletion is reported and taken back. The plan on the desk can still be changed, under a warning that stays until it's stored.
 
 The *free share* is the part of the nation's own revenue, without grants, that's left after salaries, running costs, repairs and interest. Its chart goes on to 2033, the year that you hand on. All the figures are made up, and prices are constant.
+
+## Limits
+
+- A browser that's killed can lose the last minute's saves, and of two tabs that save within a few milliseconds, one can lose.
+- There's no checksum, and none is wanted. So damage that leaves another valid plan, such as 7 teams for 4, isn't noticed.
+- The page can't recover a desk plan that it can't read, and budgets can't be kept in files.
+- The stress test slows at about 100 budgets.
 
 ## What's proved
 
@@ -72,7 +71,7 @@ The proofs take the nation's figures and the projects' terms as given. They don'
 - Damaged storage, both for the plan on the desk and for the saved budgets, whose text is cut and garbled at every position.
 - Storage that refuses writes, with one tab or two.
 
-A stored plan's words and years, and the limits on its hires, upkeep and payments, are checked at run time, as it's read. There's no checksum, so damage that leaves another valid plan, such as 7 teams for 4, isn't noticed.
+A stored plan's words and years, and the limits on its hires, upkeep and payments, are checked at run time, as it's read.
 
 ## The code
 
