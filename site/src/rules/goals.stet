@@ -1,6 +1,7 @@
 // What the cabinet asks of the officer. Without it, the safest budget would be to do nothing.
 import ./accounts { forecast }
 import ./fishing { Fall, no_fall }
+import ./handover { once_all_open }
 import ./ministries { repairs_to_come, teams_hired_before }
 import ./money { Percent, dollars, reaches_share, share_text }
 import ./nation { Ministry, budget_years, calendar_year, last_year, team_size }
@@ -84,15 +85,26 @@ fn no_repairs(plan: Plan) -> Goal {
 fn free_share(plan: Plan) -> Goal {
   // 14.95% is the least that's shown as 15.0%.
   spec in_2033 = forecast(plan, no_fall)[5]
-  claim result.is_met == (in_2033.free_money() * 10_000 >= in_2033.revenue.total() * 1495)
+  spec later = once_all_open(in_2033)
+  claim result.is_met
+    == (in_2033.free_money() * 10_000 >= in_2033.revenue.total() * 1495
+      and later.free_money * 10_000 >= later.revenue * 1495)
 
   wanted: Percent = 15
   handed_on = forecast(plan, no_fall)[budget_years]
-  share = handed_on.free_share()
+  all_open = once_all_open(handed_on)
+  first = "{share_text(handed_on.free_share())} in {calendar_year(budget_years)}"
+  second = if all_open.under_way.is_empty() {
+    ""
+  } else {
+    ", and {share_text(all_open.free_share())} once all buildings are open"
+  }
+
   Goal {
     wish: "Hand on a free share of at least {share_text(F64(wanted))}",
-    is_met: reaches_share(handed_on.free_money(), handed_on.revenue.total(), wanted),
-    standing: "With usual income, it's {share_text(share)} in {calendar_year(budget_years)}.",
+    is_met: reaches_share(handed_on.free_money(), handed_on.revenue.total(), wanted)
+      and reaches_share(all_open.free_money, all_open.revenue, wanted),
+    standing: "With usual income, it's {first}{second}.",
   }
 }
 

@@ -44,6 +44,26 @@ test "a free share that's shown as 15.0% meets the goal, and one step less doesn
   expect verdict(free_share(plan)) == "Missed: With usual income, it's 14.9% in 2033."
 }
 
+test "the share in 2033 and the share once all are open must each be shown as 15.0%" {
+  var plan = plan_of([(0, :hire(:utilities, 10)), (1, :hire(:transport, 5))])
+  plan.choose(3, :hire(:health, 1))
+  plan.choose(4, :fund(:stadium, 0.50))
+  expect verdict(free_share(plan))
+    == "Met: With usual income, it's 17.1% in 2033, and 15.0% once all buildings are open."
+
+  plan.choose(3, :hire(:health, 0))
+  plan.choose(3, :hire(:utilities, 1))
+  expect verdict(free_share(plan))
+    == "Missed: With usual income, it's 17.1% in 2033, and 14.9% once all buildings are open."
+
+  plan.cancel(:stadium)
+  plan.choose(1, :hire(:transport, 10))
+  plan.choose(2, :hire(:transport, 10))
+  plan.choose(4, :fund(:wharf, 3.00))
+  expect verdict(free_share(plan))
+    == "Missed: With usual income, it's 14.9% in 2033, and 16.6% once all buildings are open."
+}
+
 test "at every revenue that 2033 could have, the goal agrees with the share that's shown" {
   for revenue in 4150..=4435 {
     for free in 610..=670 {

@@ -2,6 +2,7 @@
 // year to the next. It shares only the tables of facts with the code that it checks.
 import ./accounts { forecast }
 import ./fishing { Fall, Length }
+import ./handover { AllOpen, once_all_open }
 import ./ministries
 import ./money { Money }
 import ./nation { Ministry, Year }
@@ -29,17 +30,20 @@ table years_of(length: Length) -> Int {
   :for_good    => 99
 }
 
-fn Books.free_money(self, year: Int, fall: Fall) -> Money {
-  var free = Money.units(4000 + 30 * year) - @payroll - 9 - (@repair_bills.get(year) else 0)
+fn Books.revenue(self, year: Int, fall: Fall) -> Money {
+  var revenue = Money.units(4000 + 30 * year)
   if fall.from <= year < fall.from + years_of(fall.length) {
-    free -= Money.units(18 * fall.percent)
+    revenue -= Money.units(18 * fall.percent)
   }
 
+  for project in @open_projects(year) { revenue += project.terms().earnings }
+  revenue
+}
+
+fn Books.free_money(self, year: Int, fall: Fall) -> Money {
+  var free = @revenue(year, fall) - @payroll - 9 - (@repair_bills.get(year) else 0)
   if @balance < 0 { free -= Money.units(-@balance.units * 8 / 100) }
-  for project in @open_projects(year) {
-    free += project.terms().earnings - project.terms().running_cost
-  }
-
+  for project in @open_projects(year) { free -= project.terms().running_cost }
   free
 }
 
@@ -98,4 +102,18 @@ test "the forecast agrees with the clerk's books" (
     shares = Ministry.all.map(ministry => ministries.allocation(plan, ministry, year).total())
     expect shares.sum() == it.allocation.total()
   }
+}
+
+test "once all are open, 2033 is as if the clerk had opened every funded building by then" (
+  choices: List<(Year, Choice)>,
+  funded: List<(Year, Project)>,
+  fall: Fall,
+) {
+  plan = busy_plan(choices, funded)
+  var books = Books {}
+  for year in 0..5 { _ = books.run_year(plan, fall, year) }
+  under_way = Project.all.filter(project => books.opens_in.get(project) is some(year) and year > 5)
+  for project in under_way { books.opens_in[project] = 5 }
+  expect once_all_open(forecast(plan, fall)[5])
+    == AllOpen { under_way, revenue: books.revenue(5, fall), free_money: books.free_money(5, fall) }
 }

@@ -1,4 +1,4 @@
-import test_tabs { css, open_tab }
+import test_tabs { BrowserTab, css, open_tab }
 import ../helpers { open_with, pick }
 
 with test_tabs
@@ -29,8 +29,8 @@ test "a fall that's shown in the plan doesn't move the goals" {
   expect tab.count(css(".pip.met")) == 3 and tab.count(css(".met [aria-label='Met']")) == 3
 }
 
-test "one budget can meet every goal, and a year's delay misses two" {
-  tab = open_with([
+fn open_with_every_goal_met() -> BrowserTab {
+  open_with([
     (0, :fund(:solar, 2.40)),
     (0, :fund(:wharf, 3.00)),
     (1, :fund(:hospital, 2.00)),
@@ -40,7 +40,10 @@ test "one budget can meet every goal, and a year's delay misses two" {
     (4, :fund(:water, 0.80)),
     (4, :fund(:clinic, 0.90)),
   ])
+}
 
+test "one budget can meet every goal, and a year's delay misses two" {
+  tab = open_with_every_goal_met()
   expect tab.is_visible("Every goal is met. Save this budget, and take it to parliament.")
   pick(tab, "2030")
   tab.click("Drop Hospital wing")
@@ -50,4 +53,16 @@ test "one budget can meet every goal, and a year's delay misses two" {
   tab.type("Hiring", "1")
   expect tab.texts(css(".cabinet li:not(.met) p")) == ["95 are hired by then.", "It opens in 2032."]
   expect not tab.is_visible("Every goal is met. Save this budget, and take it to parliament.")
+}
+
+test "a stadium whose bills are left to the successor misses the free share's goal" {
+  tab = open_with_every_goal_met()
+  expect tab.is_visible("6 of the cabinet's 6 goals met")
+  expect tab.is_visible("With usual income, it's 15.2% in 2033.")
+  pick(tab, "2032")
+  pick(tab, "Education")
+  tab.click("Fund in full: Games stadium")
+  expect tab.is_visible("5 of the cabinet's 6 goals met")
+  expect tab.texts(css(".cabinet li:not(.met) p"))
+    == ["With usual income, it's 15.2% in 2033, and 13.2% once all buildings are open."]
 }
