@@ -12,6 +12,19 @@ pub fn open_with(choices: [(Year, Choice)]) -> BrowserTab {
   tab
 }
 
+pub fn open_with_every_goal_met() -> BrowserTab {
+  open_with([
+    (0, :fund(:solar, 2.40)),
+    (0, :fund(:wharf, 3.00)),
+    (1, :fund(:hospital, 2.00)),
+    (1, :fund(:market, 1.20)),
+    (2, :hire(:health, 10)),
+    (2, :hire(:education, 10)),
+    (4, :fund(:water, 0.80)),
+    (4, :fund(:clinic, 0.90)),
+  ])
+}
+
 pub fn store_budgets(tab: BrowserTab, budgets: List<Budget>) {
   tab.store(:local, "budgets", json.encode(Shelf { budgets }))
 }

@@ -1,5 +1,5 @@
-import test_tabs { BrowserTab, css, open_tab }
-import ../helpers { open_with, pick }
+import test_tabs { css, open_tab }
+import ../helpers { open_with, open_with_every_goal_met, pick }
 
 with test_tabs
 
@@ -27,19 +27,6 @@ test "a fall that's shown in the plan doesn't move the goals" {
   tab.click("Plan")
   expect tab.texts(css(".cabinet li p")) == before
   expect tab.count(css(".pip.met")) == 3 and tab.count(css(".met [aria-label='Met']")) == 3
-}
-
-fn open_with_every_goal_met() -> BrowserTab {
-  open_with([
-    (0, :fund(:solar, 2.40)),
-    (0, :fund(:wharf, 3.00)),
-    (1, :fund(:hospital, 2.00)),
-    (1, :fund(:market, 1.20)),
-    (2, :hire(:health, 10)),
-    (2, :hire(:education, 10)),
-    (4, :fund(:water, 0.80)),
-    (4, :fund(:clinic, 0.90)),
-  ])
 }
 
 test "one budget can meet every goal, and a year's delay misses two" {

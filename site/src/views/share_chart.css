@@ -5,6 +5,7 @@ text { text-anchor: middle; }
 .share { fill: var(--primary-text); font-size: 16px; font-weight: 700; }
 .share.negative { fill: var(--destructive); }
 .year { fill: var(--muted-foreground); font-size: 13px; }
+.under-way { margin: .6rem 0 0; }
 
 @media (prefers-reduced-motion: no-preference) {
   .band { transition: y .2s, height .2s; }

@@ -1,5 +1,6 @@
 // The free share of each year's revenue, with what earlier choices have taken from it on top.
 import ../rules/accounts { Accounts }
+import ../rules/handover { once_all_open }
 import ../rules/money { Money, dollars, share, share_text }
 import ../rules/nation { budget_years, calendar_year }
 import ./chart_parts { Gridlines, Ink, Swatch }
@@ -61,6 +62,20 @@ fn headline(years: [Accounts]) -> Text {
   "The free share {verb} from {from} to {to}"
 }
 
+fn under_way_note(handed_on: Accounts) -> Text? {
+  all_open = once_all_open(handed_on)
+  var names = all_open.under_way.map(project => project.title)
+  last = try names.pop()
+  (buildings_are, they_are) = if names.is_empty() {
+    ("{last} is", "it's")
+  } else {
+    ("{names.join(", the ")} and the {last} are", "they're")
+  }
+
+  "The {buildings_are} still under way in {calendar_year(handed_on.year)}, and the free share is "
+    + "{share_text(all_open.free_share())} once {they_are} open."
+}
+
 pub view ShareChart(years: [Accounts]) {
   live all_bands = years.flat_map(year => bands(year))
   live scale = Scale(@all_bands.flat_map(it => [it.low, it.high]), 10.0, 176.0)
@@ -81,6 +96,7 @@ pub view ShareChart(years: [Accounts]) {
         if @all_bands.any(it => it.part == part) { <li><Swatch ink={part.ink}/>{part.label}</li> }
       }
     </ul>
+    if under_way_note(years[budget_years]) is some(note) { <p class="under-way">{note}</p> }
   </section>
 }
 

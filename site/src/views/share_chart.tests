@@ -1,5 +1,5 @@
 import test_tabs { css, open_tab, role, wait }
-import ../helpers { apply_fall, band_span, open_with }
+import ../helpers { apply_fall, band_span, open_with, open_with_every_goal_met, pick, table_rows }
 
 with test_tabs
 
@@ -63,4 +63,49 @@ test "the keyboard can find out what the successor is handed" {
   wait(1s)
   expect tab.texts(role(:tooltip))
     == ["2033. Free: $2.27m. New salaries: $1.19m. New running costs: $2.90m. Repairs: $2.14m."]
+}
+
+test "a sentence names a building that's under way, and there's none without one" {
+  tab = open_with_every_goal_met()
+  expect tab.count(css(".under-way")) == 0
+  pick(tab, "2032")
+  pick(tab, "Education")
+  tab.click("Fund in full: Games stadium")
+  expect tab.texts(css(".under-way"))
+    == ["The Games stadium is still under way in 2033, and the free share is 13.2% once it's open."]
+}
+
+test "buildings under way are all named and miss the goal, but cost the accounts nothing to run" {
+  tab = open_with([
+    (4, :fund(:hospital, 2.00)),
+    (4, :fund(:school, 1.50)),
+    (4, :fund(:stadium, 0.50)),
+    (4, :fund(:airport, 2.50)),
+  ])
+
+  expect tab.texts(css("[data-year='2033'] .share")) == ["20.5%"]
+  expect tab.texts(css(".under-way")) == [
+    "The Hospital wing, the High school, the Games stadium and the Airport terminal are still "
+      + "under way in 2033, and the free share is 12.9% once they're open.",
+  ]
+
+  expect tab.texts(css(".cabinet li:not(.met) p"))
+    .has("With usual income, it's 20.5% in 2033, and 12.9% once all buildings are open.")
+  tab.click("Accounts")
+  expect table_rows(tab, ".ledger").has("Running new buildings|0.00|0.00|0.00|0.00|0.00")
+}
+
+test "the sentence has the fall that the chart has, and the goal doesn't" {
+  tab = open_with([(3, :fund(:airport, 2.50)), (4, :fund(:stadium, 0.40))])
+  goal = "With usual income, it's 20.5% in 2033, and 19.2% once all buildings are open."
+  opening = "The Airport terminal is still under way in 2033, and the free share is"
+  expect tab.texts(css(".under-way")) == ["{opening} 19.2% once it's open."]
+  expect tab.texts(css(".cabinet .met p")).has(goal)
+
+  apply_fall(tab, 10, "for good")
+  tab.type("Starting", "in 2032")
+  tab.click("Plan")
+  expect tab.texts(css("[data-year='2033'] .share")) == ["16.9%"]
+  expect tab.texts(css(".under-way")) == ["{opening} 15.6% once it's open."]
+  expect tab.texts(css(".cabinet .met p")).has(goal)
 }
