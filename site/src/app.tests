@@ -126,6 +126,15 @@ test "a phone shows all five years of the accounts, so a late deficit isn't out 
   expect deficit.x + deficit.width < 378.0
 }
 
+test "a small laptop shows every column of the verdicts, and the buttons after them" {
+  set_time_limit(120s)
+  tab = open_tab("/")
+  tab.resize(1024, 768)
+  tab.click("Stress test")
+  button = tab.bounding_box("Delete Earn first")
+  expect button.x + button.width < 1000.0
+}
+
 test "random use never breaks the page" {
   set_time_limit(5m)
   tab = open_tab("/")

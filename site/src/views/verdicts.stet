@@ -6,6 +6,7 @@ import widgets/dialog
 import widgets/toasts
 import ../rules/accounts { forecast }
 import ../rules/fishing { Fall, no_fall }
+import ../rules/handover { once_all_open }
 import ../rules/money { Money, Percent, dollars, share_text }
 import ../rules/nation { budget_years, calendar_year, last_year }
 import ../rules/shelf { Budget }
@@ -27,6 +28,7 @@ data Row {
   closing: Money,
   usual_closing: Money,
   usual_share: F64,
+  all_open_share: F64,
 }
 
 Row is fields.Fields
@@ -41,6 +43,7 @@ fn row_for(number: Int, budget: Budget, fall: Fall, safe_fall: Percent?) -> Row 
     closing: forecast(budget.plan, fall)[last_year].closing,
     usual_closing: usual[last_year].closing,
     usual_share: usual[budget_years].free_share(),
+    all_open_share: once_all_open(usual[budget_years]).free_share(),
   }
 }
 
@@ -56,6 +59,7 @@ pub view Verdicts(budgets: [Budget], fall: Fall) {
     column("closing", "Ends with"),
     column("usual_closing", "Ends with, if no fall"),
     column("usual_share", "{calendar_year(budget_years)} free share, if no fall"),
+    column("all_open_share", "Once all are open, if no fall"),
     actions_column("Actions", width: 120),
   ]
   live table = data_table.table(@rows, row => "{row.number}", @columns)
@@ -96,6 +100,7 @@ view Cell(row: Row, field: Str, budget: Budget) {
       {dollars(row.usual_closing)}
     </span>
     "usual_share" => "{share_text(row.usual_share)}"
+    "all_open_share" => "{share_text(row.all_open_share)}"
     else => if row.number > 0 { <Actions budget={budget}/> }
   }
 }

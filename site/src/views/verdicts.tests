@@ -1,6 +1,6 @@
 import json
 import test_tabs { css, open_tab }
-import ../helpers { open_with, save_as, store_budgets, stored_names, table_rows }
+import ../helpers { apply_fall, open_with, save_as, store_budgets, stored_names, table_rows }
 import ../rules/nation { Ministry, Year }
 import ../rules/plan { Choice, Plan, plan_of }
 import ../rules/shelf { Shelf }
@@ -14,11 +14,27 @@ test "each budget gets its own verdict" {
   // With no fall, their lowest balances from 2031 on are 20.80, 2.81, −0.15 and 15.68. Each point
   // of the fall costs 0.36.
   expect table_rows(tab, ".verdicts") == [
-    "On your desk|Holds|Up to 57%|$17.00m|$26.00m|20.5%|",
-    "The ministers' draft|Overdrawn in 2030|Up to 7%|−$6.68m|$2.81m|5.5%|Open",
-    "Take every gift|Overdrawn in 2030|None|−$9.84m|−$0.15m|13.0%|Open",
-    "Earn first|Holds|Up to 43%|$12.30m|$21.30m|21.4%|Open",
+    "On your desk|Holds|Up to 57%|$17.00m|$26.00m|20.5%|20.5%|",
+    "The ministers' draft|Overdrawn in 2030|Up to 7%|−$6.68m|$2.81m|5.5%|5.5%|Open",
+    "Take every gift|Overdrawn in 2030|None|−$9.84m|−$0.15m|13.0%|14.6%|Open",
+    "Earn first|Holds|Up to 43%|$12.30m|$21.30m|21.4%|21.4%|Open",
   ]
+}
+
+test "the share once all are open has no fall in it, and sorts by its own figures" {
+  tab = open_with([
+    (4, :fund(:hospital, 2.00)),
+    (4, :fund(:school, 1.50)),
+    (4, :fund(:stadium, 0.50)),
+    (4, :fund(:airport, 2.50)),
+  ])
+
+  apply_fall(tab, 10, "for good")
+  tab.click("Once all are open, if no fall")
+  expect tab.texts(css(".verdicts tbody b"))
+    == ["The ministers' draft", "On your desk", "Take every gift", "Earn first"]
+  expect table_rows(tab, ".verdicts").map(row => row.split('|').list()[5..7].join(" then "))
+    == ["5.5% then 5.5%", "20.5% then 12.9%", "13.0% then 14.6%", "21.4% then 21.4%"]
 }
 
 test "a budget that holds can still hand on a negative share" {
@@ -30,7 +46,8 @@ test "a budget that holds can still hand on a negative share" {
 
   tab = open_with(choices)
   tab.click("Stress test")
-  expect table_rows(tab, ".verdicts")[0] == "On your desk|Holds|Up to 35%|$3.80m|$12.80m|−0.7%|"
+  expect table_rows(tab, ".verdicts")[0]
+    == "On your desk|Holds|Up to 35%|$3.80m|$12.80m|−0.7%|−0.7%|"
 }
 
 test "opening a budget can be undone, and changing the desk leaves the saved one alone" {
@@ -112,7 +129,8 @@ test "a budget that can't be read hides no other, and brings no example back" {
   )
   tab.reload()
   tab.click("Stress test")
-  expect table_rows(tab, ".verdicts")[1..] == ["Sound|Holds|Up to 57%|$17.00m|$26.00m|20.5%|Open"]
+  expect table_rows(tab, ".verdicts")[1..]
+    == ["Sound|Holds|Up to 57%|$17.00m|$26.00m|20.5%|20.5%|Open"]
 
   save_as(tab, "New")
   tab.reload()
@@ -157,7 +175,7 @@ test "every column sorts from worst to best, and back" {
   ])
   tab.click("Stress test")
   headings = tab.texts(css(".verdicts thead button"))
-  expect headings.size == 6
+  expect headings.size == 7
   for heading in headings {
     tab.click(heading)
     expect tab.texts(css(".verdicts tbody b")) == ["A", "B", "C", "On your desk"]
