@@ -52,7 +52,8 @@ These hold for every plan and every fall in income.
 - The accounts charge every hire in its own year and in all later ones. They charge twice the upkeep that went unpaid two years before, and 8% of the last year's overdraft (accounts.stet). Skipping upkeep always costs more in the end (ministries.stet).
 - A fall takes exactly its percentage of the fishing income in the accounts, in just its one, two or three years, or for good (fishing.stet, accounts.stet). The words for each length are only tested.
 - A budget is never overdrawn in its five years at any whole percentage up to its largest safe fall, and is at one point more. The year that's given for an overdraft is the first (stress.stet).
-- Each of the six goals is met just when the plan reaches its figure (goals.stet). That all six are listed, in words that name the same figures, is only tested.
+- The share once all are open adds the earnings and running costs of just the buildings under way, and changes nothing else in 2033. Its bills hold the running cost of every building that's paid for, once (handover.stet).
+- Each of the six goals is met just when the plan reaches its figure, which for the free share means that both shares reach 14.95% (goals.stet). That all six are listed, in words that name the same figures, and that 14.95% is the least that's shown as 15.0%, is only tested.
 
 These are about keeping plans and budgets, and hold whenever the call returns.
 
@@ -64,7 +65,7 @@ The proofs take the nation's figures and the projects' terms as given. They don'
 
 ## What's only tested
 
-- The forecast's free money, grants and balances agree with a separately written model on generated plans (model.tests).
+- The forecast's free money, grants and balances, and the share once all are open, agree with a separately written model on generated plans (model.tests).
 - The lines of the accounts add up to their totals, and the table of choices explains all that a plan changes.
 - Every amount in the CSV reads back with its sign, its years balance, and it matches the screen.
 - What the page shows. Page tests read back the figures, tables and charts against answers worked out by hand, down to a deficit of $0.01m. They also try Undo, saving, sorting, two tabs at once, reading the charts by keyboard, a phone's width and random use.
