@@ -13,12 +13,18 @@ import ./views/books { Books }
 import ./views/damage_notices { DraftNotice, ShelfNotice }
 import ./views/fall_form { FallNotice }
 import ./views/planner { Planner }
+import ./views/save_dialog
 import ./views/stress_test { StressTest }
 import ./views/toolbar { Toolbar }
 
 // Deleting can't be undone, so it always waits for a yes.
 claim before saved.remove(_) { dialog.confirm returned true }
 claim before saved.discard(_) { dialog.confirm returned true }
+
+// Nor can saving over a budget, and the yes has to be to losing that very one.
+claim before saved.save(_, replacing) {
+  if replacing is some(lost) { save_dialog.may_replace(lost) returned true }
+}
 
 // Undo doesn't outlast the tab, so work that's only on the desk is never replaced without a yes.
 claim before draft.open(_) {

@@ -29,8 +29,12 @@ pub fn store_budgets(tab: BrowserTab, budgets: List<Budget>) {
   tab.store(:local, "budgets", json.encode(Shelf { budgets }))
 }
 
+pub fn stored_budgets(tab: BrowserTab) -> List<Budget> {
+  json.decode<Shelf>(tab.stored(:local, "budgets") else "").budgets
+}
+
 pub fn stored_names(tab: BrowserTab) -> List<Text> {
-  json.decode<Shelf>(tab.stored(:local, "budgets") else "").budgets.map(budget => budget.name)
+  stored_budgets(tab).map(budget => budget.name)
 }
 
 pub fn number_at(tab: BrowserTab, selector: Str, attribute: Str) -> F64 {
@@ -65,6 +69,13 @@ pub fn save_as(tab: BrowserTab, name: Str) {
   tab.click("Save budget")
   tab.type("Name", name)
   tab.click("Save")
+}
+
+// Stops at the question, if there is one.
+pub fn enter_name(tab: BrowserTab, name: Str) {
+  tab.click("Save budget")
+  tab.type("Name", name)
+  tab.press_in("Name", "enter")
 }
 
 // Shows a fall that starts in 2028 in the plan and the accounts.

@@ -23,17 +23,33 @@ fn Budget.is_named(self, name: Str) -> Bool { unicode.name_key(@name) == unicode
 
 pub fn Shelf.has(self, name: Str) -> Bool { @budgets.any(budget => budget.is_named(name)) }
 
-// Takes the place of a budget that has the same name.
-pub fn Shelf.save(edit self, budget: Budget) {
-  claim @budgets.has(budget)
+// The budget that saving under this name would replace.
+pub fn Shelf.named(self, name: Str) -> Budget? {
+  claim (result is none) == not @has(name)
+  claim if result is some(found) { @budgets.has(found) and found.is_named(name) }
+
+  @budgets.first_where(budget => budget.is_named(name))
+}
+
+// `replacing` is the budget that the officer has agreed to lose, if any. Returns false if that
+// isn't what the name holds by now.
+pub fn Shelf.save(edit self, budget: Budget, replacing: Budget?) -> Bool {
+  claim result == ((old self).named(budget.name) == replacing)
+  claim if result { @budgets.has(budget) } else { identical(self, old self) }
   claim every i, other in old @budgets { other.is_named(budget.name) or @budgets.get(i) == other }
-  claim @budgets.size == (old @budgets).size + if (old self).has(budget.name) { 0 } else { 1 }
+  claim @budgets.size == (old @budgets).size + if result and replacing is none { 1 } else { 0 }
   claim @unreadable == old @unreadable
 
+  // No other budget is ever lost, not even one with the same name.
+  claim every i, other in old @budgets { replacing == other or @budgets.get(i) == other }
+
+  if @named(budget.name) != replacing { return false }
   match @budgets.find_where(other => other.is_named(budget.name)) {
     some(place) => @budgets[place] = budget
     none => @budgets.push(budget)
   }
+
+  true
 }
 
 // It takes the whole budget that the officer chose, since its name may hold other work by now.

@@ -19,18 +19,33 @@ pub live unreadable = @store.value.unreadable
 
 pub fn has(name: Str) -> Bool { @store.value.has(name) }
 
-pub fn save(budget: Budget) -> Bool { change(it => it.save(budget)) }
+pub fn named(name: Str) -> Budget? { @store.value.named(name) }
+
+// It's `outdated` if another tab has changed what the name holds, and `refused` if the browser
+// won't store it.
+pub type Saving = done | outdated | refused
+
+pub fn save(budget: Budget, replacing: Budget?) -> Saving {
+  @store.read_again()
+  var next = copy @store.value
+  if not next.save(budget, replacing) { return :outdated }
+  if write(next) { :done } else { :refused }
+}
 
 pub fn remove(budget: Budget) -> Bool { change(it => it.remove(budget)) }
 
 pub fn discard(entries: [RawJson]) -> Bool { change(it => it.discard(entries)) }
 
-// Returns false if the browser refuses to store the change. The slot's own `change` would keep it
-// in memory even then, and the page would list a budget that the next visit won't find.
 fn change(make_change: fn(edit Shelf)) -> Bool {
   @store.read_again()
   var next = copy @store.value
   make_change(edit next)
+  write(next)
+}
+
+// Returns false if the browser refuses to store the change. The slot's own `change` would keep it
+// in memory even then, and the page would list a budget that the next visit won't find.
+fn write(next: Shelf) -> Bool {
   is_stored = Storage.set(:local, storage_key, write_shelf(next))
   @store.read_again()
   is_stored

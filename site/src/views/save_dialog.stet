@@ -6,17 +6,40 @@ import ../state/draft
 import ../state/saved
 import ./damage_notices { storage_refusal }
 
+pub fn may_replace(budget: Budget) -> Bool {
+  claim if result { dialog.confirm returned true }
+
+  await dialog.confirm(
+    "Replace “{budget.name}”?",
+    detail: "The budget that's saved under that name will be lost for good.",
+    accept: "Replace",
+    is_destructive: true,
+  )
+}
+
 pub view SaveDialog(on.close) {
   var typed = ""
-  var was_refused = false
+  var problem: Text? = none
   live name: Text = unicode.trim(@typed)
 
-  fn save() {
+  action save() {
+    skip if running
+
     if @name.is_empty() { return }
-    @was_refused = not saved.save(Budget { name: @name, plan: draft.plan })
-    if @was_refused { return }
-    toasts.show("Saved “{@name}”. It's under Stress test.", kind: :success)
-    on.close()
+    budget = Budget { name: @name, plan: draft.plan }
+    replacing = saved.named(budget.name)
+    if replacing is some(other) and not await may_replace(other) { return }
+    match saved.save(budget, replacing) {
+      :done => {
+        toasts.show("Saved “{budget.name}”. It's under Stress test.", kind: :success)
+        await on.close()
+      }
+      :outdated => {
+        name_held = replacing?.name else budget.name
+        @problem = "“{name_held}” has changed in another tab, so nothing was replaced."
+      }
+      :refused => @problem = "This budget wasn't saved. {storage_refusal}"
+    }
   }
 
   <dialog.Dialog aria-label="Save this budget" on.close={on.close()}>
@@ -29,9 +52,7 @@ pub view SaveDialog(on.close) {
       if saved.has(@name) {
         <p class="warning" role="status">"A saved budget has this name, and will be replaced."</p>
       }
-      if @was_refused {
-        <p class="danger" role="alert">"This budget wasn't saved. {storage_refusal}"</p>
-      }
+      if @problem is some(problem) { <p class="danger" role="alert">{problem}</p> }
       <footer>
         <button type="button" on.click={on.close()}>"Cancel"</button>
         <button class="primary" disabled={@name.is_empty()}>

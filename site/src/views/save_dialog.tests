@@ -1,7 +1,8 @@
 import json
 import test_tabs { css, open_tab }
-import ../helpers { open_with, save_as, stored_names }
-import ../rules/plan { plan_of }
+import ../helpers { enter_name, open_with, save_as, store_budgets, stored_budgets, stored_names }
+import ../rules/examples { first_shelf }
+import ../rules/plan { Plan, plan_of }
 import ../rules/shelf { Shelf }
 
 with test_tabs
@@ -18,21 +19,100 @@ test "a budget needs a name, and Cancel saves nothing" {
   expect tab.value("Name") == ""
 }
 
-test "a name that's taken warns, and then replaces just that budget" {
+test "a name that's taken warns, asks, and then replaces just that budget" {
   tab = open_with([])
   tab.click("Save budget")
   tab.type("Name", " take EVERY gift ")
   expect tab.is_visible("A saved budget has this name, and will be replaced.")
   tab.click("Replace")
+  expect tab.is_visible("Replace “Take every gift”?")
+  tab.click("Replace")
   expect stored_names(tab) == ["The ministers' draft", "take EVERY gift", "Earn first"]
+}
+
+test "Enter asks before replacing, and declining keeps the budget and the typed name" {
+  tab = open_with([(0, :hire(:health, 1))])
+  enter_name(tab, "earn first")
+  expect tab.is_visible("Replace “Earn first”?")
+  match each("click", "escape", "enter") {
+    "click" => tab.click("Cancel")
+    key => tab.press(key)
+  }
+
+  expect not tab.is_visible("Replace “Earn first”?")
+  expect tab.stored(:local, "budgets") is none and tab.value("Name") == "earn first"
+
+  tab.press_in("Name", "enter")
+  tab.click("Replace")
+  mine = Budget { name: "earn first", plan: plan_of([(0, :hire(:health, 1))]) }
+  expect stored_budgets(tab) == first_shelf().budgets[..2] + [mine]
+  expect tab.count(css("dialog[open]")) == 0
+}
+
+test "a yes spares what a second tab saves under that name while the question is up" {
+  first = open_with([(0, :hire(:health, 1))])
+  enter_name(first, "earn first")
+  second = open_tab("/")
+  second.type("Hiring", "2")
+  enter_name(second, "Earn first")
+  second.click("Replace")
+  first.click("Replace")
+  theirs = Budget { name: "Earn first", plan: plan_of([(0, :hire(:health, 2))]) }
+  expect stored_budgets(first) == first_shelf().budgets[..2] + [theirs]
+  expect first.is_visible("“Earn first” has changed in another tab, so nothing was replaced.")
+}
+
+test "whatever another tab does to the list, heard or not, a yes costs only the budget it was for" {
+  set_time_limit(120s)
+  tab = open_with([(0, :hire(:health, 1))])
+  mine = Budget { name: "a", plan: plan_of([(0, :hire(:health, 1))]) }
+  asked = Budget { name: "A", plan: Plan() }
+  changed = Budget { name: "A", plan: plan_of([(4, :fund(:seawall, 1.60))]) }
+  other = Budget { name: "B", plan: Plan() }
+  store_budgets(tab, [asked])
+  enter_name(tab, "a")
+
+  outcomes: List<(List<Budget>, List<Budget>)> = [
+    ([other, asked], [other, mine]),
+    ([asked, changed], [mine, changed]),
+    ([changed, asked], [changed, asked]),
+    ([changed], [changed]),
+    ([other], [other]),
+  ]
+  (theirs, expected) = each(outcomes)
+  tab.store(:local, "budgets", json.encode(Shelf { budgets: theirs }), is_heard: each(true, false))
+  tab.click("Replace")
+  expect stored_budgets(tab) == expected
+  expect tab.is_visible("“A” has changed in another tab, so nothing was replaced.")
+    == (expected == theirs)
+}
+
+test "a name that was taken without this tab hearing of it isn't replaced unasked" {
+  tab = open_with([(0, :hire(:health, 1))])
+  theirs = Shelf { budgets: [Budget { name: "Mine", plan: Plan() }] }
+  tab.store(:local, "budgets", json.encode(theirs), is_heard: false)
+  enter_name(tab, "Mine")
+  expect stored_budgets(tab) == theirs.budgets
+  expect tab.is_visible("“Mine” has changed in another tab, so nothing was replaced.")
+  tab.press_in("Name", "enter")
+  expect tab.is_visible("Replace “Mine”?")
+}
+
+test "a replacement that the browser refuses keeps the old budget, and says so" {
+  tab = open_with([])
+  store_budgets(tab, first_shelf().budgets)
+  enter_name(tab, "Earn first")
+  tab.set_storage_full(true)
+  tab.click("Replace")
+  expect stored_budgets(tab) == first_shelf().budgets
+  expect tab.is_visible("This budget wasn't saved. The browser's storage is full or turned off.")
 }
 
 test "what's saved is the plan on the desk, with its latest change" {
   tab = open_with([(2, :fund(:solar, 1.00))])
   tab.type("Hiring", "7")
   save_as(tab, "Mine")
-  expect json.decode<Shelf>(tab.stored(:local, "budgets") else "").budgets[3].plan
-    == plan_of([(2, :fund(:solar, 1.00)), (0, :hire(:health, 7))])
+  expect stored_budgets(tab)[3].plan == plan_of([(2, :fund(:solar, 1.00)), (0, :hire(:health, 7))])
 }
 
 test "two tabs that are saving at once keep both budgets" {

@@ -1,6 +1,8 @@
 import json
 import test_tabs { css, open_tab }
-import ../helpers { apply_fall, open_with, save_as, store_budgets, stored_names, table_rows }
+import ../helpers {
+  apply_fall, enter_name, open_with, save_as, store_budgets, stored_names, table_rows,
+}
 import ../rules/nation { Ministry, Year }
 import ../rules/plan { Choice, Plan, plan_of }
 import ../rules/shelf { Shelf }
@@ -86,8 +88,7 @@ test "deleting spares what another tab saves under that name while the question 
   first.click("Stress test")
   first.click("Delete Earn first")
   second = open_tab("/")
-  second.click("Save budget")
-  second.type("Name", "Earn first")
+  enter_name(second, "Earn first")
   second.click("Replace")
   first.click("Delete")
   expect stored_names(first) == ["The ministers' draft", "Take every gift", "Earn first"]
