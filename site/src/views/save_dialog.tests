@@ -155,3 +155,32 @@ test "trying a refused save again keeps what another tab has saved since" {
   first.click("Save")
   expect stored_names(first)[3..] == ["Yours", "Mine"]
 }
+
+test "the desk's own name is refused, by the button or by Enter, and the dialog says why" {
+  tab = open_with([])
+  enter_name(tab, " on YOUR desk ")
+  expect tab.stored(:local, "budgets") is none
+  expect tab.is_disabled("Save")
+  expect tab.texts(css("dialog [role=status]"))
+    == ["“On your desk” is the stress test's name for the plan you're working on. Choose another."]
+
+  tab.type("Name", "On your desk 2")
+  tab.click("Save")
+  expect stored_names(tab)[3..] == ["On your desk 2"]
+}
+
+test "a budget that already has the desk's name can be opened and deleted, but not saved over" {
+  tab = open_with([])
+  earlier = Budget { name: "On your desk", plan: plan_of([(0, :hire(:health, 7))]) }
+  store_budgets(tab, [earlier])
+  enter_name(tab, "On your desk")
+  expect tab.is_disabled("Save") and stored_budgets(tab) == [earlier]
+  tab.click("Cancel")
+  tab.click("Stress test")
+  tab.click("Open On your desk")
+  expect tab.value("Hiring") == "7"
+  tab.click("Stress test")
+  tab.click("Delete On your desk")
+  tab.click("Delete")
+  expect stored_budgets(tab).is_empty()
+}
