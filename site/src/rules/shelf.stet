@@ -6,6 +6,9 @@ import ./plan { Plan }
 pub data Budget { key name: Text, plan: Plan }
 pub Budget is Json
 
+// The stress test lists the plan on the desk under this name, among the saved budgets.
+pub const desk_name = "On your desk"
+
 // What can't be read is kept, and stored again with the budgets, since it may yet be mended.
 pub data Shelf { budgets: List<Budget>, unreadable: List<RawJson> = [] }
 
@@ -42,6 +45,9 @@ pub fn Shelf.save(edit self, budget: Budget, replacing: Budget?) -> Bool {
 
   // No other budget is ever lost, not even one with the same name.
   claim every i, other in old @budgets { replacing == other or @budgets.get(i) == other }
+
+  // Whatever is saved can be told from the desk.
+  claim every it in @budgets { (old @budgets).has(it) or not it.is_named(desk_name) }
 
   if @named(budget.name) != replacing { return false }
   match @budgets.find_where(other => other.is_named(budget.name)) {

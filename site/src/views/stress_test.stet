@@ -2,7 +2,7 @@
 import ../rules/accounts { forecast }
 import ../rules/fishing { Fall }
 import ../rules/nation { budget_years, calendar_year, last_year, opening_reserve }
-import ../rules/shelf { Budget }
+import ../rules/shelf { Budget, desk_name }
 import ../rules/stress { survives }
 import ../state/draft
 import ../state/saved
@@ -20,7 +20,7 @@ fn series_of(budgets: [Budget], fall: Fall) -> List<Series> {
 }
 
 pub view StressTest() {
-  live budgets = [Budget { name: "On your desk", plan: draft.plan }] + saved.budgets
+  live budgets = [Budget { name: desk_name, plan: draft.plan }] + saved.budgets
   live all_series = series_of(@budgets, scenario.fall)
   live survivors = @budgets.count(budget => survives(budget.plan, scenario.fall))
 

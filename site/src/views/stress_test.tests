@@ -1,7 +1,10 @@
 import test_tabs { BrowserTab, css, role, wait }
+import unicode
 import ../helpers {
-  apply_fall, band_span, number_at, open_with, pick, read_axis, save_as, store_budgets, table_rows,
+  apply_fall, band_span, enter_name, number_at, open_with, pick, read_axis, save_as, store_budgets,
+  table_rows,
 }
+import ../rules/plan { Plan }
 
 with test_tabs
 
@@ -133,4 +136,18 @@ test "the keyboard can read a saved budget's balances without opening it" {
     "Nothing new. Start: $3.00m. 2028: $7.00m. 2029: $11.30m. 2030: $11.40m. 2031: $11.80m. "
       + "2032: $17.00m.",
   ]
+}
+
+test "however a listed name is typed again, no two rows come to share a name" {
+  set_time_limit(120s)
+  tab = open_with([])
+  store_budgets(tab, [Budget { name: "Mine", plan: Plan() }])
+  tab.click("Stress test")
+  listed = tab.texts(css(".verdicts tbody b"))
+  name = listed[each(0..listed.size)]
+  enter_name(tab, each(name, name.upper_ascii(), "\u{a0} {name.lower_ascii()}\u{3000}"))
+  if tab.is_visible("Replace") { tab.click("Replace") }
+  for place in [".verdicts tbody b", ".balances .legend li"] {
+    expect tab.texts(css(place)).map(it => unicode.name_key(it)) == ["on your desk", "mine"]
+  }
 }
