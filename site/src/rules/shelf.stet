@@ -24,6 +24,8 @@ Stored is Json
 // Names that differ only in case or in the spaces round them are the same name.
 fn Budget.is_named(self, name: Str) -> Bool { unicode.name_key(@name) == unicode.name_key(name) }
 
+pub fn is_desk_name(name: Str) -> Bool { unicode.name_key(name) == unicode.name_key(desk_name) }
+
 pub fn Shelf.has(self, name: Str) -> Bool { @budgets.any(budget => budget.is_named(name)) }
 
 // The budget that saving under this name would replace.
@@ -37,6 +39,7 @@ pub fn Shelf.named(self, name: Str) -> Budget? {
 // `replacing` is the budget that the officer has agreed to lose, if any. Returns false if that
 // isn't what the name holds by now.
 pub fn Shelf.save(edit self, budget: Budget, replacing: Budget?) -> Bool {
+  proved require not is_desk_name(budget.name)
   claim result == ((old self).named(budget.name) == replacing)
   claim if result { @budgets.has(budget) } else { identical(self, old self) }
   claim every i, other in old @budgets { other.is_named(budget.name) or @budgets.get(i) == other }

@@ -26,6 +26,8 @@ pub fn named(name: Str) -> Budget? { @store.value.named(name) }
 pub type Saving = done | outdated | refused
 
 pub fn save(budget: Budget, replacing: Budget?) -> Saving {
+  proved require not shelf.is_desk_name(budget.name)
+
   @store.read_again()
   var next = copy @store.value
   if not next.save(budget, replacing) { return :outdated }

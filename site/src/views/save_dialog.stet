@@ -1,7 +1,7 @@
 import unicode
 import widgets/dialog
 import widgets/toasts
-import ../rules/shelf { Budget }
+import ../rules/shelf { Budget, desk_name, is_desk_name }
 import ../state/draft
 import ../state/saved
 import ./damage_notices { storage_refusal }
@@ -25,7 +25,7 @@ pub view SaveDialog(on.close) {
   action save() {
     skip if running
 
-    if @name.is_empty() { return }
+    if @name.is_empty() or is_desk_name(@name) { return }
     budget = Budget { name: @name, plan: draft.plan }
     replacing = saved.named(budget.name)
     if replacing is some(other) and not await may_replace(other) { return }
@@ -49,14 +49,18 @@ pub view SaveDialog(on.close) {
         "Name"
         <input autofocus maxlength="40" autocomplete="off" value={edit @typed}/>
       </label>
-      if saved.has(@name) {
+      if is_desk_name(@name) {
+        <p class="warning" role="status">
+          "“{desk_name}” is the stress test's name for the plan you're working on. Choose another."
+        </p>
+      } else if saved.has(@name) {
         <p class="warning" role="status">"A saved budget has this name, and will be replaced."</p>
       }
       if @problem is some(problem) { <p class="danger" role="alert">{problem}</p> }
       <footer>
         <button type="button" on.click={on.close()}>"Cancel"</button>
-        <button class="primary" disabled={@name.is_empty()}>
-          if saved.has(@name) { "Replace" } else { "Save" }
+        <button class="primary" disabled={@name.is_empty() or is_desk_name(@name)}>
+          if saved.has(@name) and not is_desk_name(@name) { "Replace" } else { "Save" }
         </button>
       </footer>
     </form>
