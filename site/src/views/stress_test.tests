@@ -4,7 +4,7 @@ import ../helpers {
   apply_fall, band_span, enter_name, number_at, open_with, pick, read_axis, save_as, store_budgets,
   table_rows,
 }
-import ../rules/plan { Plan }
+import ../rules/plan { Plan, plan_of }
 
 with test_tabs
 
@@ -91,6 +91,27 @@ test "a budget has the same color in the chart, the legend and the table" {
     expect tab.texts(css(".legend li:has(.color-{color})")) == [name]
     expect tab.texts(css(".verdicts b:has(.color-{color})")) == [name]
   }
+}
+
+fn open_with_budgets(count: Int) -> BrowserTab {
+  // This is overdrawn with no fall at all, which keeps the stress test quick.
+  plan = plan_of([(0, :fund(:wharf, 3.00)), (0, :fund(:airport, 2.50)), (0, :fund(:solar, 2.40))])
+  tab = open_with([])
+  store_budgets(tab, List.filled_by(count, i => Budget { name: "Try {i + 1}", plan }))
+  tab.click("Stress test")
+  tab
+}
+
+// All that sets one line, or its sample, apart from another.
+fn look_of(tab: BrowserTab, line: Str) -> (Text, Text?) {
+  classes = tab.attribute(css(line), "class") else panic("every line has a class")
+  (classes.replace("sample ", ""), tab.attribute(css(line), "stroke-dasharray"))
+}
+
+test "the eighth saved budget doesn't look like the first" {
+  tab = open_with_budgets(8)
+  expect look_of(tab, ".wide-only [data-series='8']")
+    != look_of(tab, ".wide-only [data-series='1']")
 }
 
 test "a budget isn't called never overdrawn when most of the fall is still to come" {
