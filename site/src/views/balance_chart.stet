@@ -19,6 +19,11 @@ fn color(number: Int) -> Int {
   if number == 0 { 0 } else { (number - 1) % 7 + 1 }
 }
 
+// The desk and the first 21 saved budgets can all be told apart.
+claim every later in 1..=21 {
+  every earlier in 0..later { color(earlier) != color(later) }
+}
+
 fn x_of(point: Int, width: F64) -> F64 {
   left + F64(point) * (width - left - margin) / F64(budget_years)
 }

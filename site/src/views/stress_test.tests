@@ -114,6 +114,33 @@ test "the eighth saved budget doesn't look like the first" {
     != look_of(tab, ".wide-only [data-series='1']")
 }
 
+test "the desk and 21 budgets each have a look of their own, the same everywhere, even when sorted" {
+  set_time_limit(120s)
+  tab = open_with_budgets(21)
+  names = ["On your desk"] + List.filled_by(21, i => "Try {i + 1}")
+  expect tab.count(css(".wide-only [data-series]")) == 22
+  expect tab.texts(css(".balances .legend li")) == names
+
+  var looks = Map<Text, (Text, Text?)>()
+  for number, name in names {
+    look = look_of(tab, ".wide-only .series[aria-label^='{name}. ']")
+    expect looks.filter((_, other) => other == look).keys() == []
+    expect look_of(tab, ".narrow-only .series[aria-label^='{name}. ']") == look
+    expect look_of(tab, ".legend li:nth-child({number + 1}) .sample") == look
+    looks[name] = look
+  }
+
+  for clicks in 0..=2 {
+    rows = tab.texts(css(".verdicts tbody b"))
+    expect rows.size == 22 and (rows == names) == (clicks == 0)
+    for i, name in rows {
+      expect look_of(tab, ".verdicts tbody tr:nth-child({i + 1}) .sample") == looks[name]
+    }
+
+    tab.click("Budget")
+  }
+}
+
 test "a budget isn't called never overdrawn when most of the fall is still to come" {
   // This closes 2032 at 8.00, and the same forecast closes 2033 at −4.50.
   tab = open_with([])
