@@ -39,6 +39,7 @@ The *free share* is the part of the nation's own revenue, without grants, that's
 - A browser that's killed can lose the last minute's saves, and of two tabs that save within a few milliseconds, one can lose.
 - There's no checksum, and none is wanted. So damage that leaves another valid plan, such as 7 teams for 4, isn't noticed.
 - The page can't recover a desk plan that it can't read, and budgets can't be kept in files.
+- The desk and the first 21 saved budgets each have a line that looks different, and the same in the chart, the legend and the table. From the 22nd, the looks repeat.
 - The stress test slows at about 100 budgets.
 
 ## What's proved
@@ -61,6 +62,7 @@ These are about keeping plans and budgets, and hold whenever the call returns.
 - A choice changes no other choice, and Drop takes back all of one project's payments and nothing else (plan.stet).
 - Saving puts a budget in the list, and loses no budget but the one that the officer was asked about. If the name no longer holds just that one, or has been taken meanwhile, it changes nothing. Nothing is ever saved under the desk's name. Deleting takes out one budget, and only if it still has the name and the plan that were chosen. When a damaged list is read entry by entry, each is either listed or set aside, and none is lost. Deleting damaged entries spares the rest (shelf.stet). Which names count as the same, splitting the stored text into entries, and writing it to the browser are only tested.
 - The page calls its two functions that delete only after a yes in a dialog, and replaces a budget only after a yes to a question about that one. It puts another plan on the desk only after a yes, or after finding that the desk has no unsaved work, and that finding is only tested (app.stet). The questions' words are only tested. These rest on Stet's experimental model of a page.
+- No two of the desk and the first 21 saved budgets get both the same color number and the same dashes (balance_chart.stet). Drawing them is only tested, and the style sheet's eight colors were checked by eye.
 
 The proofs take the nation's figures and the projects' terms as given. They don't cover what the views draw, or that a view never panics.
 

@@ -6,7 +6,7 @@
 .series line { stroke: currentColor; stroke-width: 3; }
 .series circle { fill: currentColor; }
 
-.color-0 { color: var(--foreground); stroke-dasharray: 5 3.5; }
+.color-0 { color: var(--foreground); }
 .color-1 { color: #eaa92f; }
 .color-2 { color: #5f6fd3; }
 .color-3 { color: #17a2a0; }

@@ -19,9 +19,21 @@ fn color(number: Int) -> Int {
   if number == 0 { 0 } else { (number - 1) % 7 + 1 }
 }
 
+// Each round of the seven colors has its own dashes: a solid line, then long ones, then dots.
+fn dashes(number: Int) -> Literal {
+  if number == 0 { return "5 3.5" }
+  match (number - 1) / 7 % 3 {
+    0 => "none"
+    1 => "9 4"
+    else => "2 3"
+  }
+}
+
 // The desk and the first 21 saved budgets can all be told apart.
 claim every later in 1..=21 {
-  every earlier in 0..later { color(earlier) != color(later) }
+  every earlier in 0..later {
+    color(earlier) != color(later) or dashes(earlier) != dashes(later)
+  }
 }
 
 fn x_of(point: Int, width: F64) -> F64 {
@@ -73,6 +85,7 @@ view Line(series: Series, scale: Scale, width: F64) {
 
   <g
     class="series color-{color(series.number)}"
+    stroke-dasharray={dashes(series.number)}
     data-series={series.number}
     tabindex="0"
     role="group"
@@ -90,7 +103,12 @@ view Line(series: Series, scale: Scale, width: F64) {
 }
 
 pub view LineSample(number: Int) {
-  <svg class="sample series color-{color(number)}" viewBox="0 0 22 8" aria-hidden="true">
+  <svg
+    class="sample series color-{color(number)}"
+    stroke-dasharray={dashes(number)}
+    viewBox="0 0 22 8"
+    aria-hidden="true"
+  >
     <line x1="0" y1="4" x2="22" y2="4"/>
   </svg>
 }

@@ -130,9 +130,9 @@ test "the desk and 21 budgets each have a look of their own, the same everywhere
     looks[name] = look
   }
 
-  for clicks in 0..=2 {
-    rows = tab.texts(css(".verdicts tbody b"))
-    expect rows.size == 22 and (rows == names) == (clicks == 0)
+  // The table is unsorted, then ascending, and then descending.
+  for rows in [names, names, names.reversed()] {
+    expect tab.texts(css(".verdicts tbody b")) == rows
     for i, name in rows {
       expect look_of(tab, ".verdicts tbody tr:nth-child({i + 1}) .sample") == looks[name]
     }
