@@ -3,7 +3,7 @@ import storage
 import extra/undo { History }
 import ../rules/accounts { forecast }
 import ../rules/examples
-import ../rules/nation { Year }
+import ../rules/nation { Ministry, Year, all_years }
 import ../rules/plan { Choice, Plan }
 import ../rules/projects { Project }
 import ../rules/shelf { read_exactly }
@@ -46,8 +46,24 @@ pub fn choose(year: Year, choice: Choice) { change(it => it.choose(year, choice)
 
 pub fn cancel(project: Project) { change(it => it.cancel(project)) }
 
+spec fn differ(a: Plan, b: Plan) -> Bool {
+  any year in all_years {
+    any ministry in Ministry.all {
+      a.teams_hired(ministry, year) != b.teams_hired(ministry, year)
+        or a.upkeep_percent(ministry, year) != b.upkeep_percent(ministry, year)
+    } or any project in Project.all { a.pledge(project, year) != b.pledge(project, year) }
+  }
+}
+
 // Whether the desk holds choices that no saved budget could bring back.
 pub fn is_only_copy() -> Bool {
+  claim result == (@plan != Plan() and every budget in saved.budgets { budget.plan != @plan })
+
+  // One hire, one point of upkeep or one payment is work, whatever it does to the accounts.
+  claim if differ(@plan, Plan()) and every budget in saved.budgets { differ(@plan, budget.plan) } {
+    result
+  }
+
   @plan != Plan() and not saved.budgets.any(budget => budget.plan == @plan)
 }
 
