@@ -64,3 +64,13 @@ test "a plan isn't saved just because a budget has the same balances" {
   tab.type("Hiring", "1")
   expect_both_to_ask(tab)
 }
+
+test "a yes to discarding one plan doesn't discard what another tab has put on the desk since" {
+  first = open_with([(0, :hire(:health, 1))])
+  first.click("Start afresh")
+  second = open_tab("/")
+  second.type("Hiring", "9")
+  first.click("Discard")
+  expect second.value("Hiring") == "9"
+  expect first.is_visible("The plan on your desk has changed meanwhile, so nothing was discarded.")
+}
