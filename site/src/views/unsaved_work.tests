@@ -1,5 +1,8 @@
+import json
 import test_tabs { BrowserTab, open_tab }
 import ../helpers { open_with, pick, save_as, store_budgets }
+import ../rules/plan { Plan, plan_of }
+import ../rules/shelf { Budget, Shelf }
 
 with test_tabs
 
@@ -73,4 +76,59 @@ test "a yes to discarding one plan doesn't discard what another tab has put on t
   first.click("Discard")
   expect second.value("Hiring") == "9"
   expect first.is_visible("The plan on your desk has changed meanwhile, so nothing was discarded.")
+}
+
+type Meddling = new_plan_before | new_plan_while_asked | saved_copy_deleted
+
+// A tab that's been frozen doesn't hear what the others store.
+test "whatever another tab does, heard or not, unsaved work goes only after a yes that's about it" {
+  set_time_limit(120s)
+  (mine, theirs) = (plan_of([(0, :hire(:health, 1))]), plan_of([(4, :fund(:seawall, 1.60))]))
+  (meddling, is_heard) = (each(Meddling.all), each(true, false))
+  button = each("Start afresh", "Open Empty")
+  empty = Budget { name: "Empty", plan: Plan() }
+  tab = open_with([(0, :hire(:health, 1))])
+  store_budgets(tab, [empty])
+  if meddling != :new_plan_while_asked {
+    store_budgets(tab, [empty, Budget { name: "Mine", plan: mine }])
+  }
+
+  tab.click("Stress test")
+  match meddling {
+    :new_plan_before => tab.store(:local, "draft", json.encode(theirs), is_heard: is_heard)
+    :new_plan_while_asked => {
+      tab.click(button)
+      tab.store(:local, "draft", json.encode(theirs), is_heard: is_heard)
+      tab.click("Discard")
+    }
+    :saved_copy_deleted => {
+      tab.store(:local, "budgets", json.encode(Shelf { budgets: [empty] }), is_heard: is_heard)
+    }
+  }
+
+  tab.click(button)
+  at_stake = if meddling == :saved_copy_deleted { mine } else { theirs }
+  expect tab.stored(:local, "draft") == json.encode(at_stake)
+  tab.click("Discard")
+  expect tab.stored(:local, "draft") == json.encode(Plan())
+}
+
+test "a plan that the browser refused to store is asked about, and Cancel keeps it" {
+  tab = open_with([])
+  tab.set_storage_full(true)
+  tab.type("Hiring", "3")
+  tab.set_storage_full(false)
+  is_stored_elsewhere = each(false, true)
+  if is_stored_elsewhere {
+    tab.store(:local, "draft", json.encode(plan_of([(0, :hire(:health, 9))])))
+  }
+
+  tab.click("Start afresh")
+  tab.click("Cancel")
+  expect tab.value("Hiring") == "3"
+  tab.click("Start afresh")
+  tab.click("Discard")
+
+  // The yes was to losing this tab's plan, so the other tab's is spared.
+  expect tab.value("Hiring") == if is_stored_elsewhere { "9" } else { "0" }
 }
