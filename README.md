@@ -28,6 +28,7 @@ It's written in Stet, whose pages are experimental. It has been tried only in Ch
 - **The share that's handed on counts the buildings still under way.** A building is *under way* if its local cost is paid in full by 2032 and it isn't open in 2033. The share *once all are open* is 2033's free share, with those buildings' yearly earnings added to the revenue and their running costs to the bills. The goal needs both shares to reach 15.0%, with usual income. A sentence by the chart gives the second share with any fall that the chart's 2033 has, and the stress test gives it with none. It never enters the accounts or the CSV.
 - **The stress test stops at 2032,** since 2033's choices are the successor's.
 - **Saving over a name asks first,** and names the budget that would go. Cancel changes nothing, and keeps the typed name. If another tab changes or deletes that budget meanwhile, nothing is replaced, and the page says so.
+- **Start afresh and Open ask whenever the desk holds choices that no saved budget has.** If the desk's plan changes while the question is up, nothing is discarded, and the page says so.
 - **No budget can be saved as "On your desk",** whatever its case or the spaces round it, since that's the desk's name in the stress test. One that already has it can still be opened and deleted.
 - **A saved budget that can't be read hides no other.** The stress test lists the sound ones and says that something can't be read. The damaged text stays in the browser until you delete it there, and the examples don't come back. If the plan on the desk can't be read, the page says so and shows the ministers' draft.
 - **What the browser won't store isn't passed off as saved.** A refused save or deletion is reported and taken back. The plan on the desk can still be changed, under a warning that stays until it's stored.
@@ -61,7 +62,7 @@ These are about keeping plans and budgets, and hold whenever the call returns.
 
 - A choice changes no other choice, and Drop takes back all of one project's payments and nothing else (plan.stet).
 - Saving puts a budget in the list, and loses no budget but the one that the officer was asked about. If the name no longer holds just that one, or has been taken meanwhile, it changes nothing. Nothing is ever saved under the desk's name. Deleting takes out one budget, and only if it still has the name and the plan that were chosen. When a damaged list is read entry by entry, each is either listed or set aside, and none is lost. Deleting damaged entries spares the rest (shelf.stet). Which names count as the same, splitting the stored text into entries, and writing it to the browser are only tested.
-- The page calls its two functions that delete only after a yes in a dialog, and replaces a budget only after a yes to a question about that one. It puts another plan on the desk only after a yes, or after finding that the desk has no unsaved work (app.stet). That finding is right: any hire, upkeep or payment that sets the desk apart from an empty plan and from every saved budget counts as unsaved (draft.stet). The questions' words are only tested. These rest on Stet's experimental model of a page.
+- The page calls its two functions that delete only after a yes in a dialog, and replaces a budget only after a yes to a question about that one. It puts another plan on the desk only after a yes, or after finding that the desk has no unsaved work (app.stet). That finding is right: any hire, upkeep or payment that sets the desk apart from an empty plan and from every saved budget counts as unsaved (draft.stet). That the desk still holds the plan that the yes was for is only tested. The questions' words are only tested. These rest on Stet's experimental model of a page.
 - No two of the desk and the first 21 saved budgets get both the same color number and the same dashes (balance_chart.stet). Drawing them is only tested, and the style sheet's eight colors were checked by eye.
 
 The proofs take the nation's figures and the projects' terms as given. They don't cover what the views draw, or that a view never panics.

@@ -67,6 +67,8 @@ pub fn is_only_copy() -> Bool {
   @plan != Plan() and not saved.budgets.any(budget => budget.plan == @plan)
 }
 
+pub fn read_again() { @store.read_again() }
+
 pub fn open(other: Plan) { change(it => it = other) }
 
 fn change(make_change: fn(edit Plan)) {

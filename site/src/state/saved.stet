@@ -17,6 +17,8 @@ live store =
 pub live budgets = @store.value.budgets
 pub live unreadable = @store.value.unreadable
 
+pub fn read_again() { @store.read_again() }
+
 pub fn has(name: Str) -> Bool { @store.value.has(name) }
 
 pub fn named(name: Str) -> Budget? { @store.value.named(name) }
