@@ -1,5 +1,7 @@
+import json
 import test_tabs { BrowserTab, open_tab }
 import ../helpers { open_with }
+import ../rules/plan { Plan, plan_of }
 
 with test_tabs
 
@@ -56,6 +58,24 @@ test "Undo can't erase another tab's work" {
   second = open_tab("/")
   second.type("Hiring", "5")
   expect first.is_visible("Hire 25 nurses") and first.is_disabled("Undo")
+}
+
+test "no step on the desk erases work that this tab never heard of" {
+  set_time_limit(120s)
+  tab = open_with([(0, :fund(:clinic, 0.90))])
+  tab.type("Hiring", "2")
+  tab.click("Fund in full: Hospital wing")
+  tab.click("Undo")
+  tab.store(:local, "draft", json.encode(plan_of([(4, :hire(:fisheries, 6))])), is_heard: false)
+  match each("slide", "Undo", "Redo", "Fund in full: Hospital wing", "Drop Outer island clinic") {
+    "slide" => tab.type("Hiring", "3")
+    button => tab.click(button)
+  }
+
+  for _ in 0..2 {
+    expect json.decode<Plan>(tab.stored(:local, "draft") else "").teams_hired(:fisheries, 4) == 6
+    if tab.is_enabled("Undo") { tab.click("Undo") }
+  }
 }
 
 test "one click and a reload can't lose a plan that was never saved" {
