@@ -71,22 +71,26 @@ pub fn read_again() { @store.read_again() }
 
 pub fn open(other: Plan) { change(it => it = other) }
 
-fn change(make_change: fn(edit Plan)) {
+// A step stores a whole plan, so it starts from the newest, even if this tab didn't hear of that.
+fn begin_step() -> Plan {
+  read_again()
   end_slide()
-  var next = copy @plan
+  copy @plan
+}
+
+fn change(make_change: fn(edit Plan)) {
+  var next = begin_step()
   @history.change(edit next, make_change)
   put(next)
 }
 
 pub fn undo() {
-  end_slide()
-  var next = copy @plan
+  var next = begin_step()
   if @history.undo(edit next) { put(next) }
 }
 
 pub fn redo() {
-  end_slide()
-  var next = copy @plan
+  var next = begin_step()
   if @history.redo(edit next) { put(next) }
 }
 
