@@ -4,7 +4,7 @@ You're the budget officer of Motuvai, an invented Pacific nation. Once salaries 
 
 - **Plan.** Pick a year and a ministry, and move the sliders for hiring, upkeep and construction. The island, the chart of the free share and the table of each choice's later costs all follow. The cabinet has six goals, and one budget can meet them all.
 - **Accounts** has every line of every year, and offers them as CSV, whose first cell names any fall that they include.
-- **Stress test** tries the saved budgets, and the one on your desk, against a fall in fishing license income. It finds the largest fall that each survives up to the end of 2032, and says when a fall goes on past that.
+- **Stress test** tries the saved budgets, and the one on your desk, against a fall in fishing license income. It finds the largest fall that each survives up to the end of 2032, and says when a fall goes on past that. Its table also has the free share that each hands on, in 2033 and once all its buildings are open.
 
 The page opens on a draft that gets tighter every year. **Start afresh** clears it, and Undo (Ctrl+Z or ⌘Z) takes back changes to the plan until you reload or change it in another tab. So Start afresh and Open ask first, if the plan on your desk isn't saved. Budgets are kept in your browser, and there's no server.
 
@@ -28,7 +28,7 @@ It's written in Stet, whose pages are experimental. It has been tried only in Ch
 - **The share that's handed on counts the buildings still under way.** A building is *under way* if its local cost is paid in full by 2032 and it isn't open in 2033. The share *once all are open* is 2033's free share, with those buildings' yearly earnings added to the revenue and their running costs to the bills. The goal needs both shares to reach 15.0%, with usual income. A sentence by the chart gives the second share with any fall that the chart's 2033 has, and the stress test gives it with none. It never enters the accounts or the CSV.
 - **The stress test stops at 2032,** since 2033's choices are the successor's.
 - **Saving over a name asks first,** and names the budget that would go. Cancel changes nothing, and keeps the typed name. If another tab changes or deletes that budget meanwhile, nothing is replaced, and the page says so.
-- **Start afresh and Open ask whenever the desk holds choices that no saved budget has.** If the desk's plan changes while the question is up, nothing is discarded, and the page says so.
+- **Start afresh and Open ask whenever the desk holds choices that no saved budget has.** If the desk's plan changes while the question is up, nothing is discarded, and the page says so. Undo and Redo never ask, since each takes back the other.
 - **No budget can be saved as "On your desk",** whatever its case or the spaces round it, since that's the desk's name in the stress test. One that already has it can still be opened and deleted.
 - **A saved budget that can't be read hides no other.** The stress test lists the sound ones and says that something can't be read. The damaged text stays in the browser until you delete it there, and the examples don't come back. If the plan on the desk can't be read, the page says so and shows the ministers' draft.
 - **What the browser won't store isn't passed off as saved.** A refused save or deletion is reported and taken back. The plan on the desk can still be changed, under a warning that stays until it's stored.
@@ -72,7 +72,7 @@ The proofs take the nation's figures and the projects' terms as given. They don'
 - The forecast's free money, grants and balances, and the share once all are open, agree with a separately written model on generated plans (model.tests).
 - The lines of the accounts add up to their totals, and the table of choices explains all that a plan changes.
 - Every amount in the CSV reads back with its sign, its years balance, and it matches the screen.
-- What the page shows. Page tests read back the figures, tables and charts against answers worked out by hand, down to a deficit of $0.01m. They also try Undo, saving, sorting, two tabs at once, reading the charts by keyboard, a phone's width and random use.
+- What the page shows. Page tests read back the figures, tables and charts against answers worked out by hand, down to a deficit of $0.01m. They also try Undo, saving, sorting, 22 lines in one chart, two tabs at once, a tab that misses another's writes, reading the charts by keyboard, a phone's width and random use.
 - Damaged storage, both for the plan on the desk and for the saved budgets, whose text is cut and garbled at every position.
 - Storage that refuses writes, with one tab or two.
 

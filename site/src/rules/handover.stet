@@ -36,9 +36,6 @@ spec fn is_under_way(plan: Plan, project: Project) -> Bool {
 proof fn stage_in_2033(plan: Plan, project: Project) {
   spec stage = works_in(plan, project, 5).stage
   claim is_matched_by(plan, project, 4) == (stage == :building or stage == :open)
-
-  prove plan.pledge(project, 5) == 0
-  timetable(plan, project, 4)
 }
 
 pub proof fn adds_just_what_is_under_way(plan: Plan, fall: Fall) {
