@@ -62,7 +62,7 @@ These are about keeping plans and budgets, and hold whenever the call returns.
 
 - A choice changes no other choice, and Drop takes back all of one project's payments and nothing else (plan.stet).
 - Saving puts a budget in the list, and loses no budget but the one that the officer was asked about. If the name no longer holds just that one, or has been taken meanwhile, it changes nothing. Nothing is ever saved under the desk's name. Deleting takes out one budget, and only if it still has the name and the plan that were chosen. When a damaged list is read entry by entry, each is either listed or set aside, and none is lost. Deleting damaged entries spares the rest (shelf.stet). Which names count as the same, splitting the stored text into entries, and writing it to the browser are only tested.
-- The page calls its two functions that delete only after a yes in a dialog, and replaces a budget only after a yes to a question about that one. It puts another plan on the desk only after a yes, or after finding that the desk has no unsaved work (app.stet). That finding is right: any hire, upkeep or payment that sets the desk apart from an empty plan and from every saved budget counts as unsaved (draft.stet). That the desk still holds the plan that the yes was for is only tested. The questions' words are only tested. These rest on Stet's experimental model of a page.
+- The page calls its two functions that delete only after a yes in a dialog, and replaces a budget only after a yes to a question about that one. It puts another plan on the desk only after a yes, or after finding that the desk has no unsaved work (app.stet). Any hire, upkeep or payment that sets the desk apart from an empty plan and from every saved budget counts as unsaved (draft.stet). The questions' words, looking first for what other tabs have stored, and that the desk still holds the plan that the yes was for, are only tested. These rest on Stet's experimental model of a page.
 - No two of the desk and the first 21 saved budgets get both the same color number and the same dashes (balance_chart.stet). Drawing them is only tested, and the style sheet's eight colors were checked by eye.
 
 The proofs take the nation's figures and the projects' terms as given. They don't cover what the views draw, or that a view never panics.

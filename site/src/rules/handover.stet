@@ -5,7 +5,7 @@ import ./money { Money, share }
 import ./nation
 import ./plan { Plan }
 import ./projects { Project }
-import ./works { is_matched_by, timetable, works_in }
+import ./works { is_matched_by, works_in }
 
 // A year's revenue and free money as they would be with the buildings `under_way` open too.
 pub data AllOpen { under_way: List<Project>, revenue: Money, free_money: Money }
@@ -15,6 +15,8 @@ pub fn AllOpen.free_share(self) -> F64 { share(@free_money, @revenue) }
 // Upkeep is paid from free money, so it's no part of this.
 pub fn once_all_open(year: Accounts) -> AllOpen {
   claim never panics
+
+  // There's revenue to take a share of. The other bounds are loose, and only rule out overflow.
   claim 0 < result.revenue <= 5000 and -50_000 <= result.free_money <= 5000
 
   building = year.works.filter(works => works.stage == :building)
