@@ -2,11 +2,12 @@
 
 You're the budget officer of Motuvai, an invented Pacific nation. Once salaries and running costs are paid, only 17.5% of its revenue is free. Divide that among five ministries for 2028 to 2032, and see what each choice claims from the years after.
 
-- **Plan.** Pick a year and a ministry, and move the sliders for hiring, upkeep and construction. The island, the chart of the free share and the table of each choice's later costs all follow. The cabinet has six goals, and one budget can meet them all.
+- **Plan.** Pick a year and a ministry, and move the sliders for hiring, upkeep and construction. The island, the chart of the free share and the table of each choice's later costs all follow. The cabinet has six goals, and with the original figures one budget can meet them all.
 - **Accounts** has every line of every year, and offers them as CSV, whose first cell names any fall that they include.
 - **Stress test** tries the saved budgets, and the one on your desk, against a fall in fishing license income. It finds the largest fall that each survives up to the end of 2032, and says when a fall goes on past that. Its table also has the free share that each hands on, in 2033 and once all its buildings are open.
+- **Figures** is where you type your own forecast, pay and project terms, in place of the *originals*.
 
-The page opens on a draft that gets tighter every year. **Start afresh** clears it, and Undo (Ctrl+Z or ⌘Z) takes back changes to the plan until you reload or change it in another tab. So Start afresh and Open ask first, if the plan on your desk isn't saved. Budgets are kept in your browser, and there's no server.
+The page opens on a draft that gets tighter every year. **Start afresh** clears its choices, and Undo (Ctrl+Z or ⌘Z) takes back changes to the plan until you reload or change it in another tab. So Start afresh, Restore the originals and Open ask first, if they'd discard work that isn't saved. Budgets are kept in your browser, and there's no server.
 
 It's written in Stet, whose pages are experimental. It has been tried only in Chromium.
 
@@ -18,17 +19,25 @@ It's written in Stet, whose pages are experimental. It has been tried only in Ch
 ## The rules
 
 - **The books balance.** Each year's spending and closing balance equal its income and opening balance. Money is counted and shown in steps of $0.01m, so the figures on the page add up exactly.
-- **A deficit is allowed, and shown.** It comes out of the reserve. Past that it's an overdraft, which costs 8% in the next year, rounded down. Choices are never cut to fit, even when fishing income falls.
-- **Donor money goes only to its named project, once the local match is paid in full.** A match can be paid over several years, and counts as spent when it's paid. One that's never completed stays spent. Work starts in the year that completes it, and the grant comes in equal parts, one for each year of work.
+- **A deficit is allowed, and shown.** It comes out of the reserve. Past that it's an overdraft, which costs 8% in the next year, rounded down. A negative opening reserve is an overdraft too. Choices are never cut to fit, even when fishing income falls.
+- **A fall takes its percentage of each year's own fishing income,** with the loss rounded down to $0.01m.
+- **Donor money goes only to its named project, once the local match is paid in full.** A match can be paid over several years, and counts as spent when it's paid. One that's never completed stays spent. Work starts in the year that completes it, and the grant comes in one part for each year of work. The parts are rounded down to $0.01m, and the last takes the remainder.
 - **A project takes no more than its local cost.** If you raise an early payment, the later ones shrink to what's still needed, and they come back if you lower it again. **Drop** takes back all of them.
+- **Changing a local cost changes no choice.** If it rises past what's been offered, the project is short. If it falls, payments shrink to what's needed, and come back if it rises again. A payment's slider moves by $0.10m, or by $0.01m when the payment or what's needed lies between those steps.
 - **Running costs begin when a building is finished,** which is as its last year of work ends. So they first show in the next year, along with its upkeep and any earnings.
 - **New staff stay.** Their first year is paid from free money, and every later one comes off the top.
 - **Skipped upkeep returns doubled,** two years later, as repairs that have to be paid.
+- **Shares round to the nearest tenth of a point,** with halves away from zero. One that rounds to nothing has no sign.
 - **A goal is met at its figure, and not short of it.** The free share is judged as it's shown, so 14.95% counts as 15.0%.
 - **The share that's handed on counts the buildings still under way.** A building is *under way* if its local cost is paid in full by 2032 and it isn't open in 2033. The share *once all are open* is 2033's free share, with those buildings' yearly earnings added to the revenue and their running costs to the bills. The goal needs both shares to reach 15.0%, with usual income. A sentence by the chart gives the second share with any fall that the chart's 2033 has, and the stress test gives it with none. It never enters the accounts or the CSV.
 - **The stress test stops at 2032,** since 2033's choices are the successor's.
+- **A figure takes effect on Enter or on leaving its field,** as one step of Undo. One that's empty, not a number, out of range or finer than 0.01 is refused. The field goes back to the old figure, and the reason stays beside it until you type there again. A changed figure shows its original. The free money on that screen is with usual income, whatever fall the plan and the accounts show.
+- **Each figure has a range,** in $ millions. The opening reserve is −999.99 to 999.99. A year's figures are 0 to 999.99, a ministry's 0.01 to 99.99, and a project's 0 to 99.99, with 1 to 5 whole years of work. Taxes and local costs are at least 0.01, and a project with no donor has no grant.
+- **Figures belong to a budget.** They're kept with the desk, saved with a budget and brought back by Open. Changing one changes no choice and no saved budget, and putting it back restores every answer. Whatever was stored before there were figures has the originals, and stored figures that break their rules count as damage.
+- **The stress test tries each budget on its own figures,** and marks those that were saved with figures other than the desk's. While **Try all on the desk's figures** is on, it tries their choices on the desk's figures, the marks stay, and Open brings only the choices. That switch is off whenever the page is loaded. The amount that's lost, and fishing's share of 2028's revenue, are always the desk's.
 - **Saving over a name asks first,** and names the budget that would go. Cancel changes nothing, and keeps the typed name. If another tab changes or deletes that budget meanwhile, nothing is replaced, and the page says so.
-- **Start afresh and Open ask whenever the desk holds choices that no saved budget has.** If the desk's plan changes while the question is up, nothing is discarded, and the page says so. Undo and Redo never ask, since each takes back the other.
+- **Start afresh clears only the choices, and Restore the originals resets only the figures.**
+- **Those two and Open ask first,** unless the desk, figures included, is a saved budget, or they'd discard no choice and no changed figure. A changed figure is discarded if it gets another value. The choices are taken as a whole, so opening a budget that only adds to them asks too. If the desk's plan changes while the question is up, nothing is discarded, and the page says so. Undo and Redo never ask, since each takes back the other.
 - **No budget can be saved as "On your desk",** whatever its case or the spaces round it, since that's the desk's name in the stress test. One that already has it can still be opened and deleted.
 - **A saved budget that can't be read hides no other.** The stress test lists the sound ones and says that something can't be read. The damaged text stays in the browser until you delete it there, and the examples don't come back. If the plan on the desk can't be read, the page says so and shows the ministers' draft.
 - **What the browser won't store isn't passed off as saved.** A refused save or deletion is reported and taken back. The plan on the desk can still be changed, under a warning that stays until it's stored.
