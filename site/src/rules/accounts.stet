@@ -68,6 +68,8 @@ pub fn Accounts.free_money(self) -> Money { free_money(@revenue, @commitments) }
 
 pub fn Accounts.free_share(self) -> F64 { money.share(@free_money(), @revenue.total()) }
 
+pub fn Accounts.free_share_text(self) -> Text { money.share_text(@free_money(), @revenue.total()) }
+
 pub fn Accounts.surplus(self) -> Money { @income() - @spending() }
 
 // How much more was spent than came in. It's met from the reserve, and then by an overdraft.

@@ -3,7 +3,7 @@ import ./accounts { forecast }
 import ./fishing { Fall, no_fall }
 import ./handover { once_all_open }
 import ./ministries { repairs_to_come, teams_hired_before }
-import ./money { Percent, dollars, reaches_share, share_text }
+import ./money { Percent, dollars, reaches_share }
 import ./nation { Ministry, budget_years, calendar_year, last_year, team_size }
 import ./plan { Plan }
 import ./projects { Project }
@@ -93,15 +93,15 @@ fn free_share(plan: Plan) -> Goal {
   wanted: Percent = 15
   handed_on = forecast(plan, no_fall)[budget_years]
   all_open = once_all_open(handed_on)
-  first = "{share_text(handed_on.free_share())} in {calendar_year(budget_years)}"
+  first = "{handed_on.free_share_text()} in {calendar_year(budget_years)}"
   second = if all_open.under_way.is_empty() {
     ""
   } else {
-    ", and {share_text(all_open.free_share())} once all buildings are open"
+    ", and {all_open.free_share_text()} once all buildings are open"
   }
 
   Goal {
-    wish: "Hand on a free share of at least {share_text(F64(wanted))}",
+    wish: "Hand on a free share of at least {wanted}.0%",
     is_met: reaches_share(handed_on.free_money(), handed_on.revenue.total(), wanted)
       and reaches_share(all_open.free_money, all_open.revenue, wanted),
     standing: "With usual income, it's {first}{second}.",

@@ -1,4 +1,4 @@
-import ./money { Money, share }
+import ./money { Money, share_text }
 import ./plan { plan_of }
 
 fn verdict(goal: Goal) -> Text {
@@ -64,11 +64,11 @@ test "the share in 2033 and the share once all are open must each be shown as 15
     == "Missed: With usual income, it's 14.9% in 2033, and 16.6% once all buildings are open."
 }
 
-test "at every revenue that 2033 could have, the goal agrees with the share that's shown" {
-  for revenue in 4150..=4435 {
-    for free in 610..=670 {
+test "at every revenue near the originals', the goal agrees with the share that's shown" {
+  for revenue in 4000..=4435 {
+    for free in 590..=670 {
       (part, whole) = (Money.units(free), Money.units(revenue))
-      shown = share_text(share(part, whole))
+      shown = share_text(part, whole)
       expect reaches_share(part, whole, 15) == (shown >= "15.0%")
     }
   }

@@ -1,7 +1,7 @@
 // What the successor is handed, counting the buildings whose bills haven't yet begun.
 import ./accounts { Accounts, forecast }
 import ./fishing { Fall }
-import ./money { Money, share }
+import ./money { Money, share, share_text }
 import ./nation
 import ./plan { Plan }
 import ./projects { Project }
@@ -11,6 +11,8 @@ import ./works { is_matched_by, works_in }
 pub data AllOpen { under_way: List<Project>, revenue: Money, free_money: Money }
 
 pub fn AllOpen.free_share(self) -> F64 { share(@free_money, @revenue) }
+
+pub fn AllOpen.free_share_text(self) -> Text { share_text(@free_money, @revenue) }
 
 // Upkeep is paid from free money, so it's no part of this.
 pub fn once_all_open(year: Accounts) -> AllOpen {

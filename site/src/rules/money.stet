@@ -19,16 +19,32 @@ pub fn dollars(amount: Money) -> Text {
   if amount < 0 { "−${amount.abs()}m" } else { "${amount}m" }
 }
 
-// Returns what percentage `part` is of `whole`. This is only for showing and drawing.
+// Returns what percentage `part` is of `whole`. This is only for drawing and sorting.
 pub fn share(part: Money, whole: Money) -> F64 {
   require whole > 0
 
   F64(part.units) * 100.0 / F64(whole.units)
 }
 
-pub fn share_text(percentage: F64) -> Text {
-  sign = if percentage < 0.0 { "−" } else { "" }
-  "{sign}{percentage.abs().to_fixed(1)}%"
+// Returns a share in tenths of a point. A float can't tell which side of a half it's on.
+fn rounded_share(part: Money, whole: Money) -> Int {
+  require whole > 0
+
+  // It's the nearest tenth, and of two that are as near, the one that's further from zero.
+  spec twice_the_error = 2 * (result * whole.units - part.units * 1000)
+  claim if part >= 0 { -whole.units < twice_the_error <= whole.units }
+  claim if part < 0 { -whole.units <= twice_the_error < whole.units }
+
+  tenths = (part.abs().units * 2000 + whole.units) / (whole.units * 2)
+  if part < 0 { -tenths } else { tenths }
+}
+
+pub fn share_text(part: Money, whole: Money) -> Text {
+  require whole > 0
+
+  tenths = rounded_share(part, whole)
+  sign = if tenths < 0 { "−" } else { "" }
+  "{sign}{tenths.abs() / 10}.{tenths.abs() % 10}%"
 }
 
 // A share that's shown as the target, to a tenth of a point, counts as reaching it.
@@ -36,8 +52,23 @@ pub fn reaches_share(part: Money, whole: Money, target: Percent) -> Bool {
   part * 10_000 >= whole * (target * 100 - 5)
 }
 
+pub proof fn the_goal_agrees_with_what_is_shown(part: Money, whole: Money) {
+  require whole > 0
+  claim reaches_share(part, whole, 15) == (rounded_share(part, whole) >= 150)
+}
+
 expect percent_of(0.70, 30) == 0.21
 expect percent_of(0.99, 8) == 0.07
 expect figure(-0.50) == "−0.50" and figure(12) == "12.00"
 expect dollars(0) == "$0" and dollars(0.09) == "$0.09m" and dollars(-1.20) == "−$1.20m"
-expect share_text(share(7, 40)) == "17.5%" and share_text(share(-1, 30)) == "−3.3%"
+
+test share_text {
+  7, 40          => "17.5%"
+  -1, 30         => "−3.3%"
+  5.98, 40       => "15.0%"
+  5.97, 40       => "14.9%"
+  -5.98, 40      => "−15.0%"
+  -0.02, 40      => "−0.1%"
+  -0.01, 40      => "0.0%"
+  -2079.96, 0.01 => "−20799600.0%"
+}

@@ -1,7 +1,7 @@
 // The free share of each year's revenue, with what earlier choices have taken from it on top.
 import ../rules/accounts { Accounts }
 import ../rules/handover { once_all_open }
-import ../rules/money { Money, dollars, share, share_text }
+import ../rules/money { Money, dollars, share }
 import ../rules/nation { budget_years, calendar_year }
 import ./chart_parts { Gridlines, Ink, Swatch }
 import ./scale { Scale }
@@ -55,10 +55,10 @@ fn summary(year: Accounts) -> Text {
 }
 
 fn headline(years: [Accounts]) -> Text {
-  (first, last) = (years[0].free_share(), years[budget_years].free_share())
-  (from, to) = (share_text(first), share_text(last))
+  (first, last) = (years[0], years[budget_years])
+  (from, to) = (first.free_share_text(), last.free_share_text())
   if from == to { return "The free share ends where it began, at {to}" }
-  verb = if last < first { "shrinks" } else { "grows" }
+  verb = if last.free_share() < first.free_share() { "shrinks" } else { "grows" }
   "The free share {verb} from {from} to {to}"
 }
 
@@ -73,7 +73,7 @@ fn under_way_note(handed_on: Accounts) -> Text? {
   }
 
   "The {buildings_are} still under way in {calendar_year(handed_on.year)}, and the free share is "
-    + "{share_text(all_open.free_share())} once {they_are} open."
+    + "{all_open.free_share_text()} once {they_are} open."
 }
 
 pub view ShareChart(years: [Accounts]) {
@@ -121,7 +121,7 @@ view Column(year: Accounts, scale: Scale) {
       />
     }
     <text class="share" class.negative={year.free_money() < 0} x={middle} y="198">
-      {share_text(year.free_share())}
+      {year.free_share_text()}
     </text>
     <text class="year" x={middle} y="216">"{calendar_year(year.year)}"</text>
     if year.year == budget_years { <text class="year" x={middle} y="231">"handed on"</text> }

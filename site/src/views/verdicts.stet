@@ -7,7 +7,7 @@ import widgets/toasts
 import ../rules/accounts { forecast }
 import ../rules/fishing { Fall, no_fall }
 import ../rules/handover { once_all_open }
-import ../rules/money { Money, Percent, dollars, share_text }
+import ../rules/money { Money, Percent, dollars }
 import ../rules/nation { budget_years, calendar_year, last_year }
 import ../rules/shelf { Budget }
 import ../rules/stress { first_overdrawn, largest_safe_fall }
@@ -28,13 +28,16 @@ data Row {
   closing: Money,
   usual_closing: Money,
   usual_share: F64,
+  usual_share_text: Text,
   all_open_share: F64,
+  all_open_share_text: Text,
 }
 
 Row is fields.Fields
 
 fn row_for(number: Int, budget: Budget, fall: Fall, safe_fall: Percent?) -> Row {
   usual = forecast(budget.plan, no_fall)
+  all_open = once_all_open(usual[budget_years])
   Row {
     number,
     name: budget.name,
@@ -43,7 +46,9 @@ fn row_for(number: Int, budget: Budget, fall: Fall, safe_fall: Percent?) -> Row 
     closing: forecast(budget.plan, fall)[last_year].closing,
     usual_closing: usual[last_year].closing,
     usual_share: usual[budget_years].free_share(),
-    all_open_share: once_all_open(usual[budget_years]).free_share(),
+    usual_share_text: usual[budget_years].free_share_text(),
+    all_open_share: all_open.free_share(),
+    all_open_share_text: all_open.free_share_text(),
   }
 }
 
@@ -99,8 +104,8 @@ view Cell(row: Row, field: Str, budget: Budget) {
     "usual_closing" => <span class.danger={row.usual_closing < 0}>
       {dollars(row.usual_closing)}
     </span>
-    "usual_share" => "{share_text(row.usual_share)}"
-    "all_open_share" => "{share_text(row.all_open_share)}"
+    "usual_share" => "{row.usual_share_text}"
+    "all_open_share" => "{row.all_open_share_text}"
     else => if row.number > 0 { <Actions budget={budget}/> }
   }
 }
