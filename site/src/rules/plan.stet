@@ -1,5 +1,7 @@
-// A plan holds the officer's choices for five years. All else is worked out from it.
+// A plan holds the officer's choices for five years, and the figures that they're costed with. All
+// else is worked out from it.
 import json { Json }
+import ./figures { Figure, Figures, Value, originals }
 import ./money { Money, Percent }
 import ./nation { Ministry, Year, budget_years }
 import ./projects { Project }
@@ -20,6 +22,9 @@ pub type Plan {
   hires: Map<(Ministry, Int), Teams> = Map(),
   upkeep: Map<(Ministry, Int), Percent> = Map(),
   pledges: Map<(Project, Int), Pledge> = Map(),
+
+  // This is none for the originals, so such a plan is stored as it was before there were figures.
+  own_figures: Figures? = none,
 }
   // However it was made or read, it has no choice in a year that the officer can't see or change.
   claim every place, _ in @hires { 0 <= place.1 < budget_years }
@@ -42,6 +47,30 @@ pub fn Plan.pledge(self, project: Project, year: Int) -> Pledge {
   @pledges.get((project, year)) else 0
 }
 
+pub fn Plan.figures(self) -> read Figures { @own_figures else originals }
+
+pub fn Plan.has_choices_of(self, other: Plan) -> Bool {
+  @hires == other.hires and @upkeep == other.upkeep and @pledges == other.pledges
+}
+
+pub fn Plan.with_figures(take self, figures: Figures) -> Plan {
+  claim result.figures() == figures and result.has_choices_of(self)
+
+  Plan { ..self, own_figures: if figures == originals { none } else { figures } }
+}
+
+pub fn Plan.set_figure(edit self, figure: Figure, value: Value) {
+  require figure.allows(value)
+  claim @has_choices_of(old self)
+  claim every it: Figure {
+    @figures().get(it) == if it == figure { value } else { (old self).figures().get(it) }
+  }
+
+  var figures = copy @figures()
+  figures.set(figure, value)
+  self = @with_figures(figures)
+}
+
 pub type Choice = hire(Ministry, Teams) | maintain(Ministry, Percent) | fund(Project, Pledge)
 
 // Takes the place of that year's earlier choice about the same thing.
@@ -52,7 +81,8 @@ pub fn Plan.choose(edit self, year: Year, choice: Choice) {
     :fund(project, amount) => @pledge(project, year) == amount
   }
 
-  // No other year, ministry or project is touched.
+  // No figure is touched, and no other year, ministry or project.
+  claim @figures() == (old self).figures()
   claim every ministry: Ministry, other: Int {
     (other == year and choice is :hire(chosen, _) and chosen == ministry)
       or @teams_hired(ministry, other) == (old self).teams_hired(ministry, other)
@@ -84,13 +114,14 @@ pub fn Plan.cancel(edit self, project: Project) {
     @pledge(other, year) == if other == project { 0 } else { (old self).pledge(other, year) }
   }
 
-  claim @hires == old @hires and @upkeep == old @upkeep
+  claim @hires == old @hires and @upkeep == old @upkeep and @figures() == (old self).figures()
 
   @pledges.retain((pledged, _) => pledged.0 != project)
 }
 
-pub fn plan_of(choices: [(Year, Choice)]) -> Plan {
+pub fn plan_of(choices: [(Year, Choice)], figures: [(Figure, Value)] = []) -> Plan {
   var plan = Plan()
+  for (figure, value) in figures { plan.set_figure(figure, value) }
   for (year, choice) in choices { plan.choose(year, choice) }
   plan
 }

@@ -1,3 +1,14 @@
+import ./figures { all_figures }
+
+// Makes any number into a value that the figure allows. Small ones land near the range's two ends.
+pub fn allowed(edits: [(Figure, i32)]) -> List<(Figure, Value)> {
+  edits.map(((figure, number)) => {
+    (least, most) = figure.range()
+    step = if figure.is_whole() { 100 } else { 1 }
+    (figure, least + Value.units(Int(number).floor_mod((most - least).units / step + 1) * step))
+  })
+}
+
 test "a choice is for one ministry and one year" {
   plan = plan_of([(1, :hire(:health, 3)), (1, :maintain(:transport, 40))])
   expect plan.teams_hired(:health, 1) == 3
@@ -15,7 +26,25 @@ test "choices that are taken back leave no trace" {
   expect plan == Plan()
 }
 
-test "a plan reads back as it was saved" (choices: List<(Year, Choice)>) {
-  plan = plan_of(choices)
+test "a plan reads back as it was saved" (
+  choices: List<(Year, Choice)>,
+  edits: List<(Figure, i32)>,
+) {
+  plan = plan_of(choices, figures: allowed(edits))
   expect json.try_decode<Plan>(json.encode(plan)) == plan
+}
+
+test "figures that are put back leave no trace" (
+  choices: List<(Year, Choice)>,
+  edits: List<(Figure, i32)>,
+) {
+  var plan = plan_of(choices, figures: allowed(edits))
+  for figure in all_figures() { plan.set_figure(figure, originals.get(figure)) }
+  expect plan == plan_of(choices)
+}
+
+test "a plan from before there were figures has the originals, and is stored as it was" {
+  earlier = `{"hires":[[["health",0],4]],"upkeep":[],"pledges":[[["solar",1],2.40]]}`
+  plan = json.decode_strict<Plan>(earlier)
+  expect plan.figures() == originals and json.encode(plan) == earlier
 }

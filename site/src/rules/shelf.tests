@@ -52,3 +52,29 @@ test "whichever character is changed, what's read is all that the text says" {
     if shelf.unreadable.is_empty() { expect shelf.to_stored() == damaged }
   }
 }
+
+test "stored figures that break their rules are damage, and hide no other budget" {
+  (sound, broken) = each(
+    (`"opening_reserve":4.00`, `"opening_reserve":-1000.00`),
+    (`"opening_reserve":4.00`, `"opening_reserve":4.005`),
+    (`"opening_reserve":4.00,`, ""),
+    (`"fishing":18.00`, `"fishing":-0.01`),
+    (`"fishing":18.00`, `"fishink":18.00`),
+    (`"taxes":17.30`, `"taxes":0`),
+    (`"team_salary":0.09`, `"team_salary":0`),
+    (`{"team_salary":0.09,"upkeep":0.60},`, ""),
+    (`"local_cost":2.00`, `"local_cost":0`),
+    (`"local_cost":0.90,"grant":0.00`, `"local_cost":0.90,"grant":0.01`),
+    (`"grant":8.00`, `"grant":100.00`),
+    (`"build_years":3`, `"build_years":0`),
+    (`"build_years":3`, `"build_years":6`),
+    (`"build_years":3`, `"build_years":1.5`),
+  )
+
+  mine = Budget { name: "Mine", plan: plan_of([], figures: [(:reserve, 4.00)]) }
+  text = Shelf { budgets: [mine, sample("B")] }.to_stored()
+  expect from_stored(text).budgets == [mine, sample("B")]
+  expect from_stored(text[..text.size - 9]).budgets == [mine]
+  shelf = from_stored(text.replace(sound, broken))
+  expect shelf.budgets == [sample("B")] and shelf.unreadable.map(name_in) == [some("Mine")]
+}

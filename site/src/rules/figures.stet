@@ -1,0 +1,195 @@
+// The figures that the officer can type, in millions of dollars, and their originals.
+import json { Json }
+import ./money { Money }
+import ./nation { Ministry, budget_years }
+import ./projects { Project }
+
+pub type Reserve = Money where -999.99 <= it <= 999.99
+pub type YearlyAmount = Money where 0 <= it <= 999.99
+pub type Taxes = Money where 0.01 <= it <= 999.99
+pub type Amount = Money where 0 <= it <= 99.99
+pub type Cost = Money where 0.01 <= it <= 99.99
+pub type BuildYears = Int where 1 <= it <= 5
+
+// A year of the plan, or the one that's handed on.
+pub type ForecastYear = Int where 0 <= it <= budget_years
+
+// The salaries and running costs are for the staff and the buildings that the nation has already.
+pub data YearFigures {
+  fishing: YearlyAmount,
+  taxes: Taxes,
+  trust_fund: YearlyAmount,
+  salaries: YearlyAmount,
+  running_costs: YearlyAmount,
+}
+
+// One team's pay for a year, and what the ministry's existing buildings need each year.
+pub data MinistryFigures { team_salary: Cost, upkeep: Cost }
+
+// The nation pays `local_cost` first, which is the local match if there's a donor. The donor then
+// pays its `grant` over the `build_years`. The other three are yearly, once it's open.
+pub data Terms {
+  local_cost: Cost,
+  grant: Amount,
+  build_years: BuildYears,
+  running_cost: Amount,
+  upkeep: Amount,
+  earnings: Amount,
+}
+
+// The ministries and the projects are in the order of their tables, and are stored that way.
+pub type Figures {
+  pub readonly opening_reserve: Reserve,
+  years: [YearFigures; 6],
+  ministries: [MinistryFigures; 5],
+  projects: [Terms; 10],
+}
+  // A project with no donor has no grant.
+  claim every project in Project.all {
+    project.donor is not none or @projects[Int(project)].grant == 0
+  }
+
+pub Figures is Json
+
+pub fn Figures.of_year(self, year: ForecastYear) -> YearFigures { @years[year] }
+
+pub fn Figures.of_ministry(self, ministry: Ministry) -> MinistryFigures {
+  @ministries[Int(ministry)]
+}
+
+pub fn Figures.terms(self, project: Project) -> Terms { @projects[Int(project)] }
+
+pub const originals = Figures {
+  opening_reserve: 3.00,
+  years: [
+    original_year(17.00),
+    original_year(17.30),
+    original_year(17.60),
+    original_year(17.90),
+    original_year(18.20),
+    original_year(18.50),
+  ],
+  ministries: [
+    MinistryFigures { team_salary: 0.09, upkeep: 0.60 },  // Health
+    MinistryFigures { team_salary: 0.08, upkeep: 0.70 },  // Education
+    MinistryFigures { team_salary: 0.06, upkeep: 1.00 },  // Transport
+    MinistryFigures { team_salary: 0.10, upkeep: 0.50 },  // Utilities
+    MinistryFigures { team_salary: 0.11, upkeep: 0.20 },  // Fisheries
+  ],
+  projects: [
+    Terms(2.00, 8.00, 2, 1.20, 0.20, 0.00),  // Hospital wing
+    Terms(0.90, 0.00, 1, 0.20, 0.10, 0.00),  // Outer island clinic
+    Terms(1.50, 3.00, 2, 0.55, 0.10, 0.00),  // High school
+    Terms(0.50, 9.00, 2, 0.90, 0.30, 0.00),  // Games stadium
+    Terms(2.50, 7.50, 3, 0.80, 0.20, 0.35),  // Airport terminal
+    Terms(1.60, 2.40, 1, 0.05, 0.10, 0.00),  // Seawall
+    Terms(2.40, 3.60, 1, 0.20, 0.10, 0.90),  // Solar farm
+    Terms(0.80, 2.20, 1, 0.50, 0.10, 0.00),  // Desalination plant
+    Terms(3.00, 5.00, 2, 0.40, 0.20, 1.30),  // Tuna wharf
+    Terms(1.20, 0.00, 1, 0.10, 0.10, 0.30),  // Fish market
+  ],
+}
+
+fn original_year(taxes: Taxes) -> YearFigures {
+  YearFigures { fishing: 18.00, taxes, trust_fund: 5.00, salaries: 24.00, running_costs: 9.00 }
+}
+
+fn Terms.new(
+  local_cost: Cost,
+  grant: Amount,
+  build_years: BuildYears,
+  running_cost: Amount,
+  upkeep: Amount,
+  earnings: Amount,
+) -> Terms {
+  Terms { local_cost, grant, build_years, running_cost, upkeep, earnings }
+}
+
+pub type YearItem = fishing | taxes | trust_fund | salaries | running_costs
+pub type MinistryItem = team_salary | upkeep
+pub type ProjectItem = local_cost | grant | running_cost | upkeep | earnings | build_years
+
+// Names one figure.
+pub type Figure =
+  | reserve
+  | year(ForecastYear, YearItem)
+  | ministry(Ministry, MinistryItem)
+  | project(Project, ProjectItem)
+
+// What a figure is set to. It's money, unless it's the years of work.
+pub type Value = Money
+
+pub fn Figure.is_whole(self) -> Bool { self is :project(_, :build_years) }
+
+// The least and the most that it can be.
+pub fn Figure.range(self) -> (Value, Value) {
+  match self {
+    :reserve => (-999.99, 999.99)
+    :year(_, :taxes) => (0.01, 999.99)
+    :year(_, _) => (0, 999.99)
+    :ministry(_, _) | :project(_, :local_cost) => (0.01, 99.99)
+    :project(_, :build_years) => (1, 5)
+    :project(project, :grant) if project.donor is none => (0, 0)
+    :project(_, _) => (0, 99.99)
+  }
+}
+
+pub fn Figure.allows(self, value: Value) -> Bool {
+  (least, most) = @range()
+  least <= value <= most and (value.units % 100 == 0 or not @is_whole())
+}
+
+pub fn Figures.get(self, figure: Figure) -> Value {
+  // So the ranges that can be typed take in all that can be stored.
+  claim figure.allows(result)
+
+  match figure {
+    :reserve => @opening_reserve
+    :year(year, :fishing) => @of_year(year).fishing
+    :year(year, :taxes) => @of_year(year).taxes
+    :year(year, :trust_fund) => @of_year(year).trust_fund
+    :year(year, :salaries) => @of_year(year).salaries
+    :year(year, :running_costs) => @of_year(year).running_costs
+    :ministry(ministry, :team_salary) => @of_ministry(ministry).team_salary
+    :ministry(ministry, :upkeep) => @of_ministry(ministry).upkeep
+    :project(project, :local_cost) => @terms(project).local_cost
+    :project(project, :grant) => @terms(project).grant
+    :project(project, :running_cost) => @terms(project).running_cost
+    :project(project, :upkeep) => @terms(project).upkeep
+    :project(project, :earnings) => @terms(project).earnings
+    :project(project, :build_years) => Value.units(@terms(project).build_years * 100)
+  }
+}
+
+pub fn Figures.set(edit self, figure: Figure, value: Value) {
+  require figure.allows(value)
+  claim never panics
+  claim every it: Figure { @get(it) == if it == figure { value } else { (old self).get(it) } }
+
+  match figure {
+    :reserve => @opening_reserve = value
+    :year(year, :fishing) => @years[year].fishing = value
+    :year(year, :taxes) => @years[year].taxes = value
+    :year(year, :trust_fund) => @years[year].trust_fund = value
+    :year(year, :salaries) => @years[year].salaries = value
+    :year(year, :running_costs) => @years[year].running_costs = value
+    :ministry(ministry, :team_salary) => @ministries[Int(ministry)].team_salary = value
+    :ministry(ministry, :upkeep) => @ministries[Int(ministry)].upkeep = value
+    :project(project, :local_cost) => @projects[Int(project)].local_cost = value
+    :project(project, :grant) => @projects[Int(project)].grant = value
+    :project(project, :running_cost) => @projects[Int(project)].running_cost = value
+    :project(project, :upkeep) => @projects[Int(project)].upkeep = value
+    :project(project, :earnings) => @projects[Int(project)].earnings = value
+    :project(project, :build_years) => @projects[Int(project)].build_years = value.units / 100
+  }
+}
+
+pub fn all_figures() -> List<Figure> {
+  claim every figure: Figure { result.has(figure) }
+
+  var all: List<Figure> = [:reserve]
+  for year in 0..=budget_years { all += YearItem.all.map(item => Figure.year(year, item)) }
+  for it in Ministry.all { all += MinistryItem.all.map(item => Figure.ministry(it, item)) }
+  for it in Project.all { all += ProjectItem.all.map(item => Figure.project(it, item)) }
+  all
+}
