@@ -1,13 +1,14 @@
 import json
 import test_tabs { BrowserTab, css, open_tab }
+import ./rules/figures { Figure, Value }
 import ./rules/nation { Year }
 import ./rules/plan { Choice, plan_of }
 import ./rules/shelf { Budget, Shelf }
 
-// Opens the page with just these choices on the desk.
-pub fn open_with(choices: [(Year, Choice)]) -> BrowserTab {
+// Opens the page with just these choices on the desk, and these figures in place of the originals.
+pub fn open_with(choices: [(Year, Choice)], figures: [(Figure, Value)] = []) -> BrowserTab {
   tab = open_tab("/")
-  tab.store(:local, "draft", json.encode(plan_of(choices)))
+  tab.store(:local, "draft", json.encode(plan_of(choices, figures: figures)))
   tab.reload()
   tab
 }
@@ -63,6 +64,14 @@ pub fn pick(tab: BrowserTab, name: Str) { tab.click(css("[role=tab] b", text: na
 pub fn table_rows(tab: BrowserTab, within: Str) -> List<Text> {
   cells = tab.texts(css("{within} tbody tr:not([aria-hidden]) > *"))
   cells.chunks(tab.count(css("{within} thead th"))).map(row => row.join("|"))
+}
+
+// Returns the amounts on one line of the accounts, with bars between them.
+pub fn ledger_line(tab: BrowserTab, label: Str) -> Text? {
+  tab.click("Accounts")
+  rows = table_rows(tab, ".ledger")
+  row = try rows.first_where(it => it.starts_with("{label}|"))
+  row[label.size + 1..]
 }
 
 pub fn save_as(tab: BrowserTab, name: Str) {

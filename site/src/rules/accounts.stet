@@ -1,4 +1,5 @@
 // The nation's accounts for each year of a plan.
+import ./figures { ForecastYear, YearlyAmount }
 import ./fishing { Fall }
 import ./ministries { Allocation }
 import ./money { Money, percent_of }
@@ -14,6 +15,11 @@ pub data Revenue { fishing: Money, taxes: Money, trust_fund: Money, earnings: Mo
 
 pub fn Revenue.total(self) -> Money { @fishing + @taxes + @trust_fund + @earnings }
 
+// What the staff and the buildings that the nation had before the plan cost in this year.
+pub data Existing { salaries: YearlyAmount, running_costs: YearlyAmount }
+
+pub fn Existing.total(self) -> Money { @salaries + @running_costs }
+
 // What the choices of earlier years take from this one, before the officer has a say.
 pub data Commitments { salaries: Money, running_costs: Money, repairs: Money, interest: Money }
 
@@ -23,6 +29,7 @@ pub type Accounts {
   pub readonly year: Int,
   pub readonly opening: Money,
   pub readonly revenue: Revenue,
+  pub readonly existing: Existing,
   pub readonly commitments: Commitments,
   pub readonly allocation: Allocation,
   pub readonly works: List<Works>,
@@ -53,18 +60,17 @@ pub fn Accounts.spending(self) -> Money {
   spec owed = @commitments
   spec chosen = @allocation
   claim result
-    == nation.existing_salaries
-      + nation.existing_running_costs
+    == @existing.salaries
+      + @existing.running_costs
       + (owed.salaries + owed.running_costs + owed.repairs + owed.interest)
       + (chosen.hiring + chosen.upkeep + chosen.construction)
       + @works.sum(works => works.donor_payment)
 
-  existing = nation.existing_salaries + nation.existing_running_costs
-  existing + @commitments.total() + @allocation.total() + @grants()
+  @existing.total() + @commitments.total() + @allocation.total() + @grants()
 }
 
 // This is negative if the revenue doesn't cover the bills that have to be paid.
-pub fn Accounts.free_money(self) -> Money { free_money(@revenue, @commitments) }
+pub fn Accounts.free_money(self) -> Money { free_money(@revenue, @existing, @commitments) }
 
 pub fn Accounts.free_share(self) -> F64 { money.share(@free_money(), @revenue.total()) }
 
@@ -81,19 +87,20 @@ pub fn Accounts.deficit(self) -> Money {
 
 pub fn Accounts.is_overdrawn(self) -> Bool { @closing < 0 }
 
-fn free_money(revenue: Revenue, commitments: Commitments) -> Money {
-  revenue.total() - nation.existing_salaries - nation.existing_running_costs - commitments.total()
+fn free_money(revenue: Revenue, existing: Existing, commitments: Commitments) -> Money {
+  revenue.total() - existing.total() - commitments.total()
 }
 
-fn revenue_in(year: Int, fall: Fall, works: [Works]) -> Revenue {
+fn revenue_in(year: Int, plan: Plan, fall: Fall, works: [Works]) -> Revenue {
   proved require 0 <= year <= budget_years and works.size == Project.all.size
   claim never panics
   claim result.is_bounded()
 
+  usual = plan.figures().of_year(year)
   Revenue {
-    fishing: nation.usual_fishing_income - fall.loss_in(year),
-    taxes: nation.taxes_in(year),
-    trust_fund: nation.trust_fund_income,
+    fishing: usual.fishing - fall.loss_in(plan.figures(), year),
+    taxes: usual.taxes,
+    trust_fund: usual.trust_fund,
     earnings: works.sum(it => it.earnings()),
   }
 }
@@ -122,7 +129,7 @@ fn allocation_in(year: Int, plan: Plan, works: [Works]) -> Allocation {
   claim result.upkeep + skipped_upkeep(plan, year)
     == Ministry.all.sum(ministry => ministries.upkeep_due(plan, ministry, year))
 
-  prove every it in works { is_modest(it.local_payment * 10) }
+  prove every it in works { 0 <= it.local_payment <= 100 }
   shares = Ministry.all.map(ministry => ministries.allocation(plan, ministry, year))
   Allocation {
     hiring: shares.sum(share => share.hiring),
@@ -132,12 +139,13 @@ fn allocation_in(year: Int, plan: Plan, works: [Works]) -> Allocation {
 }
 
 spec fn pay_of_hires(plan: Plan, year: Int) -> Money {
-  Ministry.all.sum(ministry => ministry.team_salary * plan.teams_hired(ministry, year))
+  Ministry.all.sum(ministry => plan.team_salary(ministry) * plan.teams_hired(ministry, year))
 }
 
 // What the old buildings and the open new ones needed, less what the accounts say was spent.
-spec fn unpaid_upkeep(year: Accounts) -> Money {
-  needed = Ministry.all.sum(ministry => ministry.upkeep) + year.works.sum(it => it.upkeep_due())
+spec fn unpaid_upkeep(plan: Plan, year: Accounts) -> Money {
+  needed = Ministry.all.sum(ministry => plan.existing_upkeep(ministry))
+    + year.works.sum(it => it.upkeep_due())
   needed - year.allocation.upkeep
 }
 
@@ -149,11 +157,13 @@ fn accounts_for(year: Int, plan: Plan, fall: Fall, opening: Money) -> Accounts {
 
   works = Project.all.map(project => works_in(plan, project, year))
   proof ministries.each_building_has_one_ministry(plan, year)
-  revenue = revenue_in(year, fall, works)
+  revenue = revenue_in(year, plan, fall, works)
+  given = plan.figures().of_year(year)
+  existing = Existing { salaries: given.salaries, running_costs: given.running_costs }
   commitments = commitments_in(year, plan, works, opening)
   allocation = allocation_in(year, plan, works)
-  closing = opening + free_money(revenue, commitments) - allocation.total()
-  Accounts { year, opening, revenue, commitments, allocation, works, closing }
+  closing = opening + free_money(revenue, existing, commitments) - allocation.total()
+  Accounts { year, opening, revenue, existing, commitments, allocation, works, closing }
 }
 
 // Returns the plan's five years, and then the year that's handed on.
@@ -163,7 +173,7 @@ pub fn forecast(plan: Plan, fall: Fall) -> List<Accounts> {
   claim result.size == budget_years + 1
 
   // No money appears or goes missing between years.
-  claim result[0].opening == nation.opening_reserve
+  claim result[0].opening == plan.figures().opening_reserve
   claim every year in 1..result.size { result[year].opening == result[year - 1].closing }
 
   // Every project is in every year's accounts, on the timetable that works.stet proves.
@@ -189,7 +199,7 @@ pub fn forecast(plan: Plan, fall: Fall) -> List<Accounts> {
   // Whatever upkeep a year doesn't pay for is charged twice over, two years later.
   claim result[0].commitments.repairs == 0 and result[1].commitments.repairs == 0
   claim every year in 2..result.size {
-    result[year].commitments.repairs == unpaid_upkeep(result[year - 2]) * 2
+    result[year].commitments.repairs == unpaid_upkeep(plan, result[year - 2]) * 2
   }
 
   // An overdraft costs 8% in the next year, rounded down, and a reserve costs nothing.
@@ -199,13 +209,18 @@ pub fn forecast(plan: Plan, fall: Fall) -> List<Accounts> {
 
   // A fall takes its loss from the fishing income, and the buildings' earnings all come in.
   claim every year, it in result {
-    it.revenue.fishing + fall.loss_in(year) == nation.usual_fishing_income
+    it.revenue.fishing + fall.loss_in(plan.figures(), year) == plan.figures().of_year(year).fishing
       and it.revenue.earnings == it.works.sum(works => works.earnings())
   }
 
-  // Nothing in a plan moves the rest of the revenue, so no grant can come in as the nation's own.
+  // The rest of the revenue, and the existing bills, are that year's figures. No choice moves them,
+  // so no grant can come in as the nation's own.
   claim every year, it in result {
-    it.revenue.taxes == nation.taxes_in(year) and it.revenue.trust_fund == nation.trust_fund_income
+    given = plan.figures().of_year(year)
+    it.revenue.taxes == given.taxes
+      and it.revenue.trust_fund == given.trust_fund
+      and it.existing.salaries == given.salaries
+      and it.existing.running_costs == given.running_costs
   }
 
   var years = List<Accounts>()
@@ -214,7 +229,7 @@ pub fn forecast(plan: Plan, fall: Fall) -> List<Accounts> {
     invariant every earlier, it in years { is_drawn_up_from(it, plan, fall, earlier) }
     invariant if year > 0 { is_reachable(years[year - 1].closing, year) }
 
-    opening = years.last()?.closing else nation.opening_reserve
+    opening = years.last()?.closing else plan.figures().opening_reserve
     years.push(accounts_for(year, plan, fall, opening))
   }
 

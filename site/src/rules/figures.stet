@@ -1,4 +1,4 @@
-// The figures that the officer can type, in millions of dollars, and their originals.
+// The figures that the officer can type, and their originals. Prices are constant.
 import json { Json }
 import ./money { Money }
 import ./nation { Ministry, budget_years }
@@ -164,7 +164,9 @@ pub fn Figures.get(self, figure: Figure) -> Value {
 pub fn Figures.set(edit self, figure: Figure, value: Value) {
   require figure.allows(value)
   claim never panics
-  claim every it: Figure { @get(it) == if it == figure { value } else { (old self).get(it) } }
+  claim every it: Figure {
+    @get(it) == if it == figure { value } else { (old self).get(it) }
+  }
 
   match figure {
     :reserve => @opening_reserve = value
@@ -189,7 +191,10 @@ pub fn all_figures() -> List<Figure> {
 
   var all: List<Figure> = [:reserve]
   for year in 0..=budget_years { all += YearItem.all.map(item => Figure.year(year, item)) }
-  for it in Ministry.all { all += MinistryItem.all.map(item => Figure.ministry(it, item)) }
+  for it in Ministry.all {
+    all += MinistryItem.all.map(item => Figure.ministry(it, item))
+  }
+
   for it in Project.all { all += ProjectItem.all.map(item => Figure.project(it, item)) }
   all
 }

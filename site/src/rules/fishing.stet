@@ -1,6 +1,7 @@
 // Income from fishing licenses, which falls when the tuna move to other waters.
+import ./figures { Figures, ForecastYear, originals }
 import ./money { Money, Percent, percent_of }
-import ./nation { Year, budget_years, calendar_year, usual_fishing_income }
+import ./nation { Year, budget_years, calendar_year }
 
 pub table Length | label: Str        | years: Int? {
   one_year       | "for one year"    | 1
@@ -32,13 +33,14 @@ spec fn is_during(fall: Fall, year: Int) -> Bool {
   }
 }
 
-pub fn Fall.loss_in(self, year: Int) -> Money {
-  claim 0 <= result <= usual_fishing_income
+pub fn Fall.loss_in(self, figures: Figures, year: ForecastYear) -> Money {
+  spec usual = figures.of_year(year).fishing
+  claim 0 <= result <= usual
 
-  // The loss is just the stated percentage, with nothing rounded away.
-  claim result * 100 == if is_during(self, year) { usual_fishing_income * @percent } else { 0 }
+  // The loss is the stated percentage of that year's own income, rounded down.
+  claim result.units == if is_during(self, year) { usual.units * @percent / 100 } else { 0 }
 
-  if @hits(year) { percent_of(usual_fishing_income, @percent) } else { 0 }
+  if @hits(year) { percent_of(figures.of_year(year).fishing, @percent) } else { 0 }
 }
 
 pub fn Fall.outlasts_plan(self) -> Bool {
@@ -50,7 +52,7 @@ pub fn Fall.outlasts_plan(self) -> Bool {
 
 test "a fall begins in its first year, and lasts as long as it says" {
   fall = Fall { percent: 30, from: 1, length: :two_years }
-  expect List.filled_by(5, year => fall.loss_in(year)) == [0, 5.40, 5.40, 0, 0]
+  expect List.filled_by(5, year => fall.loss_in(originals, year)) == [0, 5.40, 5.40, 0, 0]
   lasting = Fall { percent: 100, from: 4, length: :for_good }
-  expect List.filled_by(6, year => lasting.loss_in(year)) == [0, 0, 0, 0, 18, 18]
+  expect List.filled_by(6, year => lasting.loss_in(originals, year)) == [0, 0, 0, 0, 18, 18]
 }

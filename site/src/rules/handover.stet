@@ -2,7 +2,6 @@
 import ./accounts { Accounts, forecast }
 import ./fishing { Fall }
 import ./money { Money, share, share_text }
-import ./nation
 import ./plan { Plan }
 import ./projects { Project }
 import ./works { is_matched_by, works_in }
@@ -19,7 +18,7 @@ pub fn once_all_open(year: Accounts) -> AllOpen {
   claim never panics
 
   // There's revenue to take a share of. The other bounds are loose, and only rule out overflow.
-  claim 0 < result.revenue <= 5000 and -50_000 <= result.free_money <= 5000
+  claim 0 < result.revenue <= 110_000 and -300_000 <= result.free_money <= 110_000
 
   building = year.works.filter(works => works.stage == :building)
   earnings = building.sum(works => works.project.terms().earnings)
@@ -66,8 +65,8 @@ pub proof fn hides_no_running_cost(plan: Plan, fall: Fall) {
   spec paid_for = Project.all.filter(project => is_matched_by(plan, project, 4))
   spec owed = in_2033.commitments
   claim later.revenue - later.free_money
-    == nation.existing_salaries
-      + nation.existing_running_costs
+    == in_2033.existing.salaries
+      + in_2033.existing.running_costs
       + (owed.salaries + owed.repairs + owed.interest)
       + paid_for.sum(project => project.terms().running_cost)
 

@@ -70,9 +70,9 @@ fn income(years: [Accounts]) -> List<Line> {
 
 fn spending(years: [Accounts]) -> List<Line> {
   own = [
-    line("Salaries of existing staff", :item, years, _ => nation.existing_salaries),
+    line("Salaries of existing staff", :item, years, it => it.existing.salaries),
     line("Salaries of earlier hires", :item, years, it => it.commitments.salaries),
-    line("Running existing services", :item, years, _ => nation.existing_running_costs),
+    line("Running existing services", :item, years, it => it.existing.running_costs),
     line("Running new buildings", :item, years, it => it.commitments.running_costs),
     line("Repairs", :item, years, it => it.commitments.repairs),
     line("Interest", :item, years, it => it.commitments.interest),

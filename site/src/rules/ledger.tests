@@ -1,4 +1,5 @@
 import ./accounts { forecast }
+import ./figures { Figure }
 import ./fishing { Fall }
 import ./model { busy_plan }
 import ./nation { Year }
@@ -7,11 +8,12 @@ import ./plan { Choice }
 test "each total is the sum of the items above it" (
   choices: List<(Year, Choice)>,
   funded: List<(Year, Project)>,
+  edits: List<(Figure, i32)>,
   fall: Fall,
   year: Year,
 ) {
   var sum: Money = 0
-  for it in lines(forecast(busy_plan(choices, funded), fall)) {
+  for it in lines(forecast(busy_plan(choices, funded, edits), fall)) {
     if it.kind == :item { sum += it.amounts[year] }
     if it.kind == :total { expect replace(edit sum, 0) == it.amounts[year] }
   }
@@ -20,9 +22,10 @@ test "each total is the sum of the items above it" (
 test "every amount in the CSV reads back, with its sign" (
   choices: List<(Year, Choice)>,
   funded: List<(Year, Project)>,
+  edits: List<(Figure, i32)>,
   fall: Fall,
 ) {
-  years = forecast(busy_plan(choices, funded), fall)
+  years = forecast(busy_plan(choices, funded, edits), fall)
   rows = csv.rows(to_csv(years, fall), ',')
   expect rows[1..].map(row => row[0]) == lines(years).map(it => it.label)
   for i, it in lines(years) {
@@ -33,9 +36,10 @@ test "every amount in the CSV reads back, with its sign" (
 test "an auditor who has only the CSV finds that every year balances" (
   choices: List<(Year, Choice)>,
   funded: List<(Year, Project)>,
+  edits: List<(Figure, i32)>,
   fall: Fall,
 ) {
-  rows = csv.rows(to_csv(forecast(busy_plan(choices, funded), fall), fall), ',')
+  rows = csv.rows(to_csv(forecast(busy_plan(choices, funded, edits), fall), fall), ',')
   for year in nation.all_years {
     surplus = amount_in(rows, "Surplus or deficit", year)
     expect surplus

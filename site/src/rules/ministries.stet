@@ -12,16 +12,16 @@ pub fn Allocation.total(self) -> Money { @hiring + @upkeep + @construction }
 
 pub fn allocation(plan: Plan, ministry: Ministry, year: Int) -> Allocation {
   claim never panics
-  claim result.hiring == ministry.team_salary * plan.teams_hired(ministry, year)
+  claim result.hiring == plan.team_salary(ministry) * plan.teams_hired(ministry, year)
   claim result.upkeep.units
     == upkeep_due(plan, ministry, year).units * plan.upkeep_percent(ministry, year) / 100
-  claim 0 <= result.hiring <= 10 and 0 <= result.upkeep <= 10
+  claim 0 <= result.hiring <= 1000 and 0 <= result.upkeep <= 1100
   claim if year >= 0 {
     result.upkeep + upkeep_skipped(plan, ministry, year) == upkeep_due(plan, ministry, year)
   }
 
   Allocation {
-    hiring: ministry.team_salary * plan.teams_hired(ministry, year),
+    hiring: plan.team_salary(ministry) * plan.teams_hired(ministry, year),
     upkeep: upkeep_paid(plan, ministry, year),
     construction: works_of(plan, ministry, year).sum(works => works.local_payment),
   }
@@ -42,9 +42,9 @@ pub fn teams_hired_before(plan: Plan, ministry: Ministry, year: Int) -> Int {
 // The pay of those who were hired in earlier years of the plan.
 pub fn added_salaries(plan: Plan, ministry: Ministry, year: Int) -> Money {
   claim never panics
-  claim 0 <= result <= 100
+  claim 0 <= result <= 5000
 
-  ministry.team_salary * teams_hired_before(plan, ministry, year)
+  plan.team_salary(ministry) * teams_hired_before(plan, ministry, year)
 }
 
 // What one project adds to one ministry's upkeep, in Money's units.
@@ -55,11 +55,11 @@ spec fn upkeep_of(plan: Plan, ministry: Ministry, project: Project, year: Int) -
 // A building adds to its ministry's upkeep once it's open.
 pub fn upkeep_due(plan: Plan, ministry: Ministry, year: Int) -> Money {
   claim never panics
-  claim 0 < result <= 10
-  claim (result - ministry.upkeep).units
+  claim 0 < result <= 1100
+  claim (result - plan.existing_upkeep(ministry)).units
     == Project.all.sum(project => upkeep_of(plan, ministry, project, year))
 
-  ministry.upkeep + works_of(plan, ministry, year).sum(works => works.upkeep_due())
+  plan.existing_upkeep(ministry) + works_of(plan, ministry, year).sum(works => works.upkeep_due())
 }
 
 fn upkeep_paid(plan: Plan, ministry: Ministry, year: Int) -> Money {
@@ -68,7 +68,7 @@ fn upkeep_paid(plan: Plan, ministry: Ministry, year: Int) -> Money {
 
 pub fn upkeep_skipped(plan: Plan, ministry: Ministry, year: Int) -> Money {
   claim never panics
-  claim 0 <= result <= 10
+  claim 0 <= result <= 1100
   claim (result == 0) == (year < 0 or plan.upkeep_percent(ministry, year) == 100)
 
   if year < 0 { return 0 }
@@ -107,13 +107,14 @@ pub proof fn skipping_upkeep_never_pays(plan: Plan, ministry: Ministry, year: Ye
 pub proof fn each_building_has_one_ministry(plan: Plan, year: Int) {
   spec all_works = Project.all.map(project => works_in(plan, project, year))
   claim Ministry.all.sum(ministry => upkeep_due(plan, ministry, year))
-    == Ministry.all.sum(ministry => ministry.upkeep) + all_works.sum(works => works.upkeep_due())
+    == Ministry.all.sum(ministry => plan.existing_upkeep(ministry))
+      + all_works.sum(works => works.upkeep_due())
 
   sum_by_rows_or_columns(
     Ministry.all,
     Project.all,
     (ministry, project) => upkeep_of(plan, ministry, project, year),
-    ministry => (upkeep_due(plan, ministry, year) - ministry.upkeep).units,
+    ministry => (upkeep_due(plan, ministry, year) - plan.existing_upkeep(ministry)).units,
     project => works_in(plan, project, year).upkeep_due().units,
   )
 }

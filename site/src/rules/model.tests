@@ -1,20 +1,26 @@
 // A second way to keep the books, as a clerk would, with running totals that are carried from one
-// year to the next. It shares only the tables of facts with the code that it checks.
+// year to the next. It shares only the typed figures and the names with the code that it checks.
 import ./accounts { forecast }
+import ./figures { Figure, Figures }
 import ./fishing { Fall, Length }
 import ./handover { AllOpen, once_all_open }
 import ./ministries
 import ./money { Money }
 import ./nation { Ministry, Year }
-import ./plan { Choice, Plan, plan_of }
+import ./plan { Choice, Plan, allowed, plan_of }
 import ./projects { Project }
 
 data Books {
-  balance: Money = 3,
-  payroll: Money = 24,
+  figures: Figures,
+  balance: Money,
+  payroll: Money = 0,
   paid: Map<Project, Money> = Map(),
   opens_in: Map<Project, Int> = Map(),
   repair_bills: Map<Int, Money> = Map(),
+}
+
+fn Books.new(plan: Plan) -> Books {
+  Books { figures: plan.figures(), balance: plan.figures().get(:reserve) }
 }
 
 data Outcome { free: Money, grants: Money, closing: Money }
@@ -31,9 +37,10 @@ table years_of(length: Length) -> Int {
 }
 
 fn Books.revenue(self, year: Int, fall: Fall) -> Money {
-  var revenue = Money.units(4000 + 30 * year)
+  fishing = @figures.get(:year(year, :fishing))
+  var revenue = fishing + @figures.get(:year(year, :taxes)) + @figures.get(:year(year, :trust_fund))
   if fall.from <= year < fall.from + years_of(fall.length) {
-    revenue -= Money.units(18 * fall.percent)
+    revenue -= Money.units(fishing.units * fall.percent / 100)
   }
 
   for project in @open_projects(year) { revenue += project.terms().earnings }
@@ -41,16 +48,18 @@ fn Books.revenue(self, year: Int, fall: Fall) -> Money {
 }
 
 fn Books.free_money(self, year: Int, fall: Fall) -> Money {
-  var free = @revenue(year, fall) - @payroll - 9 - (@repair_bills.get(year) else 0)
+  var free = @revenue(year, fall) - @payroll - (@repair_bills.get(year) else 0)
+  free -= @figures.get(:year(year, :salaries)) + @figures.get(:year(year, :running_costs))
   if @balance < 0 { free -= Money.units(-@balance.units * 8 / 100) }
   for project in @open_projects(year) { free -= project.terms().running_cost }
   free
 }
 
 fn Books.run_ministry(edit self, plan: Plan, ministry: Ministry, year: Int) {
-  pay = ministry.team_salary * plan.teams_hired(ministry, year)
+  pay = @figures.get(:ministry(ministry, :team_salary)) * plan.teams_hired(ministry, year)
   buildings = @open_projects(year).filter(project => project.ministry == ministry)
-  due = ministry.upkeep + buildings.sum(project => project.terms().upkeep)
+  due = @figures.get(:ministry(ministry, :upkeep))
+    + buildings.sum(project => project.terms().upkeep)
   done = Money.units(due.units * plan.upkeep_percent(ministry, year) / 100)
   @payroll += pay
   @balance -= pay + done
@@ -83,8 +92,12 @@ fn Books.run_year(edit self, plan: Plan, fall: Fall, year: Int) -> Outcome {
 }
 
 // Random pledges seldom complete a match, so some projects are also funded outright.
-pub fn busy_plan(choices: [(Year, Choice)], funded: [(Year, Project)]) -> Plan {
-  var plan = plan_of(choices)
+pub fn busy_plan(
+  choices: [(Year, Choice)],
+  funded: [(Year, Project)],
+  edits: [(Figure, i32)],
+) -> Plan {
+  var plan = plan_of(choices, figures: allowed(edits))
   for (year, project) in funded { plan.choose(year, :fund(project, 3.00)) }
   plan
 }
@@ -92,10 +105,11 @@ pub fn busy_plan(choices: [(Year, Choice)], funded: [(Year, Project)]) -> Plan {
 test "the forecast agrees with the clerk's books" (
   choices: List<(Year, Choice)>,
   funded: List<(Year, Project)>,
+  edits: List<(Figure, i32)>,
   fall: Fall,
 ) {
-  plan = busy_plan(choices, funded)
-  var books = Books {}
+  plan = busy_plan(choices, funded, edits)
+  var books = Books(plan)
   for year, it in forecast(plan, fall) {
     outcome = Outcome { free: it.free_money(), grants: it.grants(), closing: it.closing }
     expect books.run_year(plan, fall, year) == outcome
@@ -107,10 +121,11 @@ test "the forecast agrees with the clerk's books" (
 test "once all are open, 2033 is as if the clerk had opened every funded building by then" (
   choices: List<(Year, Choice)>,
   funded: List<(Year, Project)>,
+  edits: List<(Figure, i32)>,
   fall: Fall,
 ) {
-  plan = busy_plan(choices, funded)
-  var books = Books {}
+  plan = busy_plan(choices, funded, edits)
+  var books = Books(plan)
   for year in 0..5 { _ = books.run_year(plan, fall, year) }
   under_way = Project.all.filter(project => books.opens_in.get(project) is some(year) and year > 5)
   for project in under_way { books.opens_in[project] = 5 }

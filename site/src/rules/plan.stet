@@ -1,7 +1,7 @@
 // A plan holds the officer's choices for five years, and the figures that they're costed with. All
 // else is worked out from it.
 import json { Json }
-import ./figures { Figure, Figures, Value, originals }
+import ./figures { Cost, Figure, Figures, Value, originals }
 import ./money { Money, Percent }
 import ./nation { Ministry, Year, budget_years }
 import ./projects { Project }
@@ -48,6 +48,14 @@ pub fn Plan.pledge(self, project: Project, year: Int) -> Pledge {
 }
 
 pub fn Plan.figures(self) -> read Figures { @own_figures else originals }
+
+pub fn Plan.team_salary(self, ministry: Ministry) -> Cost {
+  @figures().of_ministry(ministry).team_salary
+}
+
+pub fn Plan.existing_upkeep(self, ministry: Ministry) -> Cost {
+  @figures().of_ministry(ministry).upkeep
+}
 
 pub fn Plan.has_choices_of(self, other: Plan) -> Bool {
   @hires == other.hires and @upkeep == other.upkeep and @pledges == other.pledges

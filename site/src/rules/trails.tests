@@ -1,4 +1,5 @@
 import ./accounts { forecast }
+import ./figures { Figure }
 import ./fishing { no_fall }
 import ./model { busy_plan }
 import ./plan { Choice, plan_of }
@@ -6,11 +7,14 @@ import ./plan { Choice, plan_of }
 test "the trails and the interest explain all that a plan changes" (
   choices: List<(Year, Choice)>,
   funded: List<(Year, Project)>,
+  edits: List<(Figure, i32)>,
 ) {
-  plan = busy_plan(choices, funded)
-  (usual, planned, found) = (forecast(Plan(), no_fall), forecast(plan, no_fall), trails(plan))
+  plan = busy_plan(choices, funded, edits)
+  usual = forecast(Plan().with_figures(plan.figures()), no_fall)
+  (planned, found) = (forecast(plan, no_fall), trails(plan))
   for year in all_years {
-    explained = found.sum(trail => trail.costs[year]) + planned[year].commitments.interest
+    added_interest = planned[year].commitments.interest - usual[year].commitments.interest
+    explained = found.sum(trail => trail.costs[year]) + added_interest
     expect usual[year].surplus() - planned[year].surplus() == explained
   }
 }

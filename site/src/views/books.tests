@@ -1,6 +1,6 @@
 import csv
 import test_tabs { css }
-import ../helpers { apply_fall, open_with, store_budgets, table_rows }
+import ../helpers { apply_fall, ledger_line, open_with, store_budgets, table_rows }
 
 with test_tabs
 
@@ -98,4 +98,24 @@ test "a CSV names a fall just when its figures have one, and in the screen's wor
   } else {
     expect tab.is_visible(rows[0][0].replace("$ millions, with", "These figures have") + ".")
   }
+}
+
+test "the accounts, a fall and the CSV follow the nation's figures" {
+  tab = open_with([], figures: [
+    (:reserve, -2.55), (:year(1, :fishing), 15.55), (:year(2, :salaries), 26.50),
+  ])
+
+  expect tab.texts(css(".share"))[..3] == ["17.0%", "12.8%", "12.6%"]
+  expect ledger_line(tab, "Interest") == "0.20|0.00|0.00|0.00|0.00"
+  expect ledger_line(tab, "Salaries of existing staff") == "24.00|24.00|26.50|24.00|24.00"
+  expect ledger_line(tab, "Closing balance") == "1.25|3.10|5.20|10.10|15.30"
+
+  apply_fall(tab, 33, "for two years")
+  tab.type("Starting", "in 2029")
+  expect tab.is_visible("$11.07m is lost by the end of 2032.")
+  expect ledger_line(tab, "Fishing licenses") == "18.00|10.42|12.06|18.00|18.00"
+  expect ledger_line(tab, "Closing balance") == "1.25|−2.03|−6.03|−1.61|3.47"
+  tab.click("Download CSV")
+  written = csv.rows(tab.downloads()[0].text(), ',').map(row => row.join("|"))
+  expect written[1..] == table_rows(tab, ".ledger").map(row => row.replace("−", "-"))
 }

@@ -13,14 +13,14 @@ pub view Introduction(goals: [Goal]) {
   </div>
 }
 
-pub view Cabinet(goals: [Goal]) {
+pub view Cabinet(goals: [Goal], has_originals: Bool) {
   <section class="panel cabinet" id="cabinet">
     <h2>"What the cabinet wants"</h2>
     if goals.all(goal => goal.is_met) {
       <p class="success">
         <b>"Every goal is met. Save this budget, and take it to parliament."</b>
       </p>
-    } else {
+    } else if has_originals {
       <p class="muted">"One budget can do it all. It helps to build first what earns its keep."</p>
     }
     <ul>

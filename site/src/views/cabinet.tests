@@ -1,5 +1,6 @@
 import test_tabs { css, open_tab }
-import ../helpers { open_with, open_with_every_goal_met, pick }
+import ../helpers { ledger_line, open_with, open_with_every_goal_met, pick, table_rows }
+import ../rules/money { Money }
 
 with test_tabs
 
@@ -52,4 +53,23 @@ test "a stadium whose bills are left to the successor misses the free share's go
   expect tab.is_visible("5 of the cabinet's 6 goals met")
   expect tab.texts(css(".cabinet li:not(.met) p"))
     == ["With usual income, it's 15.2% in 2033, and 13.2% once all buildings are open."]
+}
+
+test "a share of just 14.95% is 15.0% everywhere and meets the goal, and one step less doesn't" {
+  (salaries, shown, is_met) =
+    each((Money.units(2502), "15.0%", true), (Money.units(2503), "14.9%", false))
+  tab = open_with([], figures: [(:year(5, :taxes), 17.00), (:year(5, :salaries), salaries)])
+  expect tab.is_visible("The free share shrinks from 17.5% to {shown}")
+  expect tab.texts(css("[data-year='2033'] .share")) == [shown]
+  standing = "With usual income, it's {shown} in 2033."
+  expect tab.is_visible(standing) and tab.texts(css(".cabinet .met p")).has(standing) == is_met
+  expect ledger_line(tab, "Closing balance") == "7.00|11.30|15.90|20.80|26.00"
+  tab.click("Stress test")
+  expect table_rows(tab, ".verdicts")[0].ends_with("|{shown}|{shown}|")
+}
+
+test "only the originals come with the promise that one budget can do it all" {
+  promise = "One budget can do it all. It helps to build first what earns its keep."
+  expect open_with([]).is_visible(promise)
+  expect not open_with([], figures: [(:project(:market, :upkeep), 0.11)]).is_visible(promise)
 }

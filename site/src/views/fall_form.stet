@@ -1,14 +1,19 @@
-import ../rules/fishing { Fall, Length }
-import ../rules/money { dollars }
-import ../rules/nation { all_years, calendar_year, last_year, usual_fishing_income }
+import ../rules/accounts { forecast }
+import ../rules/fishing { Fall, Length, no_fall }
+import ../rules/money { dollars, share_text }
+import ../rules/nation { all_years, calendar_year, last_year }
+import ../rules/plan { Plan }
 import ../state/scenario
 
-pub view FallForm(fall: Fall) {
+pub view FallForm(plan: Plan, fall: Fall) {
+  live usual = forecast(plan, no_fall)[0].revenue
+
   <section class="panel fall-form">
     <h2>"What if the tuna move?"</h2>
     <p class="muted">
-      "Fishing licenses bring {dollars(usual_fishing_income)} in a usual year, about two fifths of "
-      "all revenue. When the warm water shifts, the fleets buy their days elsewhere."
+      "With no fall, fishing licenses bring {dollars(@usual.fishing)} in {calendar_year(0)}, "
+      "{share_text(@usual.fishing, @usual.total())} of all revenue. "
+      "When the warm water shifts, the fleets buy their days elsewhere."
     </p>
     <label>
       "License income falls by {fall.percent}%"
@@ -42,7 +47,7 @@ pub view FallForm(fall: Fall) {
       </label>
     </div>
     <p class="loss">
-      <b>{dollars(all_years.sum(year => fall.loss_in(year)))}</b>
+      <b>{dollars(all_years.sum(year => fall.loss_in(plan.figures(), year)))}</b>
       " is lost by the end of {calendar_year(last_year)}."
     </p>
     <label>

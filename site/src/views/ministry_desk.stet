@@ -52,7 +52,7 @@ view Hiring(year: Year, ministry: Ministry) {
     />
     <p>
       if teams == 0 {
-        "A team of {team_size} costs {dollars(ministry.team_salary)}, every year."
+        "A team of {team_size} costs {dollars(draft.plan.team_salary(ministry))}, every year."
       } else {
         "Their pay takes {cost} from each later year."
       }

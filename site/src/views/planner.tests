@@ -1,5 +1,5 @@
 import test_tabs { css }
-import ../helpers { open_with, pick }
+import ../helpers { ledger_line, open_with, pick }
 
 with test_tabs
 
@@ -69,4 +69,25 @@ test "the plan is still there after a reload" {
   tab.type("Hiring", "7")
   tab.reload()
   expect tab.is_visible("Hire 35 nurses")
+}
+
+test "the desk follows a ministry's figures" {
+  tab = open_with([], figures: [
+    (:ministry(:health, :team_salary), 0.25), (:ministry(:health, :upkeep), 1.35),
+  ])
+
+  expect tab.is_visible("A team of 5 costs $0.25m, every year.")
+  tab.type("Hiring", "4")
+  tab.type("Upkeep", "50")
+  expect tab.texts(css(".purse li")) == ["Hiring $1.00m", "Upkeep $3.07m", "Construction $0"]
+  expect tab.is_visible("Brings $1.36m of repairs in 2030.")
+  expect ledger_line(tab, "Repairs") == "0.00|0.00|1.36|0.00|0.00"
+  expect ledger_line(tab, "Closing balance") == "5.93|8.48|9.97|13.12|16.57"
+}
+
+test "a year's bills are its own" {
+  tab = open_with([], figures: [(:year(1, :salaries), 20.00), (:year(1, :running_costs), 7.50)])
+  pick(tab, "2029")
+  expect tab.is_visible("Of $40.30m in revenue, salaries take $20.00m and other bills $7.50m.")
+  expect ledger_line(tab, "Running existing services") == "9.00|7.50|9.00|9.00|9.00"
 }

@@ -1,7 +1,7 @@
 // One year's free money, how it's been divided, and what that does to the reserve.
 import ../rules/accounts { Accounts }
 import ../rules/money { Money, dollars, share }
-import ../rules/nation { calendar_year, existing_salaries }
+import ../rules/nation { calendar_year }
 import ./chart_parts { Ink, Swatch }
 
 data Slice { key ink: Ink, label: Text, amount: Money }
@@ -22,7 +22,7 @@ fn headline(year: Accounts) -> Text {
 
 fn bills(year: Accounts) -> Text {
   revenue = year.revenue.total()
-  salaries = existing_salaries + year.commitments.salaries
+  salaries = year.existing.salaries + year.commitments.salaries
   others = revenue - salaries - year.free_money()
   "Of {dollars(revenue)} in revenue, salaries take {dollars(salaries)} "
     + "and other bills {dollars(others)}."

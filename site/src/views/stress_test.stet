@@ -1,7 +1,7 @@
 // The screen that tests the saved budgets, and the one on the desk, against the same fall.
 import ../rules/accounts { forecast }
 import ../rules/fishing { Fall }
-import ../rules/nation { budget_years, calendar_year, last_year, opening_reserve }
+import ../rules/nation { budget_years, calendar_year, last_year }
 import ../rules/shelf { Budget, desk_name }
 import ../rules/stress { survives }
 import ../state/draft
@@ -15,7 +15,11 @@ fn series_of(budgets: [Budget], fall: Fall) -> List<Series> {
   List.filled_by(budgets.size, number => {
     budget = budgets[number]
     closing = forecast(budget.plan, fall)[..budget_years].map(year => year.closing)
-    Series { number, name: budget.name, balances: [opening_reserve] + closing }
+    Series {
+      number,
+      name: budget.name,
+      balances: [budget.plan.figures().opening_reserve] + closing,
+    }
   })
 }
 
@@ -25,7 +29,7 @@ pub view StressTest() {
   live survivors = @budgets.count(budget => survives(budget.plan, scenario.fall))
 
   <div class="stress-test">
-    <FallForm fall={scenario.fall}/>
+    <FallForm plan={draft.plan} fall={scenario.fall}/>
     <section class="panel balances">
       <h2>
         "Budgets with no overdraft up to {calendar_year(last_year)}: {@survivors} of {@budgets.size}"

@@ -199,3 +199,13 @@ test "however a listed name is typed again, no two rows come to share a name" {
     expect tab.texts(css(place)).map(it => unicode.name_key(it)) == ["on your desk", "mine"]
   }
 }
+
+test "fishing's share of 2028's revenue is the desk's, and has no fall in it" {
+  tab = open_with([], figures: [(:year(0, :fishing), 16.00)])
+  apply_fall(tab, 50, "for good")
+  expect tab.has_text(
+    css(".fall-form"),
+    "With no fall, fishing licenses bring $16.00m in 2028, 42.1% of all revenue.",
+  )
+  expect tab.is_visible("$44.00m is lost by the end of 2032.")
+}

@@ -3,7 +3,7 @@ part of accounts
 
 // No line of the accounts is negative, and there's always some revenue to take a share of. The
 // upper bounds are loose, and are only here to show that no sum overflows.
-spec fn is_modest(amount: Money) -> Bool { 0 <= amount <= 1000 }
+spec fn is_modest(amount: Money) -> Bool { 0 <= amount <= 25_000 }
 
 spec fn Revenue.is_bounded(self) -> Bool {
   is_modest(@fishing)
@@ -17,17 +17,17 @@ spec fn Commitments.is_bounded(self) -> Bool {
   is_modest(@salaries)
     and is_modest(@running_costs)
     and is_modest(@repairs)
-    and 0 <= @interest <= 5000
+    and 0 <= @interest <= 125_000
 }
 
 spec fn is_bounded(chosen: Allocation) -> Bool {
   is_modest(chosen.hiring) and is_modest(chosen.upkeep) and is_modest(chosen.construction)
 }
 
-// Whether so many years of such lines could add up to this balance.
+// Whether an opening reserve and so many years of such lines could add up to this balance.
 spec fn is_reachable(balance: Money, years: Int) -> Bool {
-  most_in_a_year: Money = 12_000
-  -most_in_a_year * years <= balance - nation.opening_reserve <= most_in_a_year * years
+  most_in_a_year: Money = 300_000
+  -most_in_a_year * years - 1000 <= balance <= most_in_a_year * years + 1000
 }
 
 spec fn pay_of_earlier_hires(plan: Plan, year: Int) -> Money {
@@ -39,7 +39,8 @@ spec fn skipped_upkeep(plan: Plan, year: Int) -> Money {
 }
 
 // What the forecast's proof needs to know about each year by itself.
-spec fn is_drawn_up_from(it: Accounts, plan: Plan, fall: Fall, year: Int) -> Bool {
+spec fn is_drawn_up_from(it: Accounts, plan: Plan, fall: Fall, year: ForecastYear) -> Bool {
+  given = plan.figures().of_year(year)
   it.year == year
     and it.works == Project.all.map(project => works_in(plan, project, it.year))
     and it.commitments.running_costs == it.works.sum(works => works.running_cost())
@@ -48,11 +49,13 @@ spec fn is_drawn_up_from(it: Accounts, plan: Plan, fall: Fall, year: Int) -> Boo
     and it.commitments.salaries == pay_of_earlier_hires(plan, year)
     and it.commitments.repairs == skipped_upkeep(plan, year - 2) * 2
     and it.commitments.interest.units == max(-it.opening.units, 0) * 8 / 100
-    and unpaid_upkeep(it) == skipped_upkeep(plan, year)
-    and it.revenue.fishing + fall.loss_in(year) == nation.usual_fishing_income
+    and unpaid_upkeep(plan, it) == skipped_upkeep(plan, year)
+    and it.revenue.fishing + fall.loss_in(plan.figures(), year) == given.fishing
     and it.revenue.earnings == it.works.sum(works => works.earnings())
-    and it.revenue.taxes == nation.taxes_in(year)
-    and it.revenue.trust_fund == nation.trust_fund_income
+    and it.revenue.taxes == given.taxes
+    and it.revenue.trust_fund == given.trust_fund
+    and it.existing.salaries == given.salaries
+    and it.existing.running_costs == given.running_costs
 }
 
 proof fn payroll_grows(plan: Plan, year: nation.Year) {
@@ -62,7 +65,7 @@ proof fn payroll_grows(plan: Plan, year: nation.Year) {
   prove every ministry in Ministry.all {
     ministries.added_salaries(plan, ministry, year + 1)
       == ministries.added_salaries(plan, ministry, year)
-        + ministry.team_salary * plan.teams_hired(ministry, year)
+        + plan.team_salary(ministry) * plan.teams_hired(ministry, year)
   }
 }
 
