@@ -21,8 +21,8 @@ pub fn once_all_open(year: Accounts) -> AllOpen {
   claim 0 < result.revenue <= 110_000 and -300_000 <= result.free_money <= 110_000
 
   building = year.works.filter(works => works.stage == :building)
-  earnings = building.sum(works => works.project.terms().earnings)
-  running_costs = building.sum(works => works.project.terms().running_cost)
+  earnings = building.sum(works => works.terms.earnings)
+  running_costs = building.sum(works => works.terms.running_cost)
   AllOpen {
     under_way: building.map(works => works.project),
     revenue: year.revenue.total() + earnings,
@@ -45,8 +45,8 @@ pub proof fn adds_just_what_is_under_way(plan: Plan, fall: Fall) {
   spec in_2033 = forecast(plan, fall)[5]
   spec later = once_all_open(in_2033)
   spec under_way = Project.all.filter(project => is_under_way(plan, project))
-  spec earnings = under_way.sum(project => project.terms().earnings)
-  spec running_costs = under_way.sum(project => project.terms().running_cost)
+  spec earnings = under_way.sum(project => plan.terms(project).earnings)
+  spec running_costs = under_way.sum(project => plan.terms(project).running_cost)
   claim every project in Project.all { later.under_way.has(project) == is_under_way(plan, project) }
   claim later.revenue == in_2033.revenue.total() + earnings
   claim later.free_money == in_2033.free_money() + earnings - running_costs
@@ -68,28 +68,28 @@ pub proof fn hides_no_running_cost(plan: Plan, fall: Fall) {
     == in_2033.existing.salaries
       + in_2033.existing.running_costs
       + (owed.salaries + owed.repairs + owed.interest)
-      + paid_for.sum(project => project.terms().running_cost)
+      + paid_for.sum(project => plan.terms(project).running_cost)
 
   adds_just_what_is_under_way(plan, fall)
   prove every project in Project.all {
-    cost_if(is_matched_by(plan, project, 4), project)
+    cost_if(is_matched_by(plan, project, 4), plan, project)
       == works_in(plan, project, 5).running_cost().units
-        + cost_if(is_under_way(plan, project), project)
+        + cost_if(is_under_way(plan, project), plan, project)
   } by {
     stage_in_2033(plan, project)
   }
 
   spec begun = Project.all.sum(project => works_in(plan, project, 5).running_cost().units)
-  spec to_come = Project.all.sum(project => cost_if(is_under_way(plan, project), project))
-  spec in_all = Project.all.sum(project => cost_if(is_matched_by(plan, project, 4), project))
+  spec to_come = Project.all.sum(project => cost_if(is_under_way(plan, project), plan, project))
+  spec in_all = Project.all.sum(project => cost_if(is_matched_by(plan, project, 4), plan, project))
   spec under_way = Project.all.filter(project => is_under_way(plan, project))
   prove in_all == begun + to_come
   prove owed.running_costs.units == begun
-  prove under_way.sum(project => project.terms().running_cost).units == to_come
-  prove paid_for.sum(project => project.terms().running_cost).units == in_all
+  prove under_way.sum(project => plan.terms(project).running_cost).units == to_come
+  prove paid_for.sum(project => plan.terms(project).running_cost).units == in_all
 }
 
 // In Money's units.
-spec fn cost_if(is_counted: Bool, project: Project) -> Int {
-  if is_counted { project.terms().running_cost.units } else { 0 }
+spec fn cost_if(is_counted: Bool, plan: Plan, project: Project) -> Int {
+  if is_counted { plan.terms(project).running_cost.units } else { 0 }
 }

@@ -16,6 +16,7 @@ data Books {
   payroll: Money = 0,
   paid: Map<Project, Money> = Map(),
   opens_in: Map<Project, Int> = Map(),
+  grants_due: Map<(Project, Int), Money> = Map(),
   repair_bills: Map<Int, Money> = Map(),
 }
 
@@ -43,7 +44,7 @@ fn Books.revenue(self, year: Int, fall: Fall) -> Money {
     revenue -= Money.units(fishing.units * fall.percent / 100)
   }
 
-  for project in @open_projects(year) { revenue += project.terms().earnings }
+  for project in @open_projects(year) { revenue += @figures.terms(project).earnings }
   revenue
 }
 
@@ -51,7 +52,7 @@ fn Books.free_money(self, year: Int, fall: Fall) -> Money {
   var free = @revenue(year, fall) - @payroll - (@repair_bills.get(year) else 0)
   free -= @figures.get(:year(year, :salaries)) + @figures.get(:year(year, :running_costs))
   if @balance < 0 { free -= Money.units(-@balance.units * 8 / 100) }
-  for project in @open_projects(year) { free -= project.terms().running_cost }
+  for project in @open_projects(year) { free -= @figures.terms(project).running_cost }
   free
 }
 
@@ -59,7 +60,7 @@ fn Books.run_ministry(edit self, plan: Plan, ministry: Ministry, year: Int) {
   pay = @figures.get(:ministry(ministry, :team_salary)) * plan.teams_hired(ministry, year)
   buildings = @open_projects(year).filter(project => project.ministry == ministry)
   due = @figures.get(:ministry(ministry, :upkeep))
-    + buildings.sum(project => project.terms().upkeep)
+    + buildings.sum(project => @figures.terms(project).upkeep)
   done = Money.units(due.units * plan.upkeep_percent(ministry, year) / 100)
   @payroll += pay
   @balance -= pay + done
@@ -68,10 +69,8 @@ fn Books.run_ministry(edit self, plan: Plan, ministry: Ministry, year: Int) {
 
 // Returns what the donor pays.
 fn Books.run_project(edit self, plan: Plan, project: Project, year: Int) -> Money {
-  terms = project.terms()
-  if @opens_in.get(project) is some(opens) {
-    return if year < opens { terms.installment } else { 0 }
-  }
+  terms = @figures.terms(project)
+  if @opens_in.has(project) { return @grants_due.get((project, year)) else 0 }
 
   needed = terms.local_cost - (@paid.get(project) else 0)
   payment = min(plan.pledge(project, year), needed)
@@ -79,7 +78,15 @@ fn Books.run_project(edit self, plan: Plan, project: Project, year: Int) -> Mone
   @paid.get_or_insert(project, 0) += payment
   if payment < needed { return 0 }
   @opens_in[project] = year + terms.build_years
-  terms.installment
+  part = Money.units(terms.grant.units / terms.build_years)
+  var left: Money = terms.grant
+  for later in year..year + terms.build_years - 1 {
+    @grants_due[(project, later)] = part
+    left -= part
+  }
+
+  @grants_due[(project, year + terms.build_years - 1)] = left
+  @run_project(plan, project, year)
 }
 
 fn Books.run_year(edit self, plan: Plan, fall: Fall, year: Int) -> Outcome {
@@ -98,7 +105,7 @@ pub fn busy_plan(
   edits: [(Figure, i32)],
 ) -> Plan {
   var plan = plan_of(choices, figures: allowed(edits))
-  for (year, project) in funded { plan.choose(year, :fund(project, 3.00)) }
+  for (year, project) in funded { plan.choose(year, :fund(project, 99.99)) }
   plan
 }
 

@@ -1,7 +1,7 @@
 // A plan holds the officer's choices for five years, and the figures that they're costed with. All
 // else is worked out from it.
 import json { Json }
-import ./figures { Cost, Figure, Figures, Value, originals }
+import ./figures { Cost, Figure, Figures, Terms, Value, originals }
 import ./money { Money, Percent }
 import ./nation { Ministry, Year, budget_years }
 import ./projects { Project }
@@ -11,10 +11,10 @@ pub const max_teams = 10
 // How many teams one ministry hires in one year.
 pub type Teams = Int where 0 <= it <= max_teams
 
-// What's offered to one project in one year. The limit is the dearest project's local cost.
-pub type Pledge = Money where 0 <= it <= 3.00
+// What's offered to one project in one year. The limit is the most that a local cost can be.
+pub type Pledge = Money where 0 <= it <= 99.99
 
-claim every project: Project { Pledge.of(project.terms().local_cost) is not none }
+claim every terms: Terms { Pledge.of(terms.local_cost) is not none }
 
 // A choice that's left as usual has no entry, so that a slider that's moved and put back leaves an
 // equal plan. The usual year has no hiring, full upkeep and no building.
@@ -56,6 +56,8 @@ pub fn Plan.team_salary(self, ministry: Ministry) -> Cost {
 pub fn Plan.existing_upkeep(self, ministry: Ministry) -> Cost {
   @figures().of_ministry(ministry).upkeep
 }
+
+pub fn Plan.terms(self, project: Project) -> Terms { @figures().terms(project) }
 
 pub fn Plan.has_choices_of(self, other: Plan) -> Bool {
   @hires == other.hires and @upkeep == other.upkeep and @pledges == other.pledges

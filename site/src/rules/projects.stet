@@ -1,6 +1,5 @@
-// The buildings that the ministries have asked for, and the terms on which each can be built.
+// The buildings that the ministries have asked for. Their terms are in figures.stet.
 import json { Json }
-import ./money { Money }
 import ./nation { Ministry }
 
 pub table Project | ministry: Ministry | title: Str            | donor: Str? {
@@ -17,44 +16,6 @@ pub table Project | ministry: Ministry | title: Str            | donor: Str? {
 }
 
 pub Project is Json
-
-// The nation pays `local_cost` first, which is the local match if there's a donor. The donor then
-// pays an `installment` in each of the `build_years`. The other three are yearly, once it's open.
-pub data Terms {
-  local_cost: Money,
-  installment: Money,
-  build_years: Int,
-  running_cost: Money,
-  upkeep: Money,
-  earnings: Money,
-}
-
-pub fn Project.terms(self) -> Terms {
-  (local_cost, installment, build_years, running_cost, upkeep, earnings) = figures(self)
-  Terms { local_cost, installment, build_years, running_cost, upkeep, earnings }
-}
-
-// The columns are the fields of Terms, in order.
-table figures(project: Project) -> (Money, Money, Int, Money, Money, Money) {
-  :hospital => (2.00, 4.00, 2, 1.20, 0.20, 0.00)
-  :clinic   => (0.90, 0.00, 1, 0.20, 0.10, 0.00)
-  :school   => (1.50, 1.50, 2, 0.55, 0.10, 0.00)
-  :stadium  => (0.50, 4.50, 2, 0.90, 0.30, 0.00)
-  :airport  => (2.50, 2.50, 3, 0.80, 0.20, 0.35)
-  :seawall  => (1.60, 2.40, 1, 0.05, 0.10, 0.00)
-  :solar    => (2.40, 3.60, 1, 0.20, 0.10, 0.90)
-  :water    => (0.80, 2.20, 1, 0.50, 0.10, 0.00)
-  :wharf    => (3.00, 2.50, 2, 0.40, 0.20, 1.30)
-  :market   => (1.20, 0.00, 1, 0.10, 0.10, 0.30)
-}
-
-// All that the donor has promised.
-pub fn Terms.grant(self) -> Money { @installment * @build_years }
-
-// A project has a grant just if it has a donor, and none comes without a local match.
-claim every project: Project {
-  (project.terms().grant() > 0) == (project.donor is not none) and project.terms().local_cost > 0
-}
 
 pub table purpose(project: Project) -> Str {
   :hospital => "Surgery and dialysis at home, in place of a flight abroad."

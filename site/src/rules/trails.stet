@@ -63,7 +63,7 @@ pub fn Trail.legacy(self, plan: Plan) -> Legacy {
     :skipping(ministry) => :repair_bill(repairs(plan, ministry, bill_year), bill_year)
     :project(project) if opening_year(plan, project) is none => :never_built
     :project(project) => {
-      terms = project.terms()
+      terms = plan.terms(project)
       :yearly(terms.running_cost + terms.upkeep - terms.earnings)
     }
   }

@@ -30,3 +30,12 @@ test "a project with no donor is built on local money" {
   expect years.map(works => works.stage) == [:building, :open, :open, :open, :open]
   expect years.all(works => works.donor_payment == 0)
 }
+
+test "a grant's parts are rounded down, and the last takes the remainder" {
+  plan = plan_of([(0, :fund(:solar, 2.40))], figures: [
+    (:project(:solar, :grant), 0.09), (:project(:solar, :build_years), 5),
+  ])
+
+  expect five_years(plan, :solar).map(works => works.donor_payment)
+    == [0.01, 0.01, 0.01, 0.01, 0.05]
+}

@@ -77,7 +77,8 @@ view Assumptions() {
       </li>
       <li>
         "Work starts in the year that our part is paid in full. Only then does the donor pay, "
-        "in equal yearly parts, and only for that project."
+        "and only for that project. Its yearly parts are rounded down to $0.01m, and the last "
+        "takes the remainder."
       </li>
       <li>
         "A building is finished as its last year of work ends. Its running costs, upkeep and "

@@ -1,4 +1,5 @@
 // One project's terms, where it stands, and what's paid toward it this year.
+import ../rules/figures { Terms }
 import ../rules/money { Money, dollars }
 import ../rules/nation { Year, calendar_year, last_year }
 import ../rules/plan { Choice, Pledge }
@@ -29,7 +30,7 @@ pub view ProjectCard(year: Year, works: Works) {
       </span>
     </header>
     <p class="muted">{purpose(project)}</p>
-    <TermsList project={project}/>
+    <TermsList project={project} terms={works.terms}/>
     if works.shortfall() + works.local_payment > 0 { <Payment year={year} works={works}/> }
     <p class="progress">
       <span class.warning={works.stage == :waiting}>{progress(works)}</span>
@@ -42,13 +43,11 @@ pub view ProjectCard(year: Year, works: Works) {
   </article>
 }
 
-view TermsList(project: Project) {
-  terms = project.terms()
-
+view TermsList(project: Project, terms: Terms) {
   <dl>
     if project.donor is some(donor) {
       <dt>"Our match"</dt><dd>{dollars(terms.local_cost)}</dd>
-      <dt>"{donor} gives"</dt><dd>{dollars(terms.grant())}</dd>
+      <dt>"{donor} gives"</dt><dd>{dollars(terms.grant)}</dd>
     } else {
       <dt>"Our cost"</dt><dd>{dollars(terms.local_cost)}</dd>
       <dt>"Donor"</dt><dd>"None"</dd>
@@ -68,6 +67,9 @@ fn payment(project: Project, amount: Money) -> Choice {
 view Payment(year: Year, works: Works) {
   needed = works.shortfall() + works.local_payment
 
+  // A slider can only stand on its steps, so they're finer for amounts that lie between the usual.
+  step = if needed.units % 10 == 0 and works.local_payment.units % 10 == 0 { 10 } else { 1 }
+
   <div class="payment">
     <b>"Pay {dollars(works.local_payment)} in {calendar_year(year)}"</b>
     <button
@@ -85,7 +87,7 @@ view Payment(year: Year, works: Works) {
     aria-valuetext={dollars(works.local_payment)}
     min="0"
     max={needed.units}
-    step="10"
+    step={step}
     value={works.local_payment.units}
     on.input={draft.slide(year, payment(works.project, Money.units(value)))}
     on.change={draft.end_slide()}
@@ -93,7 +95,7 @@ view Payment(year: Year, works: Works) {
 }
 
 fn progress(works: Works) -> Text {
-  build_years = works.project.terms().build_years
+  build_years = works.terms.build_years
   opens = opening_year(draft.plan, works.project).map(year => calendar_year(year))
   short = "{dollars(works.shortfall())} short"
   match (works.stage, opens) {

@@ -1,5 +1,5 @@
 import test_tabs { BrowserTab, css }
-import ../helpers { open_with, pick, table_rows }
+import ../helpers { ledger_line, open_with, pick, table_rows }
 
 with test_tabs
 
@@ -78,4 +78,36 @@ test "a project can be dropped from a year before it's paid for, and Undo brings
   expect standing(tab, :hospital) == "Proposed: Takes 2 years to build."
   tab.click("Undo")
   expect standing(tab, :hospital) == "Proposed: Work starts in 2032. Opens in 2034."
+}
+
+test "a card gives the typed terms, and the slider can pay any local cost exactly" {
+  set_time_limit(120s)
+  tab = open_with([], figures: [
+    (:project(:hospital, :local_cost), 99.99),
+    (:project(:hospital, :grant), 0.07),
+    (:project(:hospital, :running_cost), 1.11),
+    (:project(:hospital, :upkeep), 2.22),
+    (:project(:hospital, :earnings), 3.33),
+    (:project(:hospital, :build_years), 4),
+  ])
+
+  expect tab.texts(css("[data-project=hospital] dd"))
+    == ["$99.99m", "$0.07m", "$1.11m", "$2.22m", "$3.33m"]
+  expect standing(tab, :hospital) == "Proposed: Takes 4 years to build."
+  tab.press_in("Payment for Hospital wing", "end")
+  expect tab.is_visible("Pay $99.99m in 2028")
+  expect standing(tab, :hospital) == "Being built: Opens in 2032, and the bills begin."
+  expect table_rows(tab, ".trails")[0] == "Hospital wing|99.99|||||0.00 a year"
+  expect ledger_line(tab, "Grant received: Hospital wing") == "0.01|0.01|0.01|0.04|0.00"
+}
+
+test "the slider stands on a payment that lies between its usual steps" {
+  set_time_limit(120s)
+  tab = open_with([(0, :fund(:hospital, 0.35))])
+  expect tab.value("Payment for Hospital wing") == "35"
+  expect tab.attribute("Payment for Hospital wing", "step") == "1"
+  expect tab.attribute("Payment for Outer island clinic", "step") == "10"
+  tab.press_in("Payment for Hospital wing", "end")
+  tab.click("Undo")
+  expect tab.value("Payment for Hospital wing") == "35"
 }
