@@ -56,7 +56,7 @@ main { padding: 1rem var(--gutter) 3rem; }
 
 @media (width < 36rem) {
   .masthead [role=tablist] { flex: 1 0 100%; margin: 0; }
-  .masthead [role=tab] { flex: 1; justify-content: center; }
+  .masthead [role=tab] { flex: 1 1 auto; justify-content: center; padding-inline: .5rem; }
   .panel { padding: .8rem .7rem; }
   .panel .figures table { font-size: .75rem; }
   .panel .figures tr > :first-child { min-width: 6rem; }

@@ -12,6 +12,7 @@ import ./state/selection { Screen }
 import ./views/books { Books }
 import ./views/damage_notices { DraftNotice, ShelfNotice }
 import ./views/fall_form { FallNotice }
+import ./views/figures_screen { FiguresScreen }
 import ./views/planner { Planner }
 import ./views/save_dialog
 import ./views/stress_test { StressTest }
@@ -53,11 +54,13 @@ view Page() {
     <main>
       <tabs.Panel id="screens">
         <DraftNotice/>
-        if selection.screen == :stress_test { <ShelfNotice/> } else { <FallNotice/> }
+        if selection.screen == :stress_test { <ShelfNotice/> }
+        if selection.screen is :planner | :books { <FallNotice/> }
         match selection.screen {
           :planner => <Planner/>
           :books => <Books years={draft.years[..budget_years]} fall={scenario.applied_fall}/>
           :stress_test => <StressTest/>
+          :figures => <FiguresScreen/>
         }
       </tabs.Panel>
     </main>

@@ -138,6 +138,6 @@ test "a small laptop shows every column of the verdicts, and the buttons after t
 test "random use never breaks the page" {
   set_time_limit(5m)
   tab = open_tab("/")
-  tab.click(each("Plan", "Stress test"))
+  tab.click(each("Plan", "Stress test", "Figures"))
   tab.run_random_steps(80)
 }

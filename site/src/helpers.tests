@@ -2,7 +2,7 @@ import json
 import test_tabs { BrowserTab, css, open_tab }
 import ./rules/figures { Figure, Value }
 import ./rules/nation { Year }
-import ./rules/plan { Choice, plan_of }
+import ./rules/plan { Choice, Plan, plan_of }
 import ./rules/shelf { Budget, Shelf }
 
 // Opens the page with just these choices on the desk, and these figures in place of the originals.
@@ -72,6 +72,16 @@ pub fn ledger_line(tab: BrowserTab, label: Str) -> Text? {
   rows = table_rows(tab, ".ledger")
   row = try rows.first_where(it => it.starts_with("{label}|"))
   row[label.size + 1..]
+}
+
+pub fn enter_figure(tab: BrowserTab, label: Str, typed: Str) {
+  tab.click("Figures")
+  tab.type(label, typed)
+  tab.press_in(label, "enter")
+}
+
+pub fn stored_plan(tab: BrowserTab) -> Plan {
+  json.decode<Plan>(tab.stored(:local, "draft") else "")
 }
 
 pub fn save_as(tab: BrowserTab, name: Str) {

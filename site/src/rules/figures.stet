@@ -105,9 +105,27 @@ fn Terms.new(
   Terms { local_cost, grant, build_years, running_cost, upkeep, earnings }
 }
 
-pub type YearItem = fishing | taxes | trust_fund | salaries | running_costs
-pub type MinistryItem = team_salary | upkeep
-pub type ProjectItem = local_cost | grant | running_cost | upkeep | earnings | build_years
+pub table YearItem | label: Str {
+  fishing          | "Fishing licenses"
+  taxes            | "Taxes"
+  trust_fund       | "Trust fund"
+  salaries         | "Existing salaries"
+  running_costs    | "Existing running costs"
+}
+
+pub table MinistryItem | label: Str {
+  team_salary          | "A team's pay"
+  upkeep               | "Existing upkeep"
+}
+
+pub table ProjectItem | label: Str {
+  local_cost          | "Local cost"
+  grant               | "Whole grant"
+  running_cost        | "Running cost"
+  upkeep              | "Upkeep"
+  earnings            | "Earnings"
+  build_years         | "Years of work"
+}
 
 // Names one figure.
 pub type Figure =

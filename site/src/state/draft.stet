@@ -3,6 +3,7 @@ import storage
 import extra/undo { History }
 import ../rules/accounts { forecast }
 import ../rules/examples
+import ../rules/figures { Figure, Value }
 import ../rules/nation { Ministry, Year, all_years }
 import ../rules/plan { Choice, Plan }
 import ../rules/projects { Project }
@@ -45,6 +46,12 @@ pub fn end_slide() {
 pub fn choose(year: Year, choice: Choice) { change(it => it.choose(year, choice)) }
 
 pub fn cancel(project: Project) { change(it => it.cancel(project)) }
+
+pub fn set_figure(figure: Figure, value: Value) {
+  proved require figure.allows(value)
+
+  change(it => it.set_figure(figure, value))
+}
 
 spec fn differ(a: Plan, b: Plan) -> Bool {
   any year in all_years {

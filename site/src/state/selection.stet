@@ -5,6 +5,7 @@ pub table Screen | label: Str {
   planner        | "Plan"
   books          | "Accounts"
   stress_test    | "Stress test"
+  figures        | "Figures"
 }
 
 pub var screen = Screen.planner

@@ -1,5 +1,7 @@
+import json
 import test_tabs { BrowserTab, css, open_tab }
 import ../helpers { save_as }
+import ../rules/plan { plan_of }
 
 with test_tabs
 
@@ -74,4 +76,15 @@ test "a garbled word or an impossible year is reported, and doesn't just drop ch
     "The plan that was on your desk can't be read, so the ministers' draft is there instead.",
     "A budget saved as “Mine” can't be read, so it isn't tested here.",
   ]
+}
+
+test "figures on the desk that break their rules are reported as damage" {
+  tab = open_tab("/")
+  sound = json.encode(plan_of([], figures: [(:reserve, 4.44)]))
+  tab.store(:local, "draft", sound.replace("4.44", each("4444", "4.444")))
+  tab.reload()
+  tab.click("Figures")
+  expect tab.value("Opening reserve") == "3.00"
+  expect tab.texts(css(".damage"))
+    == ["The plan that was on your desk can't be read, so the ministers' draft is there instead."]
 }

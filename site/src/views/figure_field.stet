@@ -1,0 +1,78 @@
+// The field in which one figure is typed, with its original and the reason for any refusal.
+import page
+import widgets/shortcuts
+import ../rules/figures { Figure, originals }
+import ../rules/nation { calendar_year }
+import ../rules/typed_figure { Refusal, reason, value_text }
+import ../state/draft
+
+fn label_of(figure: Figure) -> Text {
+  match figure {
+    :reserve => "Opening reserve"
+    :year(year, item) => "{item.label}, {calendar_year(year)}"
+    :ministry(ministry, item) => "{item.label}, {ministry.title}"
+    :project(project, item) => "{item.label}, {project.title}"
+  }
+}
+
+pub view FigureField(figure: Figure) {
+  var notes_id: HtmlName = "notes-{page.uuid()}"
+  var refusal: Refusal? = none
+
+  // What's in the field, until it takes effect or is refused.
+  var entry: Text? = none
+  live current = draft.plan.figures().get(figure)
+  live is_changed = @current != originals.get(figure)
+
+  fn enter() {
+    typed = replace(edit @entry, none) else return
+    match typed_figure.read(figure, typed) {
+      :accepted(value) => draft.set_figure(figure, value)
+      :refused(why) => @refusal = why
+    }
+  }
+
+  // A refusal is old news once Undo, or anything else, has changed the figure.
+  task forget_refusal {
+    restart on @current
+
+    @refusal = none
+  }
+
+  fn press(key: KeyEvent) {
+    if key.key == "Enter" { return enter() }
+
+    // The page's shortcuts leave these keys to a field, which only needs them in mid-entry.
+    if @entry is not none { return }
+    match shortcuts.keys_of(key) else return {
+      "mod+z" => draft.undo()
+      "mod+shift+z" => draft.redo()
+      else => return
+    }
+
+    key.prevent_default()
+  }
+
+  <div class="figure-field" class.changed={@is_changed}>
+    <input
+      aria-label={label_of(figure)}
+      aria-describedby={@notes_id}
+      autocomplete="off"
+      // A phone's keypad for decimals may have no minus sign.
+      inputmode={if figure == :reserve { "text" } else { "decimal" }}
+      value={@entry else value_text(figure, @current)}
+      on.input={(@entry, @refusal) = (value, none)}
+      on.change={enter()}
+      on.blur={enter()}
+      on.keydown={press(event)}
+    />
+    <div class="notes" id={@notes_id}>
+      if @is_changed {
+        <small class="original">"Original: {value_text(figure, originals.get(figure))}"</small>
+      }
+      if @refusal is some(why) {
+        <small class="refusal danger" role="alert">"Not changed. {reason(figure, why)}"</small>
+      }
+    </div>
+  </div>
+}

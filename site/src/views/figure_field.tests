@@ -1,0 +1,113 @@
+import json
+import test_tabs { css, open_tab }
+import ../helpers { enter_figure, open_with, save_as, stored_budgets, stored_plan }
+import ../rules/plan { Plan, plan_of }
+
+with test_tabs
+
+test "a figure takes effect on Enter or on leaving its field, as one step, and shows its original" {
+  tab = open_with([])
+  tab.click("Figures")
+  tab.type("Taxes, 2029", "1")
+  tab.type("Taxes, 2029", "18.5")
+  expect stored_plan(tab) == Plan() and tab.count(css(".original")) == 0
+  tab.press_in("Taxes, 2029", each("enter", "tab"))
+  expect tab.value("Taxes, 2029") == "18.50" and tab.texts(css(".original")) == ["Original: 17.30"]
+  expect tab.texts(css(".free")) == ["7.00", "8.50", "7.60", "7.90", "8.20", "8.50"]
+
+  tab.click("Undo")
+  expect tab.value("Taxes, 2029") == "17.30" and tab.count(css(".original")) == 0
+  expect tab.is_disabled("Undo")
+  tab.click("Redo")
+  tab.reload()
+  tab.click("Figures")
+  expect tab.value("Taxes, 2029") == "18.50"
+}
+
+test "going to another screen in mid-entry keeps the figure" {
+  tab = open_with([])
+  tab.click("Figures")
+  tab.type("Opening reserve", "−2.55")
+  tab.click("Plan")
+  expect tab.is_visible("$3.80m is left over. The reserve ends the year at $1.25m.")
+}
+
+test "the same figure, however it's written, isn't a step" {
+  tab = open_with([])
+  enter_figure(tab, "Opening reserve", " +3")
+  expect tab.value("Opening reserve") == "3.00" and tab.is_disabled("Undo")
+}
+
+test "a refused entry has its reason beside it, and the old figure stands" {
+  set_time_limit(120s)
+  tab = open_with([])
+  (taxes, years) = ("Taxes, 2028", "Years of work, Airport terminal")
+  for (label, typed, why) in [
+    (taxes, "", "It can't be empty."),
+    (taxes, "abc", "It must be a number, such as 17.00."),
+    (taxes, "17,5", "It must be a number, such as 17.00."),
+    (taxes, "17.005", "It can't be finer than 0.01."),
+    (taxes, "0", "It must be from 0.01 to 999.99."),
+    (taxes, "-1", "It must be from 0.01 to 999.99."),
+    (taxes, "1000", "It must be from 0.01 to 999.99."),
+    (years, "0", "It must be from 1 to 5."),
+    (years, "6", "It must be from 1 to 5."),
+    (years, "1.5", "It must be a whole number."),
+  ] {
+    enter_figure(tab, label, typed)
+    tab.press("tab")
+    expect tab.texts(css("[aria-label='{label}'] + .notes")) == ["Not changed. {why}"]
+    expect tab.value(taxes) == "17.00" and tab.value(years) == "3"
+    expect stored_plan(tab) == Plan() and tab.is_disabled("Undo")
+  }
+}
+
+test "a reason goes once the figure is typed again, or undone" {
+  tab = open_with([])
+  enter_figure(tab, "Opening reserve", "4")
+  enter_figure(tab, "Opening reserve", "abc")
+  expect tab.value("Opening reserve") == "4.00" and tab.count(css(".refusal")) == 1
+  if each(true, false) { enter_figure(tab, "Opening reserve", "4.00") } else { tab.click("Undo") }
+  expect tab.count(css(".refusal")) == 0
+}
+
+test "the keys for Undo and Redo work in a field, except in mid-entry" {
+  tab = open_with([])
+  enter_figure(tab, "Opening reserve", "4")
+  tab.press_in("Opening reserve", "ctrl+z")
+  expect tab.value("Opening reserve") == "3.00"
+  tab.press_in("Opening reserve", "ctrl+shift+z")
+  tab.type("Taxes, 2028", "1")
+  tab.press_in("Taxes, 2028", "ctrl+z")
+  expect tab.value("Opening reserve") == "4.00"
+}
+
+test "changing a figure changes no choice and no saved budget" {
+  tab = open_with([(0, :fund(:hospital, 2.00))])
+  save_as(tab, "Mine")
+  (plan, budgets) = (stored_plan(tab), stored_budgets(tab))
+  enter_figure(tab, "Local cost, Hospital wing", "0.01")
+  expect stored_plan(tab) != plan and stored_plan(tab).has_choices_of(plan)
+  expect stored_budgets(tab) == budgets
+  enter_figure(tab, "Local cost, Hospital wing", "2")
+  expect stored_plan(tab) == plan
+}
+
+test "two tabs that are typing at once keep both figures" {
+  (first, second) = (open_with([]), open_tab("/"))
+  first.click("Figures")
+  first.type("Opening reserve", "4")
+  enter_figure(second, "Taxes, 2028", "20")
+  expect first.value("Opening reserve") == "4" and first.value("Taxes, 2028") == "20.00"
+  first.press_in("Opening reserve", "enter")
+  expect stored_plan(second) == plan_of([], figures: [(:reserve, 4), (:year(0, :taxes), 20)])
+}
+
+test "a figure doesn't erase work that this tab never heard of" {
+  tab = open_with([])
+  var theirs = plan_of([(4, :hire(:fisheries, 6))], figures: [(:year(0, :taxes), 20)])
+  tab.store(:local, "draft", json.encode(theirs), is_heard: false)
+  enter_figure(tab, "Opening reserve", "4")
+  theirs.set_figure(:reserve, 4)
+  expect stored_plan(tab) == theirs
+}
