@@ -28,8 +28,8 @@ claim before saved.save(_, replacing) {
 }
 
 // Undo doesn't outlast the tab, so work that's only on the desk is never replaced without a yes.
-claim before draft.open(_) {
-  draft.is_only_copy returned false or dialog.confirm returned true
+claim before draft.open(replacement) {
+  draft.would_lose_only_copy(replacement) returned false or dialog.confirm returned true
 }
 
 type Command = undo | redo

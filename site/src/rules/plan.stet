@@ -63,6 +63,10 @@ pub fn Plan.has_choices_of(self, other: Plan) -> Bool {
   @hires == other.hires and @upkeep == other.upkeep and @pledges == other.pledges
 }
 
+pub fn Plan.has_choices(self) -> Bool { not @has_choices_of(Plan()) }
+
+pub fn Plan.has_originals(self) -> Bool { @figures() == originals }
+
 pub fn Plan.with_figures(take self, figures: Figures) -> Plan {
   claim result.figures() == figures and result.has_choices_of(self)
 

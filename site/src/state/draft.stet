@@ -4,9 +4,10 @@ import extra/undo { History }
 import ../rules/accounts { forecast }
 import ../rules/examples
 import ../rules/figures { Figure, Value }
-import ../rules/nation { Ministry, Year, all_years }
+import ../rules/nation { Year }
 import ../rules/plan { Choice, Plan }
 import ../rules/projects { Project }
+import ../rules/replacement { Replacement, loses_only_copy }
 import ../rules/shelf { read_exactly }
 import ./saved
 import ./scenario
@@ -53,30 +54,15 @@ pub fn set_figure(figure: Figure, value: Value) {
   change(it => it.set_figure(figure, value))
 }
 
-spec fn differ(a: Plan, b: Plan) -> Bool {
-  any year in all_years {
-    any ministry in Ministry.all {
-      a.teams_hired(ministry, year) != b.teams_hired(ministry, year)
-        or a.upkeep_percent(ministry, year) != b.upkeep_percent(ministry, year)
-    } or any project in Project.all { a.pledge(project, year) != b.pledge(project, year) }
-  }
-}
+pub fn would_lose_only_copy(replacement: Replacement) -> Bool {
+  claim result == loses_only_copy(@plan, replacement.applied_to(@plan), saved.budgets)
 
-// Whether the desk holds choices that no saved budget could bring back.
-pub fn is_only_copy() -> Bool {
-  claim result == (@plan != Plan() and every budget in saved.budgets { budget.plan != @plan })
-
-  // One hire, one point of upkeep or one payment is work, whatever it does to the accounts.
-  claim if differ(@plan, Plan()) and every budget in saved.budgets { differ(@plan, budget.plan) } {
-    result
-  }
-
-  @plan != Plan() and not saved.budgets.any(budget => budget.plan == @plan)
+  loses_only_copy(@plan, replacement.applied_to(@plan), saved.budgets)
 }
 
 pub fn read_again() { @store.read_again() }
 
-pub fn open(other: Plan) { change(it => it = other) }
+pub fn open(replacement: Replacement) { change(it => it = replacement.applied_to(it)) }
 
 // A step stores a whole plan, so it starts from the newest, even if this tab didn't hear of that.
 fn begin_step() -> Plan {

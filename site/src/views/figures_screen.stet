@@ -9,6 +9,7 @@ import ../rules/nation { Ministry, budget_years, calendar_year }
 import ../rules/projects { Project }
 import ../state/draft
 import ./figure_field { FigureField }
+import ./unsaved_work { may_replace_desk }
 
 // `number` is the place of the year, the ministry or the project in its list.
 data Row { number: Int, name: Text }
@@ -18,10 +19,25 @@ fn item_column(field: Str, label: Str) -> Column {
   column(field, label, numeric: true, has_data: false)
 }
 
+action restore_originals() {
+  skip if running
+
+  if await may_replace_desk(:original_figures) { draft.open(:original_figures) }
+}
+
 pub view FiguresScreen() {
   <div class="figures-screen">
     <section class="panel">
-      <h2>"Budget with your own figures"</h2>
+      <header class="row">
+        <h2>"Budget with your own figures"</h2>
+        <button
+          class="small end"
+          disabled={draft.plan.has_originals()}
+          on.click={restore_originals()}
+        >
+          "Restore the originals"
+        </button>
+      </header>
       <p class="muted">
         "Amounts are in $ millions. A figure takes effect when you press Enter or leave its field, "
         "and is saved with the budget."

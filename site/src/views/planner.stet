@@ -1,7 +1,6 @@
 // The screen on which the free money is divided.
 import widgets/tabs
 import ../rules/accounts { Accounts }
-import ../rules/figures { originals }
 import ../rules/goals { goals }
 import ../rules/money { dollars }
 import ../rules/nation { all_years, calendar_year }
@@ -42,7 +41,7 @@ pub view Planner() {
     </section>
     <div class="outlook"><Postcard/><ShareChart years={draft.years}/></div>
     <TrailTable plan={draft.plan} years={draft.years}/>
-    <Cabinet goals={@standing} has_originals={draft.plan.figures() == originals}/>
+    <Cabinet goals={@standing} has_originals={draft.plan.has_originals()}/>
   </div>
 }
 

@@ -1,5 +1,6 @@
 import icons { Icon }
 import ../rules/plan { Plan }
+import ../rules/replacement { Replacement }
 import ../state/draft
 import ./save_dialog { SaveDialog }
 import ./unsaved_work { may_replace_desk }
@@ -7,7 +8,8 @@ import ./unsaved_work { may_replace_desk }
 action start_afresh() {
   skip if running
 
-  if await may_replace_desk() { draft.open(Plan()) }
+  no_choices = Replacement.choices_of(Plan())
+  if await may_replace_desk(no_choices) { draft.open(no_choices) }
 }
 
 pub view Toolbar() {
@@ -32,7 +34,9 @@ pub view Toolbar() {
     >
       <Icon name={icons.redo_2}/>
     </button>
-    <button disabled={draft.plan == Plan()} on.click={start_afresh()}>"Start afresh"</button>
+    <button disabled={not draft.plan.has_choices()} on.click={start_afresh()}>
+      "Start afresh"
+    </button>
     <button on.click={@is_saving = true}><Icon name={icons.save}/>"Save budget"</button>
   </div>
   if @is_saving { <SaveDialog on.close={@is_saving = false}/> }

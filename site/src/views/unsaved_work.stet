@@ -1,18 +1,25 @@
 import widgets/dialog
 import widgets/toasts
+import ../rules/replacement { Replacement }
 import ../state/draft
 import ../state/saved
 
 // Asks the officer first, unless nothing would be lost. A yes covers only the plan it was for.
-pub fn may_replace_desk() -> Bool {
+pub fn may_replace_desk(replacement: Replacement) -> Bool {
   // A tab that's been frozen may not have heard what the others have stored.
   draft.read_again()
   saved.read_again()
-  if not draft.is_only_copy() { return true }
+  if not draft.would_lose_only_copy(replacement) { return true }
   asked_about = draft.plan
+  (question, why) = if replacement == :original_figures {
+    ("Discard the figures that you've changed?", "The plan that has them isn't a saved budget.")
+  } else {
+    ("Discard the plan on your desk?", "It isn't one of your saved budgets.")
+  }
+
   is_agreed = await dialog.confirm(
-    "Discard the plan on your desk?",
-    detail: "It isn't one of your saved budgets. To keep it, cancel and press Save budget.",
+    question,
+    detail: "{why} To keep it, cancel and press Save budget.",
     accept: "Discard",
     is_destructive: true,
   )

@@ -1,6 +1,6 @@
 import json
-import test_tabs { BrowserTab, open_tab }
-import ../helpers { open_with, pick, save_as, store_budgets }
+import test_tabs { BrowserTab, css, open_tab }
+import ../helpers { enter_figure, open_with, pick, save_as, store_budgets, stored_plan }
 import ../rules/plan { Plan, plan_of }
 import ../rules/shelf { Budget, Shelf }
 
@@ -131,4 +131,84 @@ test "a plan that the browser refused to store is asked about, and Cancel keeps 
 
   // The yes was to losing this tab's plan, so the other tab's is spared.
   expect tab.value("Hiring") == if is_stored_elsewhere { "9" } else { "0" }
+}
+
+test "figures belong to a budget, and changed ones go only after a yes or once they're saved" {
+  set_time_limit(120s)
+  tab = open_with([])
+  enter_figure(tab, "Opening reserve", "4.00")
+  for (screen, button, question) in [
+    ("Stress test", "Open Earn first", "Discard the plan on your desk?"),
+    ("Figures", "Restore the originals", "Discard the figures that you've changed?"),
+  ] {
+    tab.click(screen)
+    tab.click(button)
+    expect tab.is_visible(question)
+    tab.click("Cancel")
+  }
+
+  expect tab.value("Opening reserve") == "4.00"
+  save_as(tab, "Mine")
+  tab.click("Restore the originals")
+  expect tab.value("Opening reserve") == "3.00" and tab.is_disabled("Restore the originals")
+  tab.click("Undo")
+  expect tab.value("Opening reserve") == "4.00"
+
+  tab.click("Plan")
+  tab.type("Hiring", "1")
+  tab.click("Start afresh")
+  tab.click("Discard")
+  expect stored_plan(tab) == plan_of([], figures: [(:reserve, 4.00)])
+  expect tab.is_disabled("Start afresh")
+
+  for (name, reserve) in [("Earn first", "3.00"), ("Mine", "4.00")] {
+    tab.click("Stress test")
+    tab.click("Open {name}")
+    tab.click("Figures")
+    expect tab.value("Opening reserve") == reserve
+  }
+}
+
+test "Restore the originals resets every figure in one step, and leaves the choices" {
+  tab = open_with([(0, :hire(:health, 1))], figures: [
+    (:year(5, :trust_fund), 0), (:project(:market, :build_years), 2),
+  ])
+
+  before = stored_plan(tab)
+  tab.click("Figures")
+  tab.click("Restore the originals")
+  tab.click("Discard")
+  expect stored_plan(tab) == plan_of([(0, :hire(:health, 1))])
+  tab.click("Undo")
+  expect stored_plan(tab) == before and tab.is_disabled("Undo")
+}
+
+test "a plan isn't saved just because a budget has its choices, and another has its figures" {
+  tab = open_with([(0, :hire(:health, 1))], figures: [(:reserve, 4.00)])
+  store_budgets(tab, [
+    Budget { name: "Earn first", plan: plan_of([(0, :hire(:health, 1))]) },
+    Budget { name: "Figures only", plan: plan_of([], figures: [(:reserve, 4.00)]) },
+  ])
+
+  expect_both_to_ask(tab)
+}
+
+test "Open doesn't ask if the budget has the desk's choices and all of its changed figures" {
+  tab = open_with([(0, :hire(:health, 1))], figures: [(:reserve, 4.00)])
+  plan = plan_of([(0, :hire(:health, 1))], figures: [(:reserve, 4.00), (:year(0, :taxes), 20)])
+  store_budgets(tab, [Budget { name: "More", plan }])
+  tab.click("Stress test")
+  tab.click("Open More")
+  expect tab.count(css("dialog[open]")) == 0 and stored_plan(tab) == plan
+}
+
+test "a yes doesn't discard a figure that another tab has typed since, heard or not" {
+  tab = open_with([], figures: [(:reserve, 4.00)])
+  tab.click("Figures")
+  tab.click("Restore the originals")
+  theirs = plan_of([], figures: [(:reserve, 5.00)])
+  tab.store(:local, "draft", json.encode(theirs), is_heard: each(true, false))
+  tab.click("Discard")
+  expect stored_plan(tab) == theirs
+  expect tab.is_visible("The plan on your desk has changed meanwhile, so nothing was discarded.")
 }

@@ -113,12 +113,12 @@ view Cell(row: Row, field: Str, budget: Budget) {
 action open(budget: Budget) {
   skip if running
 
-  if not await may_replace_desk() { return }
+  if not await may_replace_desk(:whole(budget.plan)) { return }
   if budget.plan != draft.plan {
     toasts.show("“{budget.name}” is on your desk. Undo brings back what was there.")
   }
 
-  draft.open(budget.plan)
+  draft.open(:whole(budget.plan))
   selection.show_screen(:planner)
 }
 
