@@ -25,8 +25,14 @@ fn series_of(budgets: [Budget], fall: Fall) -> List<Series> {
 
 pub view StressTest() {
   live budgets = [Budget { name: desk_name, plan: draft.plan }] + saved.budgets
-  live all_series = series_of(@budgets, scenario.fall)
-  live survivors = @budgets.count(budget => survives(budget.plan, scenario.fall))
+  live tried = if scenario.uses_desk_figures {
+    @budgets.map(it => Budget { name: it.name, plan: it.plan.with_figures(draft.plan.figures()) })
+  } else {
+    @budgets
+  }
+
+  live all_series = series_of(@tried, scenario.fall)
+  live survivors = @tried.count(budget => survives(budget.plan, scenario.fall))
 
   <div class="stress-test">
     <FallForm plan={draft.plan} fall={scenario.fall}/>
@@ -42,7 +48,16 @@ pub view StressTest() {
           <li><LineSample number={series.number}/>{series.name}</li>
         }
       </ul>
+      <label>
+        <input
+          type="checkbox"
+          role="switch"
+          checked={scenario.uses_desk_figures}
+          on.change={scenario.set_uses_desk_figures(checked)}
+        />
+        "Try all on the desk's figures"
+      </label>
     </section>
-    <Verdicts budgets={@budgets} fall={scenario.fall}/>
+    <Verdicts budgets={@budgets} tried={@tried} fall={scenario.fall}/>
   </div>
 }

@@ -1,4 +1,5 @@
 .verdicts { grid-column: 1 / -1; outline: none; }
+.other-figures { display: block; font-weight: 400; }
 .actions { display: flex; justify-content: end; gap: .25rem; }
 
 /* On one line, the headings would push Open and Delete out of a small laptop's window. */

@@ -9,10 +9,12 @@ import ../rules/fishing { Fall, no_fall }
 import ../rules/handover { once_all_open }
 import ../rules/money { Money, Percent, dollars }
 import ../rules/nation { budget_years, calendar_year, last_year }
+import ../rules/replacement { Replacement }
 import ../rules/shelf { Budget }
 import ../rules/stress { first_overdrawn, largest_safe_fall }
 import ../state/draft
 import ../state/saved
+import ../state/scenario
 import ../state/selection
 import ./balance_chart { LineSample }
 import ./damage_notices { report_failed_deletion }
@@ -52,11 +54,12 @@ fn row_for(number: Int, budget: Budget, fall: Fall, safe_fall: Percent?) -> Row 
   }
 }
 
-pub view Verdicts(budgets: [Budget], fall: Fall) {
+// `budgets` are as they're saved, and `tried` are the same ones with the figures to try them on.
+pub view Verdicts(budgets: [Budget], tried: [Budget], fall: Fall) {
   // The search doesn't depend on the fall's size, so it isn't run again as that slider moves.
   live timing = (fall.from, fall.length)
-  live safe_falls = budgets.map(budget => largest_safe_fall(budget.plan, @timing.0, @timing.1))
-  live rows = List.filled_by(budgets.size, i => row_for(i, budgets[i], fall, @safe_falls[i]))
+  live safe_falls = tried.map(budget => largest_safe_fall(budget.plan, @timing.0, @timing.1))
+  live rows = List.filled_by(tried.size, i => row_for(i, tried[i], fall, @safe_falls[i]))
   live columns = [
     column("name", "Budget", cell_class: "wrap"),
     column("years_held", "With this fall"),
@@ -76,6 +79,11 @@ pub view Verdicts(budgets: [Budget], fall: Fall) {
         "This fall goes on after {calendar_year(last_year)}, and those years aren't tested."
       </p>
     }
+    if scenario.uses_desk_figures {
+      <p class="muted on-desk-figures">
+        "All are tried on the desk's figures, and Open brings only a budget's choices."
+      </p>
+    }
     <data_table.Table table={@table} label="Budgets">
       view cell(row, field) {
         <Cell row={row} field={field} budget={budgets[row.number]}/>
@@ -90,7 +98,12 @@ pub view Verdicts(budgets: [Budget], fall: Fall) {
 
 view Cell(row: Row, field: Str, budget: Budget) {
   match field {
-    "name" => <b><LineSample number={row.number}/>{row.name}</b>
+    "name" => {
+      <b><LineSample number={row.number}/>{row.name}</b>
+      if budget.plan.figures() != draft.plan.figures() {
+        <small class="other-figures warning">"Saved with other figures"</small>
+      }
+    }
     "years_held" => if row.years_held < budget_years {
       <span class="badge danger">"Overdrawn in {calendar_year(row.years_held)}"</span>
     } else {
@@ -113,12 +126,18 @@ view Cell(row: Row, field: Str, budget: Budget) {
 action open(budget: Budget) {
   skip if running
 
-  if not await may_replace_desk(:whole(budget.plan)) { return }
-  if budget.plan != draft.plan {
-    toasts.show("“{budget.name}” is on your desk. Undo brings back what was there.")
+  (replacement, opened) = if scenario.uses_desk_figures {
+    (Replacement.choices_of(budget.plan), "The choices of “{budget.name}” are")
+  } else {
+    (Replacement.whole(budget.plan), "“{budget.name}” is")
   }
 
-  draft.open(:whole(budget.plan))
+  if not await may_replace_desk(replacement) { return }
+  if replacement.applied_to(draft.plan) != draft.plan {
+    toasts.show("{opened} on your desk. Undo brings back what was there.")
+  }
+
+  draft.open(replacement)
   selection.show_screen(:planner)
 }
 

@@ -1,8 +1,11 @@
 import json
-import test_tabs { css, open_tab }
+import test_tabs { BrowserTab, css, open_tab }
 import ../helpers {
-  apply_fall, enter_name, open_with, save_as, store_budgets, stored_names, table_rows,
+  apply_fall, enter_name, open_with, save_as, store_budgets, stored_budgets, stored_names,
+  stored_plan, table_rows,
 }
+import ../rules/examples { first_shelf }
+import ../rules/figures { Figure, Value }
 import ../rules/nation { Ministry, Year }
 import ../rules/plan { Choice, Plan, plan_of }
 import ../rules/shelf { Shelf }
@@ -183,4 +186,72 @@ test "every column sorts from worst to best, and back" {
     tab.click(heading)
     expect tab.texts(css(".verdicts tbody b")) == ["On your desk", "C", "B", "A"]
   }
+}
+
+const desk_figures_switch = "Try all on the desk's figures"
+
+fn open_with_less_fishing(choices: [(Year, Choice)]) -> BrowserTab {
+  figures = List<(Figure, Value)>.filled_by(6, year => (:year(year, :fishing), 16.00))
+  tab = open_with(choices, figures: figures)
+  tab.click("Stress test")
+  tab
+}
+
+fn marked(tab: BrowserTab) -> List<Text> { tab.texts(css(".verdicts tr:has(.other-figures) b")) }
+
+// With this fall, the largest that it survives, and what it ends with.
+fn verdict_of(tab: BrowserTab, row: Int) -> Text {
+  table_rows(tab, ".verdicts")[row].split('|').list()[1..4].join("|")
+}
+
+test "each budget is tried on its own figures, or by the switch on the desk's" {
+  set_time_limit(120s)
+  tab = open_with_less_fishing([])
+  examples = first_shelf().budgets
+  expect tab.is_visible("$8.00m is lost by the end of 2032.")
+  expect verdict_of(tab, 0) == "Holds|Up to 40%|$8.00m"
+  expect verdict_of(tab, 3) == "Holds|Up to 43%|$12.30m"
+  expect marked(tab) == examples.map(it => it.name)
+  expect tab.is_visible("Budgets with no overdraft up to 2032: 2 of 4")
+
+  tab.click(desk_figures_switch)
+  expect verdict_of(tab, 3) == "Overdrawn in 2031|Up to 24%|$3.28m"
+  expect tab.count(css(".wide-only [data-tip='Earn first, 2032: $3.28m']")) == 1
+  expect tab.is_visible("Budgets with no overdraft up to 2032: 1 of 4")
+  expect marked(tab) == examples.map(it => it.name)
+
+  figures = stored_plan(tab).figures()
+  tab.click("Open Earn first")
+  expect tab.count(css("dialog[open]")) == 0
+  tab.reload()
+  expect stored_plan(tab) == examples[2].plan.with_figures(figures)
+  tab.click("Stress test")
+  expect not tab.is_checked(desk_figures_switch)
+  expect verdict_of(tab, 0) == "Overdrawn in 2031|Up to 24%|$3.28m"
+  expect verdict_of(tab, 3) == "Holds|Up to 43%|$12.30m"
+}
+
+test "only budgets whose figures aren't the desk's are marked, and each line starts at its own" {
+  tab = open_with([], figures: [(:reserve, 4.00)])
+  store_budgets(tab, [
+    Budget { name: "Same", plan: plan_of([(0, :hire(:health, 1))], figures: [(:reserve, 4.00)]) },
+    Budget { name: "Other", plan: plan_of([], figures: [(:reserve, -1.00)]) },
+  ])
+  tab.click("Stress test")
+  expect marked(tab) == ["Other"]
+  start = css(".wide-only [data-series='2'] circle:nth-of-type(1)")
+  expect tab.attribute(start, "data-tip") == "Other, Start: −$1.00m"
+  tab.click(desk_figures_switch)
+  expect tab.attribute(start, "data-tip") == "Other, Start: $4.00m"
+}
+
+test "with the switch on, Open still asks about unsaved choices, and Delete still deletes" {
+  tab = open_with_less_fishing([(0, :hire(:health, 1))])
+  tab.click(desk_figures_switch)
+  tab.click("Open Earn first")
+  expect tab.is_visible("Discard the plan on your desk?")
+  tab.click("Cancel")
+  tab.click("Delete Take every gift")
+  tab.click("Delete")
+  expect stored_budgets(tab) == [first_shelf().budgets[0], first_shelf().budgets[2]]
 }
