@@ -62,6 +62,7 @@ main { padding: 1rem var(--gutter) 3rem; }
   .panel .figures tr > :first-child { min-width: 6rem; }
   .panel .figures tr > :not(:first-child) { padding-inline: .2rem; }
   .tiles [role=tab] { font-size: .78rem; }
+  .tiles [role=tab] small { font-size: .7rem; }
   .levers { grid-template-columns: 1fr; }
 }
 

@@ -1,6 +1,9 @@
 import json
 import test_tabs { BrowserTab, css, open_tab }
-import ./helpers { save_as, store_budgets, stored_names }
+import ./helpers {
+  bleakest_figures, ledger_line, open_with, open_with_everything, save_as, store_budgets,
+  stored_names,
+}
 import ./rules/examples { ministers_draft }
 import ./rules/plan { Plan, plan_of }
 import ./rules/shelf { Budget }
@@ -133,6 +136,34 @@ test "a small laptop shows every column of the verdicts, and the buttons after t
   tab.click("Stress test")
   button = tab.bounding_box("Delete Earn first")
   expect button.x + button.width < 1000.0
+}
+
+test "the bleakest figures still add up" {
+  tab = open_with([], figures: bleakest_figures())
+  expect tab.texts(css(".share-list li"))[0] == "2028 −20799600.0%"
+  expect ledger_line(tab, "Interest")?.starts_with("79.99|") == true
+  expect ledger_line(tab, "Closing balance") == "−3082.95|−5332.55|−7762.12|−10386.05|−13219.90"
+}
+
+test "at the ends of the ranges, every screen draws and fits, and no axis is cut off" {
+  set_time_limit(180s)
+  tab = match each("bleak", "bleak and busy", "rich and busy") {
+    "bleak" => open_with([], figures: bleakest_figures())
+    "bleak and busy" => open_with_everything(bleakest_figures())
+    else => open_with_everything([])
+  }
+
+  tab.resize(360, 740)
+  for (screen, chart) in [("Plan", ".share-chart svg"), ("Stress test", ".narrow-only .plot")] {
+    tab.click(screen)
+    lowest_label = tab.bounding_box(css("{chart} .gridline:nth-of-type(1) text"))
+    expect lowest_label.x >= tab.bounding_box(css(chart)).x
+  }
+
+  for screen in Screen.all {
+    tab.click(screen.label)
+    expect tab.count(css(".panel")) >= 3 and not tab.overflows_horizontally(css("html"))
+  }
 }
 
 test "random use never breaks the page" {

@@ -1,8 +1,9 @@
 import json
 import test_tabs { BrowserTab, css, open_tab }
-import ./rules/figures { Figure, Value }
-import ./rules/nation { Year }
+import ./rules/figures { Figure, Value, all_figures }
+import ./rules/nation { Ministry, Year, all_years }
 import ./rules/plan { Choice, Plan, plan_of }
+import ./rules/projects { Project }
 import ./rules/shelf { Budget, Shelf }
 
 // Opens the page with just these choices on the desk, and these figures in place of the originals.
@@ -24,6 +25,35 @@ pub fn open_with_every_goal_met() -> BrowserTab {
     (4, :fund(:water, 0.80)),
     (4, :fund(:clinic, 0.90)),
   ])
+}
+
+// There's next to no revenue, and the existing bills are as large as they can be.
+pub fn bleakest_figures() -> List<(Figure, Value)> {
+  var figures: List<(Figure, Value)> = [(:reserve, -999.99)]
+  for year in 0..=5 {
+    figures.extend([
+      (:year(year, :fishing), 0),
+      (:year(year, :trust_fund), 0),
+      (:year(year, :taxes), 0.01),
+      (:year(year, :salaries), 999.99),
+      (:year(year, :running_costs), 999.99),
+    ])
+  }
+
+  figures
+}
+
+// Every figure is at its most, and every choice is made that can be.
+pub fn open_with_everything(except: [(Figure, Value)]) -> BrowserTab {
+  var choices = List<(Year, Choice)>()
+  for project in Project.all { choices.push((0, :fund(project, 99.99))) }
+  for year in all_years {
+    for ministry in Ministry.all {
+      choices.extend([(year, :hire(ministry, 10)), (year, :maintain(ministry, 0))])
+    }
+  }
+
+  open_with(choices, figures: all_figures().map(it => (it, it.range().1)) + except)
 }
 
 pub fn store_budgets(tab: BrowserTab, budgets: List<Budget>) {

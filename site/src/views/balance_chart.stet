@@ -6,7 +6,6 @@ import ./scale { Scale }
 
 const top = 10.0
 const bottom = 256.0
-const left = 56.0
 const margin = 24.0
 
 // The plan on the desk is number 0, and the saved budgets follow it.
@@ -36,7 +35,10 @@ claim every later in 1..=21 {
   }
 }
 
-fn x_of(point: Int, width: F64) -> F64 {
+fn left_of(scale: Scale) -> F64 { max(56.0, scale.label_width(2)) }
+
+fn x_of(point: Int, scale: Scale, width: F64) -> F64 {
+  left = left_of(scale)
   left + F64(point) * (width - left - margin) / F64(budget_years)
 }
 
@@ -54,7 +56,7 @@ fn Series.summary(self) -> Text {
 
 pub view BalanceChart(all_series: [Series], width: F64) {
   live scale = Scale(all_series.flat_map(it => it.balances.map(millions)), top, bottom)
-  zero = @scale.y(0.0)
+  (zero, left) = (@scale.y(0.0), left_of(@scale))
 
   <svg
     class="plot"
@@ -72,7 +74,7 @@ pub view BalanceChart(all_series: [Series], width: F64) {
       <text class="overdrawn" x={left + 8.0} y={bottom - 8.0}>"Overdrawn"</text>
     }
     for point in 0..=budget_years {
-      <text class="year" x={x_of(point, width)} y="277">{point_label(point)}</text>
+      <text class="year" x={x_of(point, @scale, width)} y="277">{point_label(point)}</text>
     }
 
     // The desk's dashed line is drawn last, so it shows even on top of an equal budget's.
@@ -93,9 +95,9 @@ view Line(series: Series, scale: Scale, width: F64) {
     data-tip={series.summary()}
   >
     for point, y in heights key point {
-      x = x_of(point, width)
+      x = x_of(point, scale, width)
       if point > 0 {
-        <line x1={x_of(point - 1, width)} y1={heights[point - 1]} x2={x} y2={y}/>
+        <line x1={x_of(point - 1, scale, width)} y1={heights[point - 1]} x2={x} y2={y}/>
       }
       <circle cx={x} cy={y} r="4" data-tip="{series.name}, {series.point_text(point)}"/>
     }

@@ -5,6 +5,8 @@ text { text-anchor: middle; }
 .share { fill: var(--primary-text); font-size: 16px; font-weight: 700; }
 .share.negative { fill: var(--destructive); }
 .year { fill: var(--muted-foreground); font-size: 13px; }
+.share-list { display: grid; grid-template-columns: repeat(auto-fill, minmax(9.5rem, 1fr)); gap: .1rem .5rem; margin: 0 0 .6rem; padding: 0; list-style: none; }
+.share-list li { margin: 0; }
 .under-way { margin: .6rem 0 0; }
 
 @media (prefers-reduced-motion: no-preference) {

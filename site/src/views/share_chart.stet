@@ -6,9 +6,13 @@ import ../rules/nation { budget_years, calendar_year }
 import ./chart_parts { Gridlines, Ink, Swatch }
 import ./scale { Scale }
 
-const left = 44.0
-const column_width = 82.0
+const right = 536.0
 const bar_width = 54.0
+
+// A share that's longer than "−100.0%" would run into the next column's.
+const longest_share = 7
+
+fn left_of(scale: Scale) -> F64 { max(44.0, scale.label_width(1)) }
 
 table Part      | label: Str             | ink: Ink {
   free          | "Free"                 | :free
@@ -79,18 +83,22 @@ fn under_way_note(handed_on: Accounts) -> Text? {
 pub view ShareChart(years: [Accounts]) {
   live all_bands = years.flat_map(year => bands(year))
   live scale = Scale(@all_bands.flat_map(it => [it.low, it.high]), 10.0, 176.0)
+  live shares_fit = years.all(year => year.free_share_text().char_count() <= longest_share)
 
   <section class="panel share-chart">
     <h2>{headline(years)}</h2>
     <p class="muted">"That's the part of revenue left once the bills that can't wait are paid."</p>
     <svg viewBox="0 0 540 234" role="group" aria-label="The free share in each year">
-      <Gridlines scale={@scale} left={left} right={536.0}>
+      <Gridlines scale={@scale} left={left_of(@scale)} right={right}>
         view label(tick) {
           if tick < 0 { "−{-tick}%" } else { "{tick}%" }
         }
       </Gridlines>
-      for year in years key year.year { <Column year={year} scale={@scale}/> }
+      for year in years key year.year {
+        <Column year={year} scale={@scale} has_share={@shares_fit}/>
+      }
     </svg>
+    if not @shares_fit { <ShareList years={years}/> }
     <ul class="legend">
       for part in Part.all {
         if @all_bands.any(it => it.part == part) { <li><Swatch ink={part.ink}/>{part.label}</li> }
@@ -100,8 +108,20 @@ pub view ShareChart(years: [Accounts]) {
   </section>
 }
 
-view Column(year: Accounts, scale: Scale) {
-  middle = left + column_width * (F64(year.year) + 0.5)
+view ShareList(years: [Accounts]) {
+  <ul class="share-list">
+    for year in years key year.year {
+      <li>
+        "{calendar_year(year.year)} "
+        <b class.danger={year.free_money() < 0}>{year.free_share_text()}</b>
+      </li>
+    }
+  </ul>
+}
+
+view Column(year: Accounts, scale: Scale, has_share: Bool) {
+  left = left_of(scale)
+  middle = left + (right - left) / F64(budget_years + 1) * (F64(year.year) + 0.5)
 
   <g
     data-year={calendar_year(year.year)}
@@ -120,9 +140,11 @@ view Column(year: Accounts, scale: Scale) {
         data-tip={it.text()}
       />
     }
-    <text class="share" class.negative={year.free_money() < 0} x={middle} y="198">
-      {year.free_share_text()}
-    </text>
+    if has_share {
+      <text class="share" class.negative={year.free_money() < 0} x={middle} y="198">
+        {year.free_share_text()}
+      </text>
+    }
     <text class="year" x={middle} y="216">"{calendar_year(year.year)}"</text>
     if year.year == budget_years { <text class="year" x={middle} y="231">"handed on"</text> }
   </g>

@@ -13,6 +13,9 @@ import ./scenery { Scenery, TunaBoat }
 
 const income_per_boat: Money = 3.00
 
+// So many fit on the horizon, half of them on each side of the mountain.
+const most_boats = 14
+
 table plot(project: Project) -> (Int, Int) {
   :hospital => (440, 152)
   :clinic   => (548, 119)
@@ -39,8 +42,8 @@ pub view Island(plan: Plan, year: Accounts, selected: Ministry, on.select: Minis
   <svg viewBox="0 0 600 350" role="img" aria-label={description(year)}>
     <Scenery/>
     <g data-tip="Fishing licenses bring {dollars(year.revenue.fishing)}">
-      for i in 0..year.revenue.fishing.units / income_per_boat.units {
-        <TunaBoat x={28 + i * 34} y={70 + i % 2 * 8}/>
+      for i in 0..min(year.revenue.fishing.units / income_per_boat.units, most_boats) {
+        <TunaBoat x={28 + i * 34 + i / (most_boats / 2) * 80} y={70 + i % 2 * 8}/>
       }
     </g>
     for ministry in Ministry.all {

@@ -58,3 +58,8 @@ test "touching the desk stops the playing, so that a choice can't land in the wr
   wait(6s)
   expect tab.is_visible("Motuvai in 2029") and tab.is_visible("Hire 5 nurses")
 }
+
+test "the fleet stops growing once the horizon is full" {
+  tab = open_with([], figures: [(:year(0, :fishing), 999.99)])
+  expect tab.count(css(".tuna-boat")) == 14
+}
