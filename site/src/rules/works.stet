@@ -62,6 +62,7 @@ fn Works.next_installment(self) -> Money {
 // Any part of the pledge that the project doesn't need stays in the treasury.
 fn Works.next_year(self, pledge: Pledge) -> Works {
   claim never panics
+  claim result.project == @project and result.terms == @terms
 
   local_payment = min(pledge, @shortfall())
   local_paid = @local_paid + local_payment
@@ -94,15 +95,18 @@ pub fn works_in(plan: Plan, project: Project, year: Int) -> Works {
   claim result == works_by_induction(plan, project, year)
 
   var works = Works { project, terms: plan.terms(project) }
-  for next in 0..=year { works = works.next_year(plan.pledge(project, next)) }
+  for next in 0..=year {
+    invariant works.project == project and works.terms == plan.terms(project)
+    invariant works == works_by_induction(plan, project, next - 1)
+
+    works = works.next_year(plan.pledge(project, next))
+  }
 
   works
 }
 
 // The same walk as a recursion, so that the lemmas below can take it a year at a time.
 spec fn works_by_induction(plan: Plan, project: Project, year: Int) -> Works {
-  claim result.project == project and result.terms == plan.terms(project)
-
   if year < 0 { return Works { project, terms: plan.terms(project) } }
   works_by_induction(plan, project, year - 1).next_year(plan.pledge(project, year))
 }
