@@ -84,9 +84,14 @@ pub proof fn hides_no_running_cost(plan: Plan, fall: Fall) {
   spec in_all = Project.all.sum(project => cost_if(is_matched_by(plan, project, 4), plan, project))
   spec under_way = Project.all.filter(project => is_under_way(plan, project))
   prove in_all == begun + to_come
-  prove owed.running_costs.units == begun
+  prove owed.running_costs.units == begun by { running_costs_in_2033(plan, fall) }
   prove under_way.sum(project => plan.terms(project).running_cost).units == to_come
   prove paid_for.sum(project => plan.terms(project).running_cost).units == in_all
+}
+
+proof fn running_costs_in_2033(plan: Plan, fall: Fall) {
+  claim forecast(plan, fall)[5].commitments.running_costs.units
+    == Project.all.sum(project => works_in(plan, project, 5).running_cost().units)
 }
 
 // In Money's units.

@@ -59,7 +59,12 @@ pub fn upkeep_due(plan: Plan, ministry: Ministry, year: Int) -> Money {
   claim (result - plan.existing_upkeep(ministry)).units
     == Project.all.sum(project => upkeep_of(plan, ministry, project, year))
 
-  plan.existing_upkeep(ministry) + works_of(plan, ministry, year).sum(works => works.upkeep_due())
+  added = works_of(plan, ministry, year).sum(works => works.upkeep_due())
+  prove added.units == Project.all.sum(project => upkeep_of(plan, ministry, project, year)) by {
+    cases ministry
+  }
+
+  plan.existing_upkeep(ministry) + added
 }
 
 fn upkeep_paid(plan: Plan, ministry: Ministry, year: Int) -> Money {
