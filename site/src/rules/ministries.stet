@@ -60,9 +60,7 @@ pub fn upkeep_due(plan: Plan, ministry: Ministry, year: Int) -> Money {
     == Project.all.sum(project => upkeep_of(plan, ministry, project, year))
 
   added = works_of(plan, ministry, year).sum(works => works.upkeep_due())
-  prove added.units == Project.all.sum(project => upkeep_of(plan, ministry, project, year)) by {
-    cases ministry
-  }
+  prove added.units == Project.all.sum(project => upkeep_of(plan, ministry, project, year))
 
   plan.existing_upkeep(ministry) + added
 }

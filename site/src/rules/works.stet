@@ -95,12 +95,7 @@ pub fn works_in(plan: Plan, project: Project, year: Int) -> Works {
   claim result == works_by_induction(plan, project, year)
 
   var works = Works { project, terms: plan.terms(project) }
-  for next in 0..=year {
-    invariant works.project == project and works.terms == plan.terms(project)
-    invariant works == works_by_induction(plan, project, next - 1)
-
-    works = works.next_year(plan.pledge(project, next))
-  }
+  for next in 0..=year { works = works.next_year(plan.pledge(project, next)) }
 
   works
 }
