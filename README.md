@@ -42,7 +42,7 @@ It's written in Stet, whose pages are experimental. It has been tried only in Ch
 - **A saved budget that can't be read hides no other.** The stress test lists the sound ones and says that something can't be read. The damaged text stays in the browser until you delete it there, and the examples don't come back. If the plan on the desk can't be read, the page says so and shows the ministers' draft.
 - **What the browser won't store isn't passed off as saved.** A refused save or deletion is reported and taken back. The plan on the desk can still be changed, under a warning that stays until it's stored.
 
-The *free share* is the part of the nation's own revenue, without grants, that's left after salaries, running costs, repairs and interest. Its chart goes on to 2033, the year that you hand on. All the figures are made up, and prices are constant.
+The *free share* is the part of the nation's own revenue, without grants, that's left after salaries, running costs, repairs and interest. Its chart goes on to 2033, the year that you hand on. The original figures are made up, and prices are constant.
 
 ## Limits
 
@@ -51,44 +51,49 @@ The *free share* is the part of the nation's own revenue, without grants, that's
 - The page can't recover a desk plan that it can't read, and budgets can't be kept in files.
 - The desk and the first 21 saved budgets each have a line that looks different, and the same in the chart, the legend and the table. From the 22nd, the looks repeat.
 - The stress test slows at about 100 budgets.
+- With very large figures, a table may have to be scrolled sideways, shares that don't fit under the chart's columns are listed below it, and the island shows no more than 14 boats.
+- A tab that still runs the page from before there were figures takes a plan with changed figures, or a payment over $3.00m, for damage. It keeps the text.
 
 ## What's proved
 
-These hold for every plan and every fall in income.
+These hold for all choices, all figures in range and every fall in income.
 
 - The forecast always returns, with no panic or overflow. So do the lines of the accounts, each choice's costs over the five years, the goals and the search for the largest safe fall.
-- Each year's totals count every line and balance, its deficit is just what the balance fell by, and it opens with what the last year closed with. Grants never change the closing balance or count as the nation's own revenue, and every local payment to a project is charged to the budget (accounts.stet).
+- Each year's totals count every line and balance, its deficit is just what the balance fell by, and it opens with what the last year closed with, or with the typed reserve. Its taxes, trust fund and existing bills are that year's figures. Grants never change the closing balance or count as the nation's own revenue, and every local payment to a project is charged to the budget (accounts.stet).
 - The lines for the opening balance, total income, total spending, the surplus or deficit and the closing balance hold just those amounts, with their signs. Each grant is listed, as received and as spent, under its own project's name (ledger.stet). The other lines, and writing them all to the screen and the CSV, are only tested.
-- A donor pays nothing until the match is complete, then pays in just the years of work, and never pays more than it promised that project. No project takes more than its local cost, and no choice about anything else changes its grant or its dates (works.stet).
+- A donor pays nothing until the match is complete, then pays in just the years of work, in parts that are rounded down but for the last, and that add up to exactly its grant. A project with no donor gets nothing. No project takes more than its local cost, and no choice or figure for anything else changes its grant or its dates (works.stet).
 - A building's running cost, upkeep and earnings count in every year after it's finished, and in none before (works.stet, accounts.stet).
 - The accounts charge every hire in its own year and in all later ones. They charge twice the upkeep that went unpaid two years before, and 8% of the last year's overdraft (accounts.stet). Skipping upkeep always costs more in the end (ministries.stet).
-- A fall takes exactly its percentage of the fishing income in the accounts, in just its one, two or three years, or for good (fishing.stet, accounts.stet). The words for each length are only tested.
+- A fall takes its percentage of each year's own fishing income in the accounts, rounded down, in just its one, two or three years, or for good (fishing.stet, accounts.stet). The words for each length are only tested.
 - A budget is never overdrawn in its five years at any whole percentage up to its largest safe fall, and is at one point more. The year that's given for an overdraft is the first (stress.stet).
 - The share once all are open adds the earnings and running costs of just the buildings under way, and changes nothing else in 2033. Its bills hold the running cost of every building that's paid for, once (handover.stet).
-- Each of the six goals is met just when the plan reaches its figure, which for the free share means that both shares reach 14.95% (goals.stet). That all six are listed, in words that name the same figures, and that 14.95% is the least that's shown as 15.0%, is only tested.
+- Each of the six goals is met just when the plan reaches its figure, which for the free share means that both shares reach 14.95% (goals.stet). That all six are listed, in words that name the same figures, is only tested.
+- A share rounds to the nearest tenth, with halves away from zero, and 14.95% is the least that rounds to 15.0% (money.stet). Writing it out is only tested.
 
 These are about keeping plans and budgets, and hold whenever the call returns.
 
-- A choice changes no other choice, and Drop takes back all of one project's payments and nothing else (plan.stet).
+- A choice changes no other choice and no figure, and Drop takes back all of one project's payments and nothing else (plan.stet).
+- Setting a figure changes no choice and no other figure, and putting it back gives the same choices and figures as before, from which every answer is worked out (plan.stet). No entry is accepted outside its figure's range (typed_figure.stet). That those ranges are the ones above, that what's accepted is the number that was typed, and that saved budgets are left alone, are only tested.
+- Replacing the choices keeps the desk's figures, restoring the originals keeps its choices, and opening a whole budget brings both (replacement.stet). Which of these each button does is only tested.
 - Saving puts a budget in the list, and loses no budget but the one that the officer was asked about. If the name no longer holds just that one, or has been taken meanwhile, it changes nothing. Nothing is ever saved under the desk's name. Deleting takes out one budget, and only if it still has the name and the plan that were chosen. When a damaged list is read entry by entry, each is either listed or set aside, and none is lost. Deleting damaged entries spares the rest (shelf.stet). Which names count as the same, splitting the stored text into entries, and writing it to the browser are only tested.
-- The page calls its two functions that delete only after a yes in a dialog, and replaces a budget only after a yes to a question about that one. It puts another plan on the desk only after a yes, or after finding that the desk has no unsaved work (app.stet). Any hire, upkeep or payment that sets the desk apart from an empty plan and from every saved budget counts as unsaved (draft.stet). The questions' words, looking first for what other tabs have stored, and that the desk still holds the plan that the yes was for, are only tested. These rest on Stet's experimental model of a page.
+- The page calls its two functions that delete only after a yes in a dialog, and replaces a budget only after a yes to a question about that one. It replaces the desk's choices or figures only after a yes, or after finding that this very step would lose no unsaved work (app.stet). If the desk differs from every saved budget, then changing its choices, when it has any, or a figure that isn't the original, counts as losing work (replacement.stet). The questions' words, looking first for what other tabs have stored, and that the desk still holds the plan that the yes was for, are only tested. These rest on Stet's experimental model of a page.
 - No two of the desk and the first 21 saved budgets get both the same color number and the same dashes (balance_chart.stet). Drawing them is only tested, and the style sheet's eight colors were checked by eye.
 
-The proofs take the nation's figures and the projects' terms as given. They don't cover what the views draw, or that a view never panics.
+The proofs don't cover what the views draw, or that a view never panics.
 
 ## What's only tested
 
-- The forecast's free money, grants and balances, and the share once all are open, agree with a separately written model on generated plans (model.tests).
+- The forecast's free money, grants and balances, and the share once all are open, agree with a separately written model on generated plans and figures (model.tests).
 - The lines of the accounts add up to their totals, and the table of choices explains all that a plan changes.
 - Every amount in the CSV reads back with its sign, its years balance, and it matches the screen.
-- What the page shows. Page tests read back the figures, tables and charts against answers worked out by hand, down to a deficit of $0.01m. They also try Undo, saving, sorting, 22 lines in one chart, two tabs at once, a tab that misses another's writes, reading the charts by keyboard, a phone's width and random use.
+- What the page shows. Page tests read back the figures, tables and charts against answers worked out by hand, down to a deficit of $0.01m. They also try typing and refusing figures, the ends of their ranges, Undo, saving, sorting, 22 lines in one chart, two tabs at once, a tab that misses another's writes, reading the charts by keyboard, a phone's width and random use.
 - Damaged storage, both for the plan on the desk and for the saved budgets, whose text is cut and garbled at every position.
 - Storage that refuses writes, with one tab or two.
 
-A stored plan's words and years, and the limits on its hires, upkeep and payments, are checked at run time, as it's read.
+A stored plan's words and years, and the limits on its hires, upkeep, payments and figures, are checked at run time, as it's read.
 
 ## The code
 
-In site/src, rules/ has the plain functions and their claims, rules/proofs/ has the accounts' lemmas, state/ has the vars, and views/ draws them. The nation's figures are in rules/nation.stet and rules/projects.stet.
+In site/src, rules/ has the plain functions and their claims, rules/proofs/ has the accounts' lemmas, state/ has the vars, and views/ draws them. A plan holds both the choices and the figures. The originals and the ranges are in rules/figures.stet.
 
-The page uses Stet's look, data tables, tabs, dialogs, toasts, tooltips, shortcuts, icons and undo. The charts and the island are SVG drawn here, since this copy of Stet has no part for charts.
+The page uses Stet's look, data tables, tabs, dialogs, toasts, tooltips, shortcuts, icons and undo. The charts and the island are SVG drawn here, since this copy of Stet has no part for charts. The Figures screen puts plain fields in data tables, and leaves the data table's grid. That edits one cell at a time with a spreadsheet's keys, in a list that scrolls, where this screen needs fields that a phone can tap, each with its own original and reason.
