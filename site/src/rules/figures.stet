@@ -90,6 +90,11 @@ pub const originals = Figures {
   ],
 }
 
+// A donor's offer can be typed down to nothing, but each begins with one.
+claim every project: Project {
+  (originals.terms(project).grant > 0) == (project.donor is not none)
+}
+
 fn original_year(taxes: Taxes) -> YearFigures {
   YearFigures { fishing: 18.00, taxes, trust_fund: 5.00, salaries: 24.00, running_costs: 9.00 }
 }
