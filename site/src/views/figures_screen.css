@@ -1,5 +1,6 @@
 .figures-screen { display: grid; grid-template-columns: minmax(0, 1fr); gap: 1rem; }
 .reserve { display: grid; grid-template-columns: auto 1fr; gap: 1rem; max-width: 24rem; margin-top: .9rem; }
+header + p { margin-top: .35rem; }
 .reserve p { margin: 0; }
 .panel :global(table) { margin-top: .5rem; }
 .ministries :global(table) { max-width: 34rem; }

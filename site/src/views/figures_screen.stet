@@ -39,8 +39,8 @@ pub view FiguresScreen() {
         </button>
       </header>
       <p class="muted">
-        "Amounts are in $ millions. A figure takes effect when you press Enter or leave its field, "
-        "and is saved with the budget."
+        "Amounts are in $ millions. A figure takes effect when you press Enter or leave its field. "
+        "Save budget keeps the figures along with your choices."
       </p>
       <div class="reserve">
         <div><b>"Opening reserve"</b><p class="muted">"Below zero, it's an overdraft."</p></div>
