@@ -3,7 +3,7 @@
 You're the budget officer of Motuvai, an invented Pacific nation. Once salaries and running costs are paid, only 17.5% of its revenue is free. Divide that among five ministries for 2028 to 2032, and see what each choice claims from the years after.
 
 - **Plan.** Pick a year and a ministry, and move the sliders for hiring, upkeep and construction. The island, the chart of the free share and the table of each choice's later costs all follow. The cabinet has six goals, and with the original figures one budget can meet them all.
-- **Accounts** has every line of every year, and offers them as CSV, whose first cell names any fall that they include.
+- **Accounts** has every line of every year, and offers them as CSV, whose first cell names any fall that they include. Its switch, **Round to $0.1m**, gives both to one decimal place, as the cabinet's papers do.
 - **Stress test** tries the saved budgets, and the one on your desk, against a fall in fishing license income. It finds the largest fall that each survives up to the end of 2032, and says when a fall goes on past that. Its table also has the free share that each hands on, in 2033 and once all its buildings are open.
 - **Figures** is where you type your own forecast, pay and project terms, in place of the *originals*.
 
@@ -18,8 +18,11 @@ It's written in Stet, whose pages are experimental. It has been tried only in Ch
 
 ## The rules
 
-- **The books balance.** Each year's spending and closing balance equal its income and opening balance. Money is counted and shown in steps of $0.01m, so the figures on the page add up exactly.
+- **The books balance.** Each year's spending and closing balance equal its income and opening balance. Money is counted in steps of $0.01m, and shown in them unless the accounts are rounded. Either way, the figures on the page add up exactly.
 - **A deficit is allowed, and shown.** It comes out of the reserve. Past that it's an overdraft, which costs 8% in the next year, rounded down. A negative opening reserve is an overdraft too. Choices are never cut to fit, even when fishing income falls.
+- **Round to $0.1m changes only how the accounts are shown,** on their screen and in the CSV. Each amount, totals included, is the exact one rounded to the nearest tenth, with halves away from zero, and the decimal is always written. The CSV's first cell is then "$ millions, rounded to 0.1", followed by any fall. The switch is off whenever the page is loaded, and nothing else moves it. It isn't saved with a budget, and isn't a step of Undo.
+- **Rounded accounts still add up.** Where rounded amounts would miss the total income, the total spending, the surplus or deficit or the closing balance, a line of *rounding* just above that one holds the difference. It's in both the table and the CSV, and only if some year needs it. A year's sum beside the table names its rounding too.
+- **Rounding hides no deficit or overdraft.** One of less than $0.05m keeps its sign, unlike a share. It's −0.0, in red, with a sentence under the table to explain it, and -0.0 in the CSV.
 - **A fall takes its percentage of each year's own fishing income,** with the loss rounded down to $0.01m.
 - **Donor money goes only to its named project, once the local match is paid in full.** A match can be paid over several years, and counts as spent when it's paid. One that's never completed stays spent. Work starts in the year that completes it, and the grant comes in one part for each year of work. The parts are rounded down to $0.01m, and the last takes the remainder.
 - **A project takes no more than its local cost.** If you raise an early payment, the later ones shrink to what's still needed, and they come back if you lower it again. **Drop** takes back all of them.
