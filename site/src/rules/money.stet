@@ -1,5 +1,5 @@
 // Money is in millions of dollars. The smallest amount is 0.01, or $10,000, so every amount can be
-// shown in full, and the figures on the page add up without a note about rounding.
+// shown in full.
 pub type Money = Decimal(2)
 
 pub type Percent = Int where 0 <= it <= 100
@@ -9,9 +9,32 @@ pub fn percent_of(amount: Money, percent: Percent) -> Money {
   Money.units(amount.units * percent / 100)
 }
 
-// Writes an amount with no unit, for a column of millions.
-pub fn figure(amount: Money) -> Text {
-  if amount < 0 { "−{amount.abs()}" } else { "{amount}" }
+// How finely an amount is shown. It's always worked out in full.
+pub type Precision = exact | tenths
+
+pub fn rounded(amount: Money, precision: Precision) -> Money {
+  claim if precision == :exact { result == amount }
+
+  // It's the nearest tenth, and of two that are as near, the one that's further from zero.
+  claim if precision == :tenths { result.units % 10 == 0 }
+  claim if amount >= 0 { -0.05 < result - amount <= 0.05 }
+  claim if amount < 0 { -0.05 <= result - amount < 0.05 }
+
+  if precision == :exact { return amount }
+  size = Money.units((amount.abs().units + 5) / 10 * 10)
+  if amount < 0 { -size } else { size }
+}
+
+// Writes an amount with no unit, for a column of millions. The sign is the exact amount's, so that
+// a deficit which rounds to nothing is still shown.
+pub fn figure(amount: Money, precision: Precision = :exact) -> Text {
+  size = rounded(amount, precision).abs()
+  digits = match precision {
+    :exact => "{size}"
+    :tenths => "{size.units / 100}.{size.units / 10 % 10}"
+  }
+
+  if amount < 0 { "−{digits}" } else { digits }
 }
 
 pub fn dollars(amount: Money) -> Text {
@@ -61,6 +84,20 @@ expect percent_of(0.70, 30) == 0.21
 expect percent_of(0.99, 8) == 0.07
 expect figure(-0.50) == "−0.50" and figure(12) == "12.00"
 expect dollars(0) == "$0" and dollars(0.09) == "$0.09m" and dollars(-1.20) == "−$1.20m"
+
+test figure {
+  18, :tenths     => "18.0"
+  17.24, :tenths  => "17.2"
+  17.25, :tenths  => "17.3"
+  -4.24, :tenths  => "−4.2"
+  -4.25, :tenths  => "−4.3"
+  999.95, :tenths => "1000.0"
+  0, :tenths      => "0.0"
+  0.04, :tenths   => "0.0"
+  -0.01, :tenths  => "−0.0"
+  -0.04, :tenths  => "−0.0"
+  -0.05, :tenths  => "−0.1"
+}
 
 test share_text {
   7, 40          => "17.5%"
