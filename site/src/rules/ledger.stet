@@ -3,12 +3,13 @@ import csv
 import fields
 import ./accounts { Accounts }
 import ./fishing { Fall }
-import ./money { Money }
+import ./money { Money, Precision, figure, rounded }
 import ./nation { calendar_year }
 import ./projects { Project }
 
-pub type Kind = item | total | balance
+pub type Kind = item | total | balance | rounding
 
+// The amounts are exact at any precision, and are only rounded as they're written.
 pub data Line { label: Text, kind: Kind, amounts: List<Money> }
 pub Line is fields.Fields
 
@@ -28,13 +29,13 @@ spec fn shows_grants(all: [Line], heading: Str, years: [Accounts]) -> Bool {
   }
 }
 
-pub fn lines(years: [Accounts]) -> List<Line> {
+pub fn lines(years: [Accounts], precision: Precision = :exact) -> List<Line> {
   claim never panics
   claim terminates
 
   // A fall in the balance is always shown, as a negative amount, and so is an overdraft.
   spec opening = result[0]
-  spec surplus = result[result.size - 2]
+  spec surplus = result[result.size - if result[result.size - 2].kind == :rounding { 3 } else { 2 }]
   spec closing = result[result.size - 1]
   claim opening.label == "Opening balance" and closing.label == "Closing balance"
   claim surplus.label == "Surplus or deficit"
@@ -49,13 +50,16 @@ pub fn lines(years: [Accounts]) -> List<Line> {
   claim shows(result, "Total spending", years.map(it => it.spending()))
   claim shows_grants(result, "Grant received", years) and shows_grants(result, "Grant spent", years)
 
-  [line("Opening balance", :balance, years, it => it.opening)] + income(years) + spending(years) + [
-    line("Surplus or deficit", :balance, years, it => it.surplus()),
-    line("Closing balance", :balance, years, it => it.closing),
-  ]
+  [line("Opening balance", :balance, years, it => it.opening)]
+    + income(years, precision)
+    + spending(years, precision)
+    + rounding("Rounding in surplus or deficit", years.map(it => surplus_gap(it, precision)))
+    + [line("Surplus or deficit", :balance, years, it => it.surplus())]
+    + rounding("Rounding in closing balance", years.map(it => closing_gap(it, precision)))
+    + [line("Closing balance", :balance, years, it => it.closing)]
 }
 
-fn income(years: [Accounts]) -> List<Line> {
+fn income(years: [Accounts], precision: Precision) -> List<Line> {
   revenue = [
     line("Fishing licenses", :item, years, it => it.revenue.fishing),
     line("Taxes and duties", :item, years, it => it.revenue.taxes),
@@ -63,12 +67,11 @@ fn income(years: [Accounts]) -> List<Line> {
     line("Earnings of new buildings", :item, years, it => it.revenue.earnings),
   ]
 
-  revenue
-    + grants("Grant received", years)
-    + [line("Total income", :total, years, it => it.income())]
+  total = line("Total income", :total, years, it => it.income())
+  add_up(revenue + grants("Grant received", years), "Rounding in income", total, precision)
 }
 
-fn spending(years: [Accounts]) -> List<Line> {
+fn spending(years: [Accounts], precision: Precision) -> List<Line> {
   own = [
     line("Salaries of existing staff", :item, years, it => it.existing.salaries),
     line("Salaries of earlier hires", :item, years, it => it.commitments.salaries),
@@ -81,7 +84,8 @@ fn spending(years: [Accounts]) -> List<Line> {
     line("Construction, our part", :item, years, it => it.allocation.construction),
   ]
 
-  own + grants("Grant spent", years) + [line("Total spending", :total, years, it => it.spending())]
+  total = line("Total spending", :total, years, it => it.spending())
+  add_up(own + grants("Grant spent", years), "Rounding in spending", total, precision)
 }
 
 // Each grant has a line under its project's name, unless none of it is ever paid.
@@ -95,13 +99,44 @@ fn grants(heading: Str, years: [Accounts]) -> List<Line> {
   all.filter(it => it.amounts.any(amount => amount > 0))
 }
 
+// Lists the items and their total, and between them whatever the rounded items miss it by.
+fn add_up(items: [Line], gap_label: Str, total: Line, precision: Precision) -> List<Line> {
+  gaps = List.filled_by(total.amounts.size, year => {
+    rounded(total.amounts[year], precision) - items.sum(it => rounded(it.amounts[year], precision))
+  })
+
+  items + rounding(gap_label, gaps) + [total]
+}
+
+// Rounding has a line only if some year needs it.
+fn rounding(label: Str, gaps: [Money]) -> List<Line> {
+  if gaps.all(gap => gap == 0) { [] } else { [Line { label, kind: :rounding, amounts: gaps }] }
+}
+
+fn surplus_gap(year: Accounts, precision: Precision) -> Money {
+  rounded(year.surplus(), precision)
+    - (rounded(year.income(), precision) - rounded(year.spending(), precision))
+}
+
+fn closing_gap(year: Accounts, precision: Precision) -> Money {
+  rounded(year.closing, precision)
+    - (rounded(year.opening, precision) + rounded(year.surplus(), precision))
+}
+
+pub table unit(precision: Precision) -> Str {
+  :exact  => "$ millions"
+  :tenths => "$ millions, rounded to 0.1"
+}
+
 // The file is read away from the page, so it names any fall that the years were forecast with.
-pub fn to_csv(years: [Accounts], fall: Fall) -> Text {
-  heading = if fall.percent == 0 { "$ millions" } else { "$ millions, with {fall.description()}" }
+pub fn to_csv(years: [Accounts], fall: Fall, precision: Precision = :exact) -> Text {
+  var heading: Text = unit(precision)
+  if fall.percent > 0 { heading += ", with {fall.description()}" }
   var out = csv.Writer.for_people(',')
   out.write_row([heading] + years.map(it => "{calendar_year(it.year)}"))
-  for it in lines(years) {
-    out.write_row([it.label] + it.amounts.map(amount => "{amount}"))
+  for it in lines(years, precision) {
+    cells = it.amounts.map(amount => figure(amount, precision).replace("−", "-"))
+    out.write_row([it.label] + cells)
   }
 
   out.take_text()
