@@ -58,7 +58,7 @@ view Page() {
         if selection.screen is :planner | :books { <FallNotice/> }
         match selection.screen {
           :planner => <Planner/>
-          :books => <Books years={draft.years[..budget_years]} fall={scenario.applied_fall}/>
+          :books => <Books years={draft.years[..budget_years]} fall={scenario.applied_fall} precision={selection.precision}/>
           :stress_test => <StressTest/>
           :figures => <FiguresScreen/>
         }

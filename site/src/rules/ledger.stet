@@ -123,6 +123,15 @@ fn closing_gap(year: Accounts, precision: Precision) -> Money {
     - (rounded(year.opening, precision) + rounded(year.surplus(), precision))
 }
 
+// What a year's income and opening balance need, once rounded, to meet its spending and closing
+// balance. It's the year's last two lines of rounding, taken together.
+pub fn rounding_to_balance(year: Accounts, precision: Precision) -> Money {
+  claim rounded(year.income(), precision) + rounded(year.opening, precision) + result
+    == rounded(year.spending(), precision) + rounded(year.closing, precision)
+
+  surplus_gap(year, precision) + closing_gap(year, precision)
+}
+
 pub table unit(precision: Precision) -> Str {
   :exact  => "$ millions"
   :tenths => "$ millions, rounded to 0.1"

@@ -1,4 +1,6 @@
-// The screen, the year and the ministry that the officer is looking at.
+// The screen, the year and the ministry that the officer is looking at, and how finely the
+// accounts are shown.
+import ../rules/money { Precision }
 import ../rules/nation { Ministry, Year, all_years }
 
 pub table Screen | label: Str {
@@ -11,12 +13,15 @@ pub table Screen | label: Str {
 pub var screen = Screen.planner
 pub var year: Year = 0
 pub var ministry = Ministry.health
+pub var precision = Precision.exact
 
 pub fn show_screen(chosen: Screen) { @screen = chosen }
 
 pub fn show_year(chosen: Year) { @year = chosen }
 
 pub fn show_ministry(chosen: Ministry) { @ministry = chosen }
+
+pub fn set_precision(chosen: Precision) { @precision = chosen }
 
 pub action play() {
   restart if running

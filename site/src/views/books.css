@@ -1,5 +1,7 @@
 .books { display: grid; grid-template-columns: minmax(0, 1.8fr) minmax(0, 1fr); align-items: start; gap: 1rem; }
-.line-item { display: block; padding-inline-start: .9rem; font-weight: 400; }
+label, .note { margin-top: .6rem; }
+.line-item, .line-rounding { display: block; padding-inline-start: .9rem; font-weight: 400; }
+.ledger :global(tr:has(.line-rounding) span) { color: var(--muted-foreground); font-style: italic; }
 .ledger :global(tr:has(.line-total, .line-balance) span) { font-weight: 700; }
 .ledger :global(tr:has(.line-total)) { --row-background: var(--selected); }
 .sums { display: grid; grid-template-columns: auto 1fr; align-items: baseline; gap: .4rem 1.5rem; margin-top: .75rem; font-variant-numeric: tabular-nums; }

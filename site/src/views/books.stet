@@ -5,13 +5,16 @@ import extra/data_table
 import ../rules/accounts { Accounts }
 import ../rules/fishing { Fall }
 import ../rules/ledger { Line }
-import ../rules/money { Money, figure }
+import ../rules/money { Money, Precision, figure, rounded }
 import ../rules/nation { calendar_year }
+import ../state/selection
 import ./year_table { one_page, year_columns, year_of }
 
-pub view Books(years: [Accounts], fall: Fall) {
-  live columns = [data_table.column("label", "$ millions", sortable: false)] + year_columns()
-  live table = data_table.table(ledger.lines(years), line => line.label, @columns, one_page)
+pub view Books(years: [Accounts], fall: Fall, precision: Precision) {
+  live columns =
+    [data_table.column("label", ledger.unit(precision), sortable: false)] + year_columns()
+  live lines = ledger.lines(years, precision)
+  live table = data_table.table(@lines, line => line.label, @columns, one_page)
 
   <div class="books">
     <section class="panel ledger">
@@ -19,46 +22,76 @@ pub view Books(years: [Accounts], fall: Fall) {
         <h2>"The accounts"</h2>
         <button
           class="small end"
-          on.click={Files.download(File([ledger.to_csv(years, fall)], "accounts.csv"))}
+          on.click={Files.download(File([ledger.to_csv(years, fall, precision)], "accounts.csv"))}
         >
           <Icon name={icons.download}/>"Download CSV"
         </button>
       </header>
+      <label>
+        <input
+          type="checkbox"
+          role="switch"
+          checked={precision == :tenths}
+          on.change={selection.set_precision(if checked { :tenths } else { :exact })}
+        />
+        "Round to $0.1m"
+      </label>
       <data_table.Table
         table={@table}
         label="Accounts by year"
         cards={false}
         class="pin-first figures"
       >
-        view cell(line, field) { <Cell line={line} field={field}/> }
+        view cell(line, field) {
+          <Cell line={line} field={field} precision={precision}/>
+        }
       </data_table.Table>
+      <RoundingNotes lines={@lines} precision={precision}/>
     </section>
-    <div class="stack"><Reconciliation years={years}/><Assumptions/></div>
+    <div class="stack"><Reconciliation years={years} precision={precision}/><Assumptions/></div>
   </div>
 }
 
-view Cell(line: Line, field: Str) {
+view Cell(line: Line, field: Str, precision: Precision) {
   if year_of(field) is some(year) {
-    <span class.danger={line.amounts[year] < 0}>{figure(line.amounts[year])}</span>
+    amount = line.amounts[year]
+    <span class.danger={amount < 0 and line.kind != :rounding}>{figure(amount, precision)}</span>
   } else {
     <span class="line-{line.kind.name}">{line.label}</span>
   }
 }
 
-fn sum_text(amount: Money, balance: Money) -> Text {
-  if balance < 0 { "{amount} − {-balance}" } else { "{amount} + {balance}" }
+view RoundingNotes(lines: [Line], precision: Precision) {
+  if lines.any(line => line.kind == :rounding) {
+    <p class="muted note">
+      "Each amount is rounded by itself. A line of rounding holds the difference that this makes "
+      "to the sum below it."
+    </p>
+  }
+
+  if lines.any(line => line.amounts.any(it => it < 0 and rounded(it, precision) == 0)) {
+    <p class="muted note">"−0.0 is a deficit or an overdraft of less than $0.05m."</p>
+  }
 }
 
-view Reconciliation(years: [Accounts]) {
+fn term(amount: Money, precision: Precision) -> Text {
+  if amount < 0 { "− {figure(-amount, precision)}" } else { "+ {figure(amount, precision)}" }
+}
+
+view Reconciliation(years: [Accounts], precision: Precision) {
   <section class="panel">
     <h2>"Every year balances exactly"</h2>
     <p class="muted">"Income + opening balance = spending + closing balance"</p>
     <dl class="sums">
       for year in years key year.year {
+        gap = ledger.rounding_to_balance(year, precision)
+        total = rounded(year.spending(), precision) + rounded(year.closing, precision)
         <dt>"{calendar_year(year.year)}"</dt>
         <dd>
-          "{sum_text(year.income(), year.opening)} = {sum_text(year.spending(), year.closing)} = "
-          <b>{figure(year.spending() + year.closing)}</b>
+          "{figure(year.income(), precision)} {term(year.opening, precision)} "
+          if gap != 0 { "{term(gap, precision)} of rounding " }
+          "= {figure(year.spending(), precision)} {term(year.closing, precision)} = "
+          <b>{figure(total, precision)}</b>
         </dd>
       }
     </dl>

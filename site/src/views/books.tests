@@ -1,6 +1,8 @@
 import csv
-import test_tabs { css }
-import ../helpers { apply_fall, ledger_line, open_with, store_budgets, table_rows }
+import test_tabs { BrowserTab, css }
+import ../helpers {
+  apply_fall, enter_figure, ledger_line, open_with, pick, save_as, store_budgets, table_rows,
+}
 
 with test_tabs
 
@@ -118,4 +120,116 @@ test "the accounts, a fall and the CSV follow the nation's figures" {
   tab.click("Download CSV")
   written = csv.rows(tab.downloads()[0].text(), ',').map(row => row.join("|"))
   expect written[1..] == table_rows(tab, ".ledger").map(row => row.replace("−", "-"))
+}
+
+const round_switch = "Round to $0.1m"
+
+fn flip_rounding(tab: BrowserTab) {
+  tab.click("Accounts")
+  tab.click(round_switch)
+}
+
+// Checks that the CSV has the table's lines and amounts, and returns its first cell.
+fn download_and_compare(tab: BrowserTab) -> Text {
+  tab.click("Download CSV")
+  rows = csv.rows(tab.downloads().last()?.text() else "", ',')
+  expect rows[1..].map(row => row.join("|"))
+    == table_rows(tab, ".ledger").map(row => row.replace("−", "-"))
+  rows[0][0]
+}
+
+fn in_2032(tab: BrowserTab, label: Str) -> Text? { (try ledger_line(tab, label)).cut_last('|').1 }
+
+fn hire_three_teams_in_2032(tab: BrowserTab) {
+  tab.click("Plan")
+  pick(tab, "2032")
+  tab.type("Hiring", "3")
+}
+
+test "the switch gives the accounts and their CSV to one decimal" {
+  tab = open_with([(0, :fund(:hospital, 2.00))])
+  flip_rounding(tab)
+  expect ledger_line(tab, "Grant received: Hospital wing") == "4.0|4.0|0.0|0.0|0.0"
+  expect ledger_line(tab, "Total income") == "44.0|44.3|40.6|40.9|41.2"
+  expect ledger_line(tab, "Total spending") == "42.0|40.0|37.4|37.4|37.4"
+  expect ledger_line(tab, "Closing balance") == "5.0|9.3|12.5|16.0|19.8"
+  expect tab.texts(css(".sums dd"))[0] == "44.0 + 3.0 = 42.0 + 5.0 = 47.0"
+  expect tab.count(css(".line-rounding, .note")) == 0
+  expect tab.texts(css(".ledger thead th"))[0] == "$ millions, rounded to 0.1"
+  expect download_and_compare(tab) == "$ millions, rounded to 0.1"
+}
+
+test "the switch outlasts a visit to Plan, which keeps two decimals" {
+  tab = open_with([])
+  flip_rounding(tab)
+  hire_three_teams_in_2032(tab)
+  expect tab.has_text(css(".lever.ink-staff"), "$0.27m")
+  labels = ["Hiring", "Total spending", "Surplus or deficit", "Closing balance"]
+  expect labels.filter_map(label => in_2032(tab, label)) == ["0.3", "36.3", "4.9", "25.7"]
+  expect tab.is_checked(round_switch)
+
+  flip_rounding(tab)
+  expect labels.filter_map(label => in_2032(tab, label)) == ["0.27", "36.27", "4.93", "25.73"]
+  expect download_and_compare(tab) == "$ millions"
+}
+
+test "a half rounds up, and the figure that was typed is kept in full" {
+  tab = open_with([])
+  flip_rounding(tab)
+  enter_figure(tab, "Taxes, 2028", "17.25")
+  expect ledger_line(tab, "Taxes and duties") == "17.3|17.3|17.6|17.9|18.2"
+  expect ledger_line(tab, "Total income") == "40.3|40.3|40.6|40.9|41.2"
+  expect ledger_line(tab, "Closing balance") == "7.3|11.6|16.2|21.1|26.3"
+
+  enter_figure(tab, "Taxes, 2028", "17.24")
+  expect ledger_line(tab, "Taxes and duties") == "17.2|17.3|17.6|17.9|18.2"
+  expect ledger_line(tab, "Closing balance") == "7.2|11.5|16.1|21.0|26.2"
+  tab.click("Figures")
+  expect tab.value("Taxes, 2028") == "17.24"
+}
+
+test "a negative half rounds away from zero" {
+  tab = open_with([], figures: [(:reserve, -4.25)])
+  flip_rounding(tab)
+  expect ledger_line(tab, "Opening balance") == "−4.3|−0.6|3.7|8.3|13.2"
+  expect ledger_line(tab, "Interest") == "0.3|0.0|0.0|0.0|0.0"
+  expect ledger_line(tab, "Surplus or deficit") == "3.7|4.3|4.6|4.9|5.2"
+  expect ledger_line(tab, "Closing balance") == "−0.6|3.7|8.3|13.2|18.4"
+  expect tab.texts(css(".sums dd"))[0] == "40.0 − 4.3 = 36.3 − 0.6 = 35.7"
+}
+
+test "a rounded CSV names its fall after the rounding, and the stress test isn't rounded" {
+  tab = open_with([])
+  store_budgets(tab, [])
+  flip_rounding(tab)
+  apply_fall(tab, 33, "for one year")
+  tab.type("Starting", "in 2029")
+  expect ledger_line(tab, "Fishing licenses") == "18.0|12.1|18.0|18.0|18.0"
+  expect ledger_line(tab, "Total income") == "40.0|34.4|40.6|40.9|41.2"
+  expect ledger_line(tab, "Surplus or deficit") == "4.0|−1.6|4.6|4.9|5.2"
+  expect ledger_line(tab, "Closing balance") == "7.0|5.4|10.0|14.9|20.1"
+  expect download_and_compare(tab)
+    == "$ millions, rounded to 0.1, with fishing income down 33% from 2029, for one year"
+  tab.click("Stress test")
+  expect table_rows(tab, ".verdicts")[0].contains("$20.06m")
+}
+
+test "the switch isn't saved or undone, and is off after a reload" {
+  tab = open_with([])
+  store_budgets(tab, [])
+  flip_rounding(tab)
+  hire_three_teams_in_2032(tab)
+  save_as(tab, "Mine")
+  flip_rounding(tab)
+  flip_rounding(tab)
+  tab.click("Undo")
+  expect tab.is_checked(round_switch) and in_2032(tab, "Closing balance") == "26.0"
+
+  tab.click("Stress test")
+  tab.click("Open Mine")
+  expect tab.count(css("dialog")) == 0
+  expect in_2032(tab, "Closing balance") == "25.7"
+
+  tab.reload()
+  expect in_2032(tab, "Closing balance") == "25.73" and not tab.is_checked(round_switch)
 }
