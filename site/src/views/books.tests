@@ -1,7 +1,8 @@
 import csv
 import test_tabs { BrowserTab, css }
 import ../helpers {
-  apply_fall, enter_figure, ledger_line, open_with, pick, save_as, store_budgets, table_rows,
+  apply_fall, bleakest_figures, enter_figure, ledger_line, open_with, open_with_everything, pick,
+  save_as, store_budgets, table_rows,
 }
 
 with test_tabs
@@ -232,4 +233,71 @@ test "the switch isn't saved or undone, and is off after a reload" {
 
   tab.reload()
   expect in_2032(tab, "Closing balance") == "25.73" and not tab.is_checked(round_switch)
+}
+
+test "rounded amounts that wouldn't add up get a line of rounding, which isn't red" {
+  tab = open_with([], figures: [(:reserve, 3.05), (:year(0, :taxes), 17.25)])
+  flip_rounding(tab)
+
+  // It's really 3.05 + 4.25 = 7.30.
+  expect table_rows(tab, ".ledger")[15..] == [
+    "Total spending|36.0|36.0|36.0|36.0|36.0",
+    "Surplus or deficit|4.3|4.3|4.6|4.9|5.2",
+    "Rounding in closing balance|−0.1|0.0|0.0|0.0|0.0",
+    "Closing balance|7.3|11.6|16.2|21.1|26.3",
+  ]
+  expect tab.texts(css(".sums dd"))[..2]
+    == ["40.3 + 3.1 − 0.1 of rounding = 36.0 + 7.3 = 43.3", "40.3 + 7.3 = 36.0 + 11.6 = 47.6"]
+  expect tab.count(css(".ledger .danger")) == 0
+  expect tab.has_text(css(".note"), "A line of rounding holds the difference")
+  _ = download_and_compare(tab)
+
+  flip_rounding(tab)
+  expect tab.count(css(".line-rounding, .note")) == 0
+}
+
+test "a deficit and an overdraft that round to nothing are still shown" {
+  tab = open_with([], figures: [(:reserve, 0), (:year(0, :salaries), each(28.01, 28.04))])
+  flip_rounding(tab)
+  expect ledger_line(tab, "Opening balance") == "0.0|−0.0|4.3|8.9|13.8"
+  expect ledger_line(tab, "Surplus or deficit") == "−0.0|4.3|4.6|4.9|5.2"
+  expect ledger_line(tab, "Closing balance") == "−0.0|4.3|8.9|13.8|19.0"
+  expect tab.texts(css(".ledger .danger")) == ["−0.0", "−0.0", "−0.0"]
+  expect tab.texts(css(".note")) == ["−0.0 is a deficit or an overdraft of less than $0.05m."]
+  expect tab.texts(css(".sums dd"))[0] == "40.0 + 0.0 = 40.0 − 0.0 = 40.0"
+  _ = download_and_compare(tab)
+}
+
+test "the switch changes no other screen, and nothing that's stored" {
+  tab = open_with([(0, :hire(:health, 3))], figures: [(:reserve, -4.25)])
+  store_budgets(tab, [])
+  save_as(tab, "Mine")
+  screen = each("Plan", "Stress test", "Figures")
+  tab.click(screen)
+  before = (tab.texts(css("main")), tab.stored(:local, "draft"), tab.stored(:local, "budgets"))
+  flip_rounding(tab)
+  tab.click(screen)
+  expect (tab.texts(css("main")), tab.stored(:local, "draft"), tab.stored(:local, "budgets"))
+    == before
+  expect tab.is_disabled("Undo")
+}
+
+test "a phone shows the switch and all five rounded years" {
+  set_time_limit(120s)
+  tab = open_with([], figures: [
+    (:reserve, 3.05), (:year(0, :taxes), 17.25), (:year(4, :fishing), 0),
+  ])
+  tab.resize(360, 740)
+  flip_rounding(tab)
+  deficit = tab.bounding_box(css(".ledger .danger"))
+  expect deficit.x + deficit.width < 348.0 and not tab.overflows_horizontally(css("html"))
+}
+
+test "at the ends of the ranges, the rounded accounts fit a phone and match their CSV" {
+  set_time_limit(120s)
+  tab = open_with_everything(if each(true, false) { bleakest_figures() } else { [] })
+  tab.resize(360, 740)
+  flip_rounding(tab)
+  expect tab.count(css(".line-rounding")) > 0 and not tab.overflows_horizontally(css("html"))
+  _ = download_and_compare(tab)
 }
