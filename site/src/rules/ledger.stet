@@ -29,13 +29,34 @@ spec fn shows_grants(all: [Line], heading: Str, years: [Accounts]) -> Bool {
   }
 }
 
+// Each year's amount on the last line is the sum of those above it, as they're shown.
+spec fn adds_up(section: [Line], precision: Precision) -> Bool {
+  every year, total in section[section.size - 1].amounts {
+    section[..section.size - 1].sum(it => rounded(it.amounts[year], precision))
+      == rounded(total, precision)
+  }
+}
+
+spec fn surplus_position(all: [Line]) -> Int {
+  if all[all.size - 2].kind == :rounding { all.size - 3 } else { all.size - 2 }
+}
+
+spec fn rounding_above(all: [Line], at: Int, year: Int) -> Money {
+  if at > 0 and all[at - 1].kind == :rounding { all[at - 1].amounts[year] } else { 0 }
+}
+
+// The bound is loose, and is only here to show that no sum overflows.
+spec fn is_bounded(it: Line, year_count: Int) -> Bool {
+  it.amounts.size == year_count and every amount in it.amounts { 0 <= amount <= 1_000_000 }
+}
+
 pub fn lines(years: [Accounts], precision: Precision = :exact) -> List<Line> {
   claim never panics
   claim terminates
 
   // A fall in the balance is always shown, as a negative amount, and so is an overdraft.
   spec opening = result[0]
-  spec surplus = result[result.size - if result[result.size - 2].kind == :rounding { 3 } else { 2 }]
+  spec surplus = result[surplus_position(result)]
   spec closing = result[result.size - 1]
   claim opening.label == "Opening balance" and closing.label == "Closing balance"
   claim surplus.label == "Surplus or deficit"
@@ -50,16 +71,22 @@ pub fn lines(years: [Accounts], precision: Precision = :exact) -> List<Line> {
   claim shows(result, "Total spending", years.map(it => it.spending()))
   claim shows_grants(result, "Grant received", years) and shows_grants(result, "Grant spent", years)
 
-  [line("Opening balance", :balance, years, it => it.opening)]
-    + income(years, precision)
-    + spending(years, precision)
-    + rounding("Rounding in surplus or deficit", years.map(it => surplus_gap(it, precision)))
-    + [line("Surplus or deficit", :balance, years, it => it.surplus())]
-    + rounding("Rounding in closing balance", years.map(it => closing_gap(it, precision)))
-    + [line("Closing balance", :balance, years, it => it.closing)]
+  start = [line("Opening balance", :balance, years, it => it.opening)]
+  received = income(years, precision)
+  spent = spending(years, precision)
+  end = outcome(years, precision)
+  spec all = start + received + spent + end
+  prove every at, it in received { all[1 + at] == it }
+  prove every at, it in spent { all[1 + received.size + at] == it }
+  start + received + spent + end
 }
 
 fn income(years: [Accounts], precision: Precision) -> List<Line> {
+  claim never panics
+  claim result.size > 0 and result[result.size - 1].kind == :total and adds_up(result, precision)
+  claim shows(result, "Total income", years.map(it => it.income()))
+  claim shows_grants(result, "Grant received", years)
+
   revenue = [
     line("Fishing licenses", :item, years, it => it.revenue.fishing),
     line("Taxes and duties", :item, years, it => it.revenue.taxes),
@@ -72,6 +99,11 @@ fn income(years: [Accounts], precision: Precision) -> List<Line> {
 }
 
 fn spending(years: [Accounts], precision: Precision) -> List<Line> {
+  claim never panics
+  claim result.size > 0 and result[result.size - 1].kind == :total and adds_up(result, precision)
+  claim shows(result, "Total spending", years.map(it => it.spending()))
+  claim shows_grants(result, "Grant spent", years)
+
   own = [
     line("Salaries of existing staff", :item, years, it => it.existing.salaries),
     line("Salaries of earlier hires", :item, years, it => it.commitments.salaries),
@@ -88,9 +120,38 @@ fn spending(years: [Accounts], precision: Precision) -> List<Line> {
   add_up(own + grants("Grant spent", years), "Rounding in spending", total, precision)
 }
 
+fn outcome(years: [Accounts], precision: Precision) -> List<Line> {
+  spec surplus = result[surplus_position(result)]
+  spec closing = result[result.size - 1]
+  claim never panics
+  claim result.size >= 2 and surplus_position(result) >= 0
+  claim surplus.label == "Surplus or deficit" and closing.label == "Closing balance"
+  claim every year, it in years {
+    surplus.amounts[year] == it.closing - it.opening and closing.amounts[year] == it.closing
+  }
+
+  // As they're shown, the totals lead to the surplus, and that to the closing balance.
+  claim every year, it in years {
+    difference = rounded(it.income(), precision) - rounded(it.spending(), precision)
+    difference + rounding_above(result, surplus_position(result), year)
+      == rounded(surplus.amounts[year], precision)
+  }
+
+  claim every year, it in years {
+    sum = rounded(it.opening, precision) + rounded(surplus.amounts[year], precision)
+    sum + rounding_above(result, result.size - 1, year) == rounded(closing.amounts[year], precision)
+  }
+
+  rounding("Rounding in surplus or deficit", years.map(it => surplus_gap(it, precision)))
+    + [line("Surplus or deficit", :balance, years, it => it.surplus())]
+    + rounding("Rounding in closing balance", years.map(it => closing_gap(it, precision)))
+    + [line("Closing balance", :balance, years, it => it.closing)]
+}
+
 // Each grant has a line under its project's name, unless none of it is ever paid.
 fn grants(heading: Str, years: [Accounts]) -> List<Line> {
   claim shows_grants(result, heading, years)
+  claim result.size <= Project.all.size and every it in result { is_bounded(it, years.size) }
 
   all = Project.all.map(project => {
     line("{heading}: {project.title}", :item, years, it => it.works[Int(project)].donor_payment)
@@ -101,11 +162,35 @@ fn grants(heading: Str, years: [Accounts]) -> List<Line> {
 
 // Lists the items and their total, and between them whatever the rounded items miss it by.
 fn add_up(items: [Line], gap_label: Str, total: Line, precision: Precision) -> List<Line> {
+  proved require items.size <= 100 and is_bounded(total, total.amounts.size)
+  proved require every it in items { is_bounded(it, total.amounts.size) }
+  claim never panics
+  claim result.size > items.size and result[result.size - 1] == total
+  claim every at, it in items { result[at] == it }
+  claim adds_up(result, precision)
+
   gaps = List.filled_by(total.amounts.size, year => {
     rounded(total.amounts[year], precision) - items.sum(it => rounded(it.amounts[year], precision))
   })
 
-  items + rounding(gap_label, gaps) + [total]
+  above = items + rounding(gap_label, gaps)
+  prove every year, gap in gaps { rounded(gap, precision) == gap } by {
+    tenths_add_up_to_tenths(items, year)
+  }
+
+  prove every year, amount in total.amounts {
+    above.sum(it => rounded(it.amounts[year], precision)) == rounded(amount, precision)
+  }
+
+  prove (above + [total])[..above.size] == above
+  above + [total]
+}
+
+proof fn tenths_add_up_to_tenths(items: [Line], year: Int) {
+  require every it in items { 0 <= year < it.amounts.size }
+  claim items.sum(it => rounded(it.amounts[year], :tenths)).units % 10 == 0
+
+  if items.size > 0 { tenths_add_up_to_tenths(items[1..], year) }
 }
 
 // Rounding has a line only if some year needs it.
@@ -114,11 +199,15 @@ fn rounding(label: Str, gaps: [Money]) -> List<Line> {
 }
 
 fn surplus_gap(year: Accounts, precision: Precision) -> Money {
+  claim -0.10 <= result <= 0.10 and if precision == :exact { result == 0 }
+
   rounded(year.surplus(), precision)
     - (rounded(year.income(), precision) - rounded(year.spending(), precision))
 }
 
 fn closing_gap(year: Accounts, precision: Precision) -> Money {
+  claim -0.10 <= result <= 0.10 and if precision == :exact { result == 0 }
+
   rounded(year.closing, precision)
     - (rounded(year.opening, precision) + rounded(year.surplus(), precision))
 }
@@ -128,6 +217,7 @@ fn closing_gap(year: Accounts, precision: Precision) -> Money {
 pub fn rounding_to_balance(year: Accounts, precision: Precision) -> Money {
   claim rounded(year.income(), precision) + rounded(year.opening, precision) + result
     == rounded(year.spending(), precision) + rounded(year.closing, precision)
+  claim -0.10 <= result <= 0.10
 
   surplus_gap(year, precision) + closing_gap(year, precision)
 }

@@ -28,6 +28,8 @@ pub fn rounded(amount: Money, precision: Precision) -> Money {
 // Writes an amount with no unit, for a column of millions. The sign is the exact amount's, so that
 // a deficit which rounds to nothing is still shown.
 pub fn figure(amount: Money, precision: Precision = :exact) -> Text {
+  claim result.starts_with("−") == (amount < 0)
+
   size = rounded(amount, precision).abs()
   digits = match precision {
     :exact => "{size}"
