@@ -53,6 +53,7 @@ The *free share* is the part of the nation's own revenue, without grants, that's
 - There's no checksum, and none is wanted. So damage that leaves another valid plan, such as 7 teams for 4, isn't noticed.
 - The page can't recover a desk plan that it can't read, and budgets can't be kept in files.
 - The desk and the first 21 saved budgets each have a line that looks different, and the same in the chart, the legend and the table. From the 22nd, the looks repeat.
+- A spreadsheet may read the rounded CSV's -0.0 as 0, and so lose the sign of a deficit or an overdraft under $0.05m.
 - The stress test slows at about 100 budgets.
 - With very large figures, a table may have to be scrolled sideways, shares that don't fit under the chart's columns are listed below it, and the island shows no more than 14 boats.
 - A tab that still runs the page from before there were figures takes a plan with changed figures, or a payment over $3.00m, for damage. It keeps the text.
@@ -64,6 +65,8 @@ These hold for all choices, all figures in range and every fall in income.
 - The forecast always returns, with no panic or overflow. So do the lines of the accounts, each choice's costs over the five years, the goals and the search for the largest safe fall.
 - Each year's totals count every line and balance, its deficit is just what the balance fell by, and it opens with what the last year closed with, or with the typed reserve. Its taxes, trust fund and existing bills are that year's figures. Grants never change the closing balance or count as the nation's own revenue, and every local payment to a project is charged to the budget (accounts.stet).
 - The lines for the opening balance, total income, total spending, the surplus or deficit and the closing balance hold just those amounts, with their signs. Each grant is listed, as received and as spent, under its own project's name (ledger.stet). The other lines, and writing them all to the screen and the CSV, are only tested.
+- An amount rounds to the nearest tenth, with halves away from zero, or with the switch off stays as it is. It's written with a minus sign just when the exact amount is negative (money.stet). Its digits are only tested.
+- Once rounded, and with their lines of rounding, the items of income and of spending add up to their totals, the totals lead to the surplus or deficit, and that leads from the opening balance to the closing one. The rounding in each of those last two steps, and in both together, is at most $0.1m (ledger.stet). That the rounding in income and in spending is small, and has no line with the switch off, is only tested.
 - A donor pays nothing until the match is complete, then pays in just the years of work, in parts that are rounded down but for the last, and that add up to exactly its grant. A project with no donor gets nothing. No project takes more than its local cost, and no choice or figure for anything else changes its grant or its dates (works.stet).
 - A building's running cost, upkeep and earnings count in every year after it's finished, and in none before (works.stet, accounts.stet).
 - The accounts charge every hire in its own year and in all later ones. They charge twice the upkeep that went unpaid two years before, and 8% of the last year's overdraft (accounts.stet). Skipping upkeep always costs more in the end (ministries.stet).
@@ -88,7 +91,8 @@ The proofs don't cover what the views draw, or that a view never panics.
 
 - The forecast's free money, grants and balances, and the share once all are open, agree with a separately written model on generated plans and figures (model.tests).
 - The lines of the accounts add up to their totals, and the table of choices explains all that a plan changes.
-- Every amount in the CSV reads back with its sign, its years balance, and it matches the screen.
+- Every amount in the CSV reads back with its sign, its years balance, and it matches the screen. The rounded CSV is the exact one as it would be retyped by hand, with lines of rounding that make it add up.
+- **Round to $0.1m** changes no other screen and nothing that's stored, and stays as it is until a reload.
 - What the page shows. Page tests read back the figures, tables and charts against answers worked out by hand, down to a deficit of $0.01m. They also try typing and refusing figures, the ends of their ranges, Undo, saving, sorting, 22 lines in one chart, two tabs at once, a tab that misses another's writes, reading the charts by keyboard, a phone's width and random use.
 - Damaged storage, both for the plan on the desk and for the saved budgets, whose text is cut and garbled at every position.
 - Storage that refuses writes, with one tab or two.
