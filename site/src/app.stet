@@ -58,7 +58,11 @@ view Page() {
         if selection.screen is :planner | :books { <FallNotice/> }
         match selection.screen {
           :planner => <Planner/>
-          :books => <Books years={draft.years[..budget_years]} fall={scenario.applied_fall} precision={selection.precision}/>
+          :books => <Books
+            years={draft.years[..budget_years]}
+            fall={scenario.applied_fall}
+            precision={selection.precision}
+          />
           :stress_test => <StressTest/>
           :figures => <FiguresScreen/>
         }
