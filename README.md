@@ -66,7 +66,7 @@ These hold for all choices, all figures in range and every fall in income.
 - Each year's totals count every line and balance, its deficit is just what the balance fell by, and it opens with what the last year closed with, or with the typed reserve. Its taxes, trust fund and existing bills are that year's figures. Grants never change the closing balance or count as the nation's own revenue, and every local payment to a project is charged to the budget (accounts.stet).
 - The lines for the opening balance, total income, total spending, the surplus or deficit and the closing balance hold just those amounts, with their signs. Each grant is listed, as received and as spent, under its own project's name (ledger.stet). The other lines, and writing them all to the screen and the CSV, are only tested.
 - An amount rounds to the nearest tenth, with halves away from zero, or with the switch off stays as it is. It's written with a minus sign just when the exact amount is negative (money.stet). Its digits are only tested.
-- Once rounded, and with their lines of rounding, the items of income and of spending add up to their totals, the totals lead to the surplus or deficit, and that leads from the opening balance to the closing one. The rounding in each of those last two steps, and in both together, is at most $0.1m (ledger.stet). That the rounding in income and in spending is small, and has no line with the switch off, is only tested.
+- Once rounded, and with their lines of rounding, the items of income and of spending add up to their totals, the totals lead to the surplus or deficit, and that leads from the opening balance to the closing one. The rounding in each of those last two steps, and in both together, is at most $0.1m (ledger.stet). Joining those parts into one table, and that the rounding in income and in spending is small and has no line with the switch off, are only tested.
 - A donor pays nothing until the match is complete, then pays in just the years of work, in parts that are rounded down but for the last, and that add up to exactly its grant. A project with no donor gets nothing. No project takes more than its local cost, and no choice or figure for anything else changes its grant or its dates (works.stet).
 - A building's running cost, upkeep and earnings count in every year after it's finished, and in none before (works.stet, accounts.stet).
 - The accounts charge every hire in its own year and in all later ones. They charge twice the upkeep that went unpaid two years before, and 8% of the last year's overdraft (accounts.stet). Skipping upkeep always costs more in the end (ministries.stet).
