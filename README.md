@@ -60,32 +60,46 @@ The *free share* is the part of the nation's own revenue, without grants, that's
 
 ## What's proved
 
-These hold for all choices, all figures in range and every fall in income.
+The proofs are about the calculations and the rules for keeping budgets. What the screens and the CSV show, and that a screen never crashes, are only tested.
 
-- The forecast always returns, with no panic or overflow. So do the lines of the accounts, each choice's costs over the five years, the goals and the search for the largest safe fall.
-- Each year's totals count every line and balance, its deficit is just what the balance fell by, and it opens with what the last year closed with, or with the typed reserve. Its taxes, trust fund and existing bills are that year's figures. Grants never change the closing balance or count as the nation's own revenue, and every local payment to a project is charged to the budget (accounts.stet).
-- The lines for the opening balance, total income, total spending, the surplus or deficit and the closing balance hold just those amounts, with their signs. Each grant is listed, as received and as spent, under its own project's name (ledger.stet). The other lines, and writing them all to the screen and the CSV, are only tested.
-- An amount rounds to the nearest tenth, with halves away from zero, or with the switch off stays as it is. It's written with a minus sign just when the exact amount is negative (money.stet). Its digits are only tested.
-- Once rounded, and with their lines of rounding, the items of income and of spending add up to their totals, the totals lead to the surplus or deficit, and that leads from the opening balance to the closing one. The rounding in each of those last two steps, and in both together, is at most $0.1m (ledger.stet). Joining those parts into one table, and that the rounding in income and in spending is small and has no line with the switch off, are only tested.
-- A donor pays nothing until the match is complete, then pays in just the years of work, in parts that are rounded down but for the last, and that add up to exactly its grant. A project with no donor gets nothing. No project takes more than its local cost, and no choice or figure for anything else changes its grant or its dates (works.stet).
+### The money
+
+These hold for all choices, all figures in range and every fall in income. They take a ministry's pay and upkeep, and a project's terms, as given. That those are the ones typed for that ministry or project is only tested.
+
+- The forecast always gives an answer, with no crash or overflow. So do the lines of the accounts, each choice's costs over the five years, the goals and the search for the largest safe fall.
+- Each year balances, and its totals count all of its income and spending. Its deficit is what the balance fell by. It opens with the last year's closing balance, or with the typed reserve. Its taxes, trust fund and existing bills are that year's figures (accounts.stet).
+- Grants never change the closing balance, or count as the nation's own revenue (accounts.stet).
+- A donor pays nothing until the officer's offers cover the match. It then pays in just the years of work, in parts that add up to exactly its grant. All but the last are rounded down. A project with no donor gets nothing, and no choice or figure for anything else changes a project's grant or dates (works.stet).
+- Each year's payments to projects are charged to the budget (accounts.stet). That a project's payments add up to its match before the donor pays, and never to more than its local cost, is only tested.
 - A building's running cost, upkeep and earnings count in every year after it's finished, and in none before (works.stet, accounts.stet).
-- The accounts charge every hire in its own year and in all later ones. They charge twice the upkeep that went unpaid two years before, and 8% of the last year's overdraft (accounts.stet). Skipping upkeep always costs more in the end (ministries.stet).
-- A fall takes its percentage of each year's own fishing income in the accounts, rounded down, in just its one, two or three years, or for good (fishing.stet, accounts.stet). The words for each length are only tested.
-- A budget is never overdrawn in its five years at any whole percentage up to its largest safe fall, and is at one point more. The year that's given for an overdraft is the first (stress.stet).
-- The share once all are open adds the earnings and running costs of just the buildings under way, and changes nothing else in 2033. Its bills hold the running cost of every building that's paid for, once (handover.stet).
-- Each of the six goals is met just when the plan reaches its figure, which for the free share means that both shares reach 14.95% (goals.stet). That all six are listed, in words that name the same figures, is only tested.
+- Every hire is charged in its own year and in all later ones. Each year is charged twice the upkeep that went unpaid two years before, and 8% of the last year's overdraft (accounts.stet). Skipping upkeep always costs more in the end (ministries.stet).
+- A fall takes its percentage of each year's own fishing income, rounded down, in just the years that it lasts (fishing.stet, accounts.stet).
+- A budget isn't overdrawn by 2032 at any whole percentage up to its largest safe fall, and is at one point more. The year that's given for an overdraft is the first (stress.stet).
+- The share once all are open adds the earnings and running costs of just the buildings under way, and changes nothing else in 2033. It counts the running cost of every funded building, once (handover.stet).
+- Each of the six goals is met just when the plan reaches its figure. For the free share, both shares have to reach 14.95% (goals.stet). That all six are listed, in words that name the same figures, is only tested.
+- On Accounts, the opening balance, total income, total spending, surplus or deficit and closing balance are the forecast's, with their signs. Each grant is listed, as received and as spent, under its own project's name (ledger.stet). The other lines, such as Repairs, are only tested.
+- With **Round to $0.1m** on, an amount rounds to the nearest tenth, with halves away from zero. With it off, the amount stays as it is. Either way, an amount in the accounts' table has a minus sign just when the exact one is negative (money.stet). Writing its digits, and amounts such as "−$1.20m" on the other screens, is only tested.
+- Each of the four sums in the rounded accounts adds up, counting its line of rounding. The rounding in the surplus or deficit and in the closing balance is at most $0.1m, each or together (ledger.stet). The rounding in income and in spending is simply whatever the items miss their total by. That it's small, and so hides no missing line, is only tested. So is joining the four sums into one table.
 - A share rounds to the nearest tenth, with halves away from zero, and 14.95% is the least that rounds to 15.0% (money.stet). Writing it out is only tested.
 
-These are about keeping plans and budgets, and hold whenever the call returns.
+### Keeping plans and budgets
 
-- A choice changes no other choice and no figure, and Drop takes back all of one project's payments and nothing else (plan.stet).
-- Setting a figure changes no choice and no other figure, and putting it back gives the same choices and figures as before, from which every answer is worked out (plan.stet). No entry is accepted outside its figure's range (typed_figure.stet). That those ranges are the ones above, that what's accepted is the number that was typed, and that saved budgets are left alone, are only tested.
-- Replacing the choices keeps the desk's figures, restoring the originals keeps its choices, and opening a whole budget brings both (replacement.stet). Which of these each button does is only tested.
-- Saving puts a budget in the list, and loses no budget but the one that the officer was asked about. If the name no longer holds just that one, or has been taken meanwhile, it changes nothing. Nothing is ever saved under the desk's name. Deleting takes out one budget, and only if it still has the name and the plan that were chosen. When a damaged list is read entry by entry, each is either listed or set aside, and none is lost. Deleting damaged entries spares the rest (shelf.stet). Which names count as the same, splitting the stored text into entries, and writing it to the browser are only tested.
-- The page calls its two functions that delete only after a yes in a dialog, and replaces a budget only after a yes to a question about that one. It replaces the desk's choices or figures only after a yes, or after finding that this very step would lose no unsaved work (app.stet). If the desk differs from every saved budget, then changing its choices, when it has any, or a figure that isn't the original, counts as losing work (replacement.stet). The questions' words, looking first for what other tabs have stored, and that the desk still holds the plan that the yes was for, are only tested. These rest on Stet's experimental model of a page.
-- No two of the desk and the first 21 saved budgets get both the same color number and the same dashes (balance_chart.stet). Drawing them is only tested, and the style sheet's eight colors were checked by eye.
+These hold for any step that doesn't crash. That each control takes the right step, and that the browser stores the result, are only tested.
 
-The proofs don't cover what the views draw, or that a view never panics.
+- A choice changes no other choice and no figure. Drop takes back all of one project's payments, and nothing else (plan.stet).
+- Setting a figure changes no choice and no other figure, and putting it back restores the plan (plan.stet). No entry is accepted outside its figure's range (typed_figure.stet). That the ranges are the ones above, that a valid entry is accepted as typed, and that saved budgets are left alone, are only tested.
+- Replacing the choices keeps the desk's figures, restoring the originals keeps its choices, and opening a whole budget brings both (replacement.stet).
+- Saving puts a budget in the list, and loses none but the one that the officer agreed to replace. If what's under that name has changed meanwhile, it does nothing. Nothing is saved under the desk's name (shelf.stet). Which names count as the same is only tested.
+- Deleting takes out one budget, and only if it still has the name and the plan that were chosen. Deleting damaged entries spares the rest (shelf.stet).
+- Each entry of a damaged list is either listed or set aside, and none is lost (shelf.stet). Finding the entries in the stored text, and rescuing budgets from text that's cut short, are only tested.
+- The steps that delete run only after a yes in a dialog, and saving replaces a budget only after a yes about that one (app.stet).
+- Start afresh, Restore the originals and Open go ahead only after a yes, or if they'd lose no unsaved work (app.stet). When the desk differs from every saved budget, losing its choices or a changed figure counts as losing work (replacement.stet). Looking first for what other tabs have stored, and that the desk still holds the plan that the yes was for, are only tested.
+
+The last two rest on Stet's experimental model of a page, and the words of their questions are only tested.
+
+### The stress test's chart
+
+The desk and the first 21 saved budgets each get a different pair of color number and dashes (balance_chart.stet). The style sheet's eight colors were checked by eye.
 
 ## What's only tested
 
