@@ -1,5 +1,5 @@
 import json
-import test_tabs { BrowserTab, css, open_tab }
+import test_tabs { BrowserTab, css, open_blank_tab, open_tab }
 import ./rules/figures { Figure, Value, all_figures }
 import ./rules/nation { Ministry, Year, all_years }
 import ./rules/plan { Choice, Plan, plan_of }
@@ -12,6 +12,22 @@ pub fn open_with(choices: [(Year, Choice)], figures: [(Figure, Value)] = []) -> 
   tab.store(:local, "draft", json.encode(plan_of(choices, figures: figures)))
   tab.reload()
   tab
+}
+
+// A first visit, on a touch screen of 390 × 800.
+pub fn open_on_phone() -> BrowserTab {
+  tab = open_blank_tab()
+  tab.add_touch_screen()
+  tab.resize(390, 800)
+  tab.visit("/")
+  tab
+}
+
+// Scrolls the page until the target's middle is this far below the top of the window, if it can.
+pub fn scroll_until(tab: BrowserTab, target: Str, y: F64) {
+  tab.hover(target)
+  box = tab.bounding_box(target)
+  tab.scroll_by(target, 0.0, box.y + box.height / 2.0 - y)
 }
 
 pub fn open_with_every_goal_met() -> BrowserTab {
@@ -103,6 +119,11 @@ pub fn ledger_line(tab: BrowserTab, label: Str) -> Text? {
   row = try rows.first_where(it => it.starts_with("{label}|"))
   row[label.size + 1..]
 }
+
+// What the ministers' draft closes its years at.
+pub const draft_closings = "3.09|3.52|3.54|3.82|2.81"
+
+pub fn closings(tab: BrowserTab) -> Text? { ledger_line(tab, "Closing balance") }
 
 pub fn enter_figure(tab: BrowserTab, label: Str, typed: Str) {
   tab.click("Figures")

@@ -1,0 +1,54 @@
+import test_tabs { BrowserTab }
+import ../helpers { closings, draft_closings, open_on_phone, scroll_until }
+
+with test_tabs
+
+const hospital = "Payment for Hospital wing"
+const fall = "License income falls by"
+
+// Puts a finger down this fraction of the way along a slider, and moves it by each of `moves`, in
+// pixels to the right and down. Returns whether the page scrolled.
+fn touch(tab: BrowserTab, slider: Str, fraction: F64, moves: [(F64, F64)]) -> Bool {
+  scroll_until(tab, slider, 400.0)
+  box = tab.bounding_box(slider)
+  var x = box.width * fraction, y = box.height / 2.0
+  tab.finger_down(slider, x, y)
+  for (right, down) in moves {
+    (x, y) = (x + right, y + down)
+    tab.finger_move(slider, x, y + box.y - tab.bounding_box(slider).y)
+  }
+
+  tab.finger_up()
+  (tab.bounding_box(slider).y - box.y).abs() > 40.0
+}
+
+test "a swipe up from the middle of a slider scrolls the page, and changes nothing" {
+  set_time_limit(120s)
+  tab = open_on_phone()
+  for (screen, slider, value) in [
+    ("Plan", hospital, "200"),
+    ("Plan", "Hiring", "3"),
+    ("Plan", "Upkeep", "100"),
+    ("Stress test", fall, "25"),
+  ] {
+    tab.click(screen)
+    expect touch(tab, slider, 0.5, [(0.0, -150.0)])
+    expect tab.value(slider) == value and tab.is_disabled("Undo")
+  }
+
+  expect tab.is_visible("License income falls by 25%") and closings(tab) == draft_closings
+  tab.reload()
+  expect tab.is_visible("Pay $2.00m in 2028") and closings(tab) == draft_closings
+}
+
+test "dragging a knob sideways sets it, as one step" {
+  set_time_limit(120s)
+  tab = open_on_phone()
+  width = tab.bounding_box(hospital).width
+  expect not touch(tab, hospital, 0.98, [(-0.48 * width, 0.0)])
+  expect tab.is_visible("Pay $1.00m in 2028") and closings(tab)?.ends_with("|8.01") == true
+  tab.click("Undo")
+  expect closings(tab) == draft_closings and tab.is_disabled("Undo")
+  tab.click("Plan")
+  expect tab.value(hospital) == "200"
+}
