@@ -1,4 +1,5 @@
-import test_tabs { BrowserTab }
+import random
+import test_tabs { BrowserTab, css }
 import ../helpers { closings, draft_closings, open_on_phone, scroll_until }
 
 with test_tabs
@@ -51,4 +52,45 @@ test "dragging a knob sideways sets it, as one step" {
   expect closings(tab) == draft_closings and tab.is_disabled("Undo")
   tab.click("Plan")
   expect tab.value(hospital) == "200"
+}
+
+// What a touch could disturb. The sliders' own values are where their knobs are drawn.
+fn standing(tab: BrowserTab, sliders: [Text]) -> (List<Text>, List<Text>, Text?, Bool, Bool) {
+  (
+    sliders.map(slider => tab.value(slider)),
+    tab.texts(css(".lever, .fall-form")),
+    tab.stored(:local, "draft"),
+    tab.is_enabled("Undo"),
+    tab.is_enabled("Redo"),
+  )
+}
+
+test "no touch that scrolls changes any slider, the plan, Undo or Redo, wherever it goes" {
+  set_time_limit(180s)
+  tab = open_on_phone()
+  tab.click("Drop Hospital wing")
+  tab.click("Undo")
+  screens: List<(Text, List<Text>)> = [
+    ("Plan", ["Hiring", "Upkeep", hospital, "Payment for Outer island clinic"]),
+    ("Stress test", [fall]),
+  ]
+  (screen, sliders) = each(screens)
+  tab.click(screen)
+
+  // A slider that's added later has to be tried too.
+  expect tab.count(css("input[type=range]")) == sliders.size
+
+  before = standing(tab, sliders)
+  var draws = random.new(1)
+  for slider in sliders {
+    for _ in 0..4 {
+      // It may wobble first, and may slant, and may end up going sideways.
+      wobble = (draws.float() * 20.0 - 10.0, 0.0)
+      stroke = (draws.float() * 100.0 - 50.0, if draws.below(2) == 0 { -120.0 } else { 120.0 })
+      fraction = 0.02 + draws.float() * 0.96
+      veer = (if fraction < 0.5 { 150.0 } else { -150.0 }, 0.0)
+      expect touch(tab, slider, fraction, [wobble, stroke, veer][..2 + draws.below(2)])
+      expect standing(tab, sliders) == before
+    }
+  }
 }
