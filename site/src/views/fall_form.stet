@@ -4,6 +4,7 @@ import ../rules/money { dollars, share_text }
 import ../rules/nation { all_years, calendar_year, last_year }
 import ../rules/plan { Plan }
 import ../state/scenario
+import ./slider { Slider }
 
 pub view FallForm(plan: Plan, fall: Fall) {
   live usual = forecast(plan, no_fall)[0].revenue
@@ -17,13 +18,12 @@ pub view FallForm(plan: Plan, fall: Fall) {
     </p>
     <label>
       "License income falls by {fall.percent}%"
-      <input
-        type="range"
+      <Slider
         aria-label="License income falls by"
         min="0"
         max="100"
-        value={fall.percent}
-        on.input={scenario.set_fall(Fall { ..scenario.fall, percent: value })}
+        position={fall.percent}
+        on.slide={scenario.set_fall(Fall { ..scenario.fall, percent: value })}
       />
     </label>
     <div class="when">

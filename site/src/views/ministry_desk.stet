@@ -7,6 +7,7 @@ import ../rules/plan { max_teams }
 import ../state/draft
 import ../state/selection
 import ./project_card { ProjectCard }
+import ./slider { Slider }
 
 pub view MinistryDesk(year: Year, ministry: Ministry) {
   <tabs.Tabs
@@ -40,15 +41,14 @@ view Hiring(year: Year, ministry: Ministry) {
 
   <div class="lever ink-staff">
     <header><h3>"Hire {people}"</h3><b>{cost}</b></header>
-    <input
-      type="range"
+    <Slider
       aria-label="Hiring"
       aria-valuetext={people}
       min="0"
       max={max_teams}
-      value={teams}
-      on.input={draft.slide(year, :hire(ministry, value))}
-      on.change={draft.end_slide()}
+      position={teams}
+      on.slide={draft.slide(year, :hire(ministry, value))}
+      on.finish={draft.end_slide()}
     />
     <p>
       if teams == 0 {
@@ -69,16 +69,15 @@ view Upkeep(year: Year, ministry: Ministry) {
       <h3>"Do {percent}% of the upkeep"</h3>
       <b>{dollars(allocation(draft.plan, ministry, year).upkeep)}</b>
     </header>
-    <input
-      type="range"
+    <Slider
       aria-label="Upkeep"
       aria-valuetext="{percent}%"
       min="0"
       max="100"
       step="10"
-      value={percent}
-      on.input={draft.slide(year, :maintain(ministry, value))}
-      on.change={draft.end_slide()}
+      position={percent}
+      on.slide={draft.slide(year, :maintain(ministry, value))}
+      on.finish={draft.end_slide()}
     />
     <p class.warning={bill > 0}>
       if bill == 0 {

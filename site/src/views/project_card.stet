@@ -6,6 +6,7 @@ import ../rules/plan { Choice, Pledge }
 import ../rules/projects { Project, purpose }
 import ../rules/works { Stage, Works, opening_year, works_in }
 import ../state/draft
+import ./slider { Slider }
 
 pub table stage_label(stage: Stage) -> Str {
   :proposed => "Proposed"
@@ -81,16 +82,15 @@ view Payment(year: Year, works: Works) {
       "Fund in full"
     </button>
   </div>
-  <input
-    type="range"
+  <Slider
     aria-label="Payment for {works.project.title}"
     aria-valuetext={dollars(works.local_payment)}
     min="0"
     max={needed.units}
     step={step}
-    value={works.local_payment.units}
-    on.input={draft.slide(year, payment(works.project, Money.units(value)))}
-    on.change={draft.end_slide()}
+    position={works.local_payment.units}
+    on.slide={draft.slide(year, payment(works.project, Money.units(value)))}
+    on.finish={draft.end_slide()}
   />
 }
 

@@ -10,7 +10,8 @@ const fall = "License income falls by"
 // Puts a finger down this fraction of the way along a slider, and moves it by each of `moves`, in
 // pixels to the right and down. Returns whether the page scrolled.
 fn touch(tab: BrowserTab, slider: Str, fraction: F64, moves: [(F64, F64)]) -> Bool {
-  scroll_until(tab, slider, 400.0)
+  // This leaves even the stress test's slider some room to scroll down.
+  scroll_until(tab, slider, 300.0)
   box = tab.bounding_box(slider)
   var x = box.width * fraction, y = box.height / 2.0
   tab.finger_down(slider, x, y)
@@ -52,6 +53,21 @@ test "dragging a knob sideways sets it, as one step" {
   expect closings(tab) == draft_closings and tab.is_disabled("Undo")
   tab.click("Plan")
   expect tab.value(hospital) == "200"
+}
+
+test "a finger moves a slider once it has gone 16 pixels sideways, and the keys still do" {
+  set_time_limit(120s)
+  tab = open_on_phone()
+  tab.click("Stress test")
+  tab.tap(fall)
+  expect not touch(tab, fall, 0.5, [(15.0, 0.0)])
+  tab.finger_down(fall, 300.0, 10.0)
+  expect tab.value(fall) == "25"
+  tab.cancel_touch()
+  tab.press_in(fall, "right")
+  expect tab.is_visible("License income falls by 26%")
+  expect not touch(tab, fall, 0.5, [(16.0, 0.0)])
+  expect tab.is_visible("License income falls by 55%")
 }
 
 // What a touch could disturb. The sliders' own values are where their knobs are drawn.
