@@ -23,6 +23,15 @@ pub fn open_on_phone() -> BrowserTab {
   tab
 }
 
+// Asking for a box moves a test to Chromium. The simulated browser has no undo of its own, so it
+// can't show the harm that one does.
+pub fn use_chromium(tab: BrowserTab) { _ = tab.bounding_box(css("main")) }
+
+// Presses keys, such as "7 enter ctrl+z", wherever the focus is.
+pub fn press_all(tab: BrowserTab, keys: Str) {
+  for key in keys.words() { tab.press(key) }
+}
+
 // Scrolls the page until the target's middle is this far below the top of the window, if it can.
 pub fn scroll_until(tab: BrowserTab, target: Str, y: F64) {
   tab.hover(target)

@@ -1,9 +1,19 @@
 import json
-import test_tabs { css, open_tab }
-import ../helpers { enter_figure, open_with, save_as, stored_budgets, stored_plan }
+import test_tabs { BrowserTab, css, open_tab }
+import ../helpers {
+  closings, enter_figure, ledger_line, open_with, press_all, save_as, stored_budgets, stored_plan,
+  use_chromium,
+}
 import ../rules/plan { Plan, plan_of }
 
 with test_tabs
+
+const fishing = "Fishing licenses, 2028"
+const taxes = "Taxes, 2028"
+
+fn fishing_in_accounts(tab: BrowserTab) -> Text? {
+  (try ledger_line(tab, "Fishing licenses")).cut('|').0
+}
 
 test "a figure takes effect on Enter or on leaving its field, as one step, and shows its original" {
   tab = open_with([])
@@ -41,7 +51,7 @@ test "the same figure, however it's written, isn't a step" {
 test "a refused entry has its reason beside it, and the old figure stands" {
   set_time_limit(120s)
   tab = open_with([])
-  (taxes, years) = ("Taxes, 2028", "Years of work, Airport terminal")
+  years = "Years of work, Airport terminal"
   for (label, typed, why) in [
     (taxes, "", "It can't be empty."),
     (taxes, "abc", "It must be a number, such as 17.00."),
@@ -80,6 +90,46 @@ test "the keys for Undo and Redo work in a field, except in mid-entry" {
   tab.type("Taxes, 2028", "1")
   tab.press_in("Taxes, 2028", "ctrl+z")
   expect tab.value("Opening reserve") == "4.00"
+}
+
+test "Ctrl+Z takes back a field's typing, and then the page's last step" {
+  set_time_limit(120s)
+  tab = open_tab("/")
+  tab.click("Figures")
+  tab.type(fishing, "15")
+  press_all(tab, "tab 7 ctrl+z")
+  expect tab.value(taxes) == "17.00" and tab.value(fishing) == "15.00"
+  expect tab.texts(css(".free"))[0] == "4.00"
+  tab.press("ctrl+z")
+  expect tab.value(fishing) == "18.00" and tab.texts(css(".free"))[0] == "7.00"
+  if each(true, false) { tab.click("Redo") } else { tab.press("ctrl+shift+z") }
+  expect tab.value(taxes) == "17.00" and tab.value(fishing) == "15.00"
+  expect tab.texts(css(".free"))[0] == "4.00" and closings(tab)?.ends_with("|−0.19") == true
+}
+
+test "Ctrl+Z in a question changes nothing behind it" {
+  set_time_limit(120s)
+  tab = open_tab("/")
+  use_chromium(tab)
+  enter_figure(tab, fishing, "15")
+  tab.click("Restore the originals")
+  tab.press("ctrl+z")
+  (answer, expected) = each(("Discard", "18.00"), ("Cancel", "15.00"))
+  tab.click(answer)
+  expect tab.value(fishing) == expected and fishing_in_accounts(tab) == expected
+}
+
+test "Ctrl+Z never enters a figure that was only halfway through an edit" {
+  set_time_limit(120s)
+  tab = open_tab("/")
+  tab.click("Figures")
+  tab.press_in(fishing, "home")
+  press_all(tab, "right delete 7 end backspace backspace 5 0 enter tab 7 ctrl+z ctrl+z")
+  expect tab.value(fishing) == "18.00" and fishing_in_accounts(tab) == "18.00"
+  tab.click("Redo")
+  expect fishing_in_accounts(tab) == "17.50" and closings(tab)?.ends_with("|2.31") == true
+  tab.click("Figures")
+  expect tab.value(fishing) == "17.50"
 }
 
 test "changing a figure changes no choice and no saved budget" {

@@ -1,6 +1,8 @@
 import json
 import test_tabs { css, open_tab }
-import ../helpers { enter_name, open_with, save_as, store_budgets, stored_budgets, stored_names }
+import ../helpers {
+  enter_name, open_with, press_all, save_as, store_budgets, stored_budgets, stored_names,
+}
 import ../rules/examples { first_shelf }
 import ../rules/plan { Plan, plan_of }
 import ../rules/shelf { Shelf }
@@ -47,6 +49,17 @@ test "Enter asks before replacing, and declining keeps the budget and the typed 
   mine = Budget { name: "earn first", plan: plan_of([(0, :hire(:health, 1))]) }
   expect stored_budgets(tab) == first_shelf().budgets[..2] + [mine]
   expect tab.count(css("dialog[open]")) == 0
+}
+
+test "Ctrl+Z takes back the name's typing, but not from behind the question" {
+  set_time_limit(120s)
+  tab = open_with([])
+  tab.click("Save budget")
+  press_all(tab, "e a r n space f i r s t enter ctrl+z")
+  tab.click("Cancel")
+  expect tab.value("Name") == "earn first"
+  tab.press_in("Name", "ctrl+z")
+  expect tab.value("Name") == ""
 }
 
 test "a yes spares what a second tab saves under that name while the question is up" {
