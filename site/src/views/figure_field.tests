@@ -1,4 +1,5 @@
 import json
+import random
 import test_tabs { BrowserTab, css, open_tab }
 import ../helpers {
   closings, enter_figure, ledger_line, open_with, press_all, save_as, stored_budgets, stored_plan,
@@ -130,6 +131,90 @@ test "Ctrl+Z never enters a figure that was only halfway through an edit" {
   expect fishing_in_accounts(tab) == "17.50" and closings(tab)?.ends_with("|2.31") == true
   tab.click("Figures")
   expect tab.value(fishing) == "17.50"
+}
+
+// What the officer expects of the fields for 2028's fishing licenses and taxes, in that order.
+data Expected {
+  figures: [Int; 2] = [18, 17],
+  earlier: List<[Int; 2]> = [],
+  later: List<[Int; 2]> = [],
+  focus: Int = 0,
+  typing: Int? = none,
+  taken_back: Int? = none,
+}
+
+fn Expected.enter(edit self) {
+  if @typing is some(typed) and typed != @figures[@focus] {
+    @earlier.push(@figures)
+    @later = []
+    @figures[@focus] = typed
+  }
+
+  (@typing, @taken_back) = (none, none)
+}
+
+fn Expected.undo(edit self) {
+  @taken_back = @typing.take()
+  if @taken_back is none and @earlier.pop() is some(before) {
+    @later.push(replace(edit @figures, before))
+  }
+}
+
+fn Expected.redo(edit self) {
+  if @typing is none { @typing = @taken_back.take() }
+  if @typing is none and @later.pop() is some(after) {
+    @earlier.push(replace(edit @figures, after))
+  }
+}
+
+test "whatever is typed, undone and redone, the fields and the plan have the figures entered" {
+  set_time_limit(180s)
+  tab = open_with([])
+  use_chromium(tab)
+  tab.click("Figures")
+  tab.focus(fishing)
+  fields = [fishing, taxes]
+  var draws = random.new(each(1, 2, 3)), expected = Expected {}
+  for _ in 0..40 {
+    match draws.below(12) {
+      0..=2 => {
+        digit = 1 + draws.below(9)
+        press_all(tab, "ctrl+a {digit}")
+        (expected.typing, expected.taken_back) = (digit, none)
+      }
+      3 => {
+        tab.press("enter")
+        expected.enter()
+      }
+      4 | 5 => {
+        tab.press(["tab", "shift+tab"][expected.focus])
+        expected.enter()
+        expected.focus = 1 - expected.focus
+      }
+      6..=8 => {
+        tab.press("ctrl+z")
+        expected.undo()
+      }
+      9 | 10 => {
+        tab.press("ctrl+shift+z")
+        expected.redo()
+      }
+      else => {
+        tab.click("Save budget")
+        press_all(tab, "a ctrl+z ctrl+z ctrl+z ctrl+shift+z ctrl+y escape")
+        tab.focus(fields[expected.focus])
+        expected.enter()
+      }
+    }
+
+    for i, field in fields {
+      typing = if i == expected.focus { expected.typing } else { none }
+      expect tab.value(field) == (typing.map(it => "{it}") else "{expected.figures[i]}.00")
+    }
+
+    kept = stored_plan(tab).figures().of_year(0)
+    expect [kept.fishing.units, kept.taxes.units] == expected.figures.map(it => it * 100)
+  }
 }
 
 test "changing a figure changes no choice and no saved budget" {
