@@ -36,6 +36,7 @@ It's written in Stet, whose pages are experimental. It has been tried only in Ch
 - **The stress test stops at 2032,** since 2033's choices are the successor's.
 - **Scrolling never moves a slider.** A finger moves one only once it has gone 16 pixels sideways, and further sideways than up or down, without the page scrolling. So a tap on the track does nothing, and for a smaller change you drag past it and come back. A mouse and the keys act at once.
 - **A figure takes effect on Enter or on leaving its field,** as one step of Undo. One that's empty, not a number, out of range or finer than 0.01 is refused. The field goes back to the old figure, and the reason stays beside it until you type there again. A changed figure shows its original. The free money on that screen is with usual income, whatever fall the plan and the accounts show.
+- **In a half-typed field, Ctrl+Z takes back only that field's typing,** all at once, and Redo's keys (Ctrl+Shift+Z or ⇧⌘Z) bring it back. With no typing left, they're the page's Undo and Redo. In a dialog, they change nothing behind it. So a field that you aren't typing in shows the figure that the accounts use and that Save budget keeps.
 - **Each figure has a range,** in $ millions. The opening reserve is −999.99 to 999.99. A year's figures are 0 to 999.99, a ministry's 0.01 to 99.99, and a project's 0 to 99.99, with 1 to 5 whole years of work. Taxes and local costs are at least 0.01, and a project with no donor has no grant.
 - **Figures belong to a budget.** They're kept with the desk, saved with a budget and brought back by Open. Changing one changes no choice and no saved budget, and putting it back restores every answer. Whatever was stored before there were figures has the originals, and stored figures that break their rules count as damage.
 - **The stress test tries each budget on its own figures,** and marks those that were saved with figures other than the desk's. While **Try all on the desk's figures** is on, it tries their choices on the desk's figures, the marks stay, and Open brings only the choices. That switch is off whenever the page is loaded. The amount that's lost, and fishing's share of 2028's revenue, are always the desk's.

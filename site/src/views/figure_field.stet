@@ -1,4 +1,5 @@
 // The field in which one figure is typed, with its original and the reason for any refusal.
+import browser
 import page
 import widgets/shortcuts
 import ../rules/figures { Figure, originals }
@@ -21,10 +22,14 @@ pub view FigureField(figure: Figure) {
 
   // What's in the field, until it takes effect or is refused.
   var entry: Text? = none
+
+  // The entry that Ctrl+Z has just taken back, for Redo's keys.
+  var taken_back: Text? = none
   live current = draft.plan.figures().get(figure)
   live is_changed = @current != originals.get(figure)
 
   fn enter() {
+    @taken_back = none
     typed = replace(edit @entry, none) else return
     match typed_figure.read(figure, typed) {
       :accepted(value) => draft.set_figure(figure, value)
@@ -39,18 +44,35 @@ pub view FigureField(figure: Figure) {
     @refusal = none
   }
 
+  fn undo() {
+    @taken_back = @entry.take()
+    if @taken_back is none { draft.undo() }
+  }
+
+  fn redo() {
+    if @entry is none { @entry = @taken_back.take() }
+    if @entry is none { draft.redo() }
+  }
+
+  // The page's shortcuts leave these keys to a field.
   fn press(key: KeyEvent) {
     if key.key == "Enter" { return enter() }
-
-    // The page's shortcuts leave these keys to a field, which only needs them in mid-entry.
-    if @entry is not none { return }
     match shortcuts.keys_of(key) else return {
-      "mod+z" => draft.undo()
-      "mod+shift+z" => draft.redo()
+      "mod+z" => undo()
+      "mod+shift+z" => redo()
+      "mod+y" if @taken_back is not none => redo()
       else => return
     }
 
     key.prevent_default()
+  }
+
+  // The browser has one undo list for the whole page, and its edits outlast their taking effect. So
+  // it's never let loose on a figure, whether from a dialog, a menu or another field.
+  fn refuse_browser_undo(handle: EventHandle) {
+    change = browser.event_of(handle)?.as<browser.InputEvent>() else return
+    if change.input_type.starts_with("history") { change.prevent_default() }
+    if change.input_type == "historyUndo" and @entry is not none { undo() }
   }
 
   <div class="figure-field" class.changed={@is_changed}>
@@ -61,7 +83,8 @@ pub view FigureField(figure: Figure) {
       // A phone's keypad for decimals may have no minus sign.
       inputmode={if figure == :reserve { "text" } else { "decimal" }}
       value={@entry else value_text(figure, @current)}
-      on.input={(@entry, @refusal) = (value, none)}
+      on.beforeinput={refuse_browser_undo(event.handle)}
+      on.input={(@entry, @taken_back, @refusal) = (value, none, none)}
       on.change={enter()}
       on.blur={enter()}
       on.keydown={press(event)}

@@ -47,7 +47,14 @@ pub view SaveDialog(on.close) {
     <form on.submit={save()}>
       <label>
         "Name"
-        <input autofocus maxlength="40" autocomplete="off" value={edit @typed}/>
+        <input
+          autofocus
+          maxlength="40"
+          autocomplete="off"
+          value={edit @typed}
+          // The browser's undo would reach the name from the question that's over it.
+          on.beforeinput={if save.running { event.prevent_default() }}
+        />
       </label>
       if is_desk_name(@name) {
         <p class="warning" role="status">
