@@ -1,5 +1,9 @@
+import json
+import random
 import test_tabs { BrowserTab, css, open_tab }
-import ../helpers { closings, ledger_line }
+import ../helpers { closings, enter_figure, ledger_line, open_with, stored_plan }
+import ../rules/figures { Figure }
+import ../rules/plan { plan_of }
 
 with test_tabs
 
@@ -29,4 +33,63 @@ test "a figure that's refused on the way to Accounts is reported there, and keep
   tab.type(fishing, "12.50")
   tab.click("Accounts")
   expect notices(tab).is_empty() and closings(tab)?.starts_with("−2.41|") == true
+}
+
+const fields: List<(Text, Figure)> = [
+  ("Opening reserve", :reserve),
+  ("Taxes, 2033", :year(5, :taxes)),
+  ("A team's pay, Health", :ministry(:health, :team_salary)),
+  ("Years of work, Airport terminal", :project(:airport, :build_years)),
+]
+
+test "however a field is left, its entry takes effect or is refused where the officer then is" {
+  set_time_limit(180s)
+  tab = open_with([])
+  way_out = each("Plan", "Accounts", "Stress test", "Save budget")
+  var draws = random.new(way_out.size)
+  for (label, figure) in fields {
+    tab.click("Figures")
+    before = stored_plan(tab)
+    tab.type(label, ["", "1,5", "1000", "1.005"][draws.below(4)])
+
+    // On a phone, a field's own reason may be out of sight by the time that it's left.
+    if draws.below(2) == 0 { tab.press("tab") }
+    tab.click(way_out)
+    told = notices(tab)
+    expect told.size == 1 and stored_plan(tab) == before
+    if way_out == "Save budget" { tab.click("Cancel") } else { tab.click("Figures") }
+    why = told[0].strip_prefix("“{label}” wasn't changed. ") else panic("it names the figure")
+    expect reason_beside(tab, label) == ["Not changed. {why}"]
+
+    tab.type(label, "2")
+    tab.click(way_out)
+    expect notices(tab).is_empty() and stored_plan(tab).figures().get(figure) == 2
+    if way_out == "Save budget" { tab.click("Cancel") }
+  }
+}
+
+test "a reason lasts until its own figure changes, on whatever screen, and doesn't come back" {
+  set_time_limit(180s)
+  tab = open_with([])
+  enter_figure(tab, fishing, "15")
+  enter_figure(tab, fishing, "")
+  enter_figure(tab, "Opening reserve", "")
+  tab.click("Stress test")
+  expect notices(tab).size == 2
+  match each("Undo", "Open", "another tab") {
+    "Undo" => {
+      tab.click("Undo")
+      tab.click("Redo")
+    }
+    "Open" => {
+      tab.click("Open Earn first")
+      tab.click("Discard")
+    }
+    else => tab.store(:local, "draft", json.encode(plan_of([])))
+  }
+
+  expect notices(tab) == ["“Opening reserve” wasn't changed. It can't be empty."]
+  tab.click("Figures")
+  expect reason_beside(tab, fishing).is_empty()
+  expect reason_beside(tab, "Opening reserve") == ["Not changed. It can't be empty."]
 }
