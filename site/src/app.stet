@@ -14,6 +14,7 @@ import ./views/damage_notices { DraftNotice, ShelfNotice }
 import ./views/fall_form { FallNotice }
 import ./views/figures_screen { FiguresScreen }
 import ./views/planner { Planner }
+import ./views/refusal_notice { RefusalNotice }
 import ./views/save_dialog
 import ./views/stress_test { StressTest }
 import ./views/toolbar { Toolbar }
@@ -54,6 +55,7 @@ view Page() {
     <main>
       <tabs.Panel id="screens">
         <DraftNotice/>
+        if selection.screen != :figures { <RefusalNotice/> }
         if selection.screen == :stress_test { <ShelfNotice/> }
         if selection.screen is :planner | :books { <FallNotice/> }
         match selection.screen {

@@ -4,10 +4,11 @@ import page
 import widgets/shortcuts
 import ../rules/figures { Figure, originals }
 import ../rules/nation { calendar_year }
-import ../rules/typed_figure { Refusal, reason, value_text }
+import ../rules/typed_figure { reason, value_text }
 import ../state/draft
+import ../state/refusals
 
-fn label_of(figure: Figure) -> Text {
+pub fn label_of(figure: Figure) -> Text {
   match figure {
     :reserve => "Opening reserve"
     :year(year, item) => "{item.label}, {calendar_year(year)}"
@@ -18,7 +19,6 @@ fn label_of(figure: Figure) -> Text {
 
 pub view FigureField(figure: Figure) {
   var notes_id: HtmlName = "notes-{page.uuid()}"
-  var refusal: Refusal? = none
 
   // What's in the field, until it takes effect or is refused.
   var entry: Text? = none
@@ -33,15 +33,13 @@ pub view FigureField(figure: Figure) {
     typed = replace(edit @entry, none) else return
     match typed_figure.read(figure, typed) {
       :accepted(value) => draft.set_figure(figure, value)
-      :refused(why) => @refusal = why
+      :refused(why) => refusals.add(figure, why)
     }
   }
 
-  // A refusal is old news once Undo, or anything else, has changed the figure.
-  task forget_refusal {
-    restart on @current
-
-    @refusal = none
+  fn note_typing(text: Str) {
+    (@entry, @taken_back) = (text, none)
+    refusals.forget(figure)
   }
 
   fn undo() {
@@ -84,7 +82,7 @@ pub view FigureField(figure: Figure) {
       inputmode={if figure == :reserve { "text" } else { "decimal" }}
       value={@entry else value_text(figure, @current)}
       on.beforeinput={refuse_browser_undo(event.handle)}
-      on.input={(@entry, @taken_back, @refusal) = (value, none, none)}
+      on.input={note_typing(value)}
       on.change={enter()}
       on.blur={enter()}
       on.keydown={press(event)}
@@ -93,7 +91,7 @@ pub view FigureField(figure: Figure) {
       if @is_changed {
         <small class="original">"Original: {value_text(figure, originals.get(figure))}"</small>
       }
-      if @refusal is some(why) {
+      if refusals.of(figure) is some(why) {
         <small class="refusal danger" role="alert">"Not changed. {reason(figure, why)}"</small>
       }
     </div>

@@ -8,6 +8,7 @@ import ../rules/money { figure }
 import ../rules/nation { Ministry, budget_years, calendar_year }
 import ../rules/projects { Project }
 import ../state/draft
+import ../state/refusals
 import ./figure_field { FigureField }
 import ./unsaved_work { may_replace_desk }
 
@@ -26,6 +27,8 @@ action restore_originals() {
 }
 
 pub view FiguresScreen() {
+  task begin_visit { refusals.begin_visit() }
+
   <div class="figures-screen">
     <section class="panel">
       <header class="row">

@@ -92,4 +92,11 @@ test "a reason lasts until its own figure changes, on whatever screen, and doesn
   tab.click("Figures")
   expect reason_beside(tab, fishing).is_empty()
   expect reason_beside(tab, "Opening reserve") == ["Not changed. It can't be empty."]
+
+  // The officer has been told, so a visit that refuses nothing brings no notice.
+  tab.click("Accounts")
+  expect notices(tab).is_empty()
+  tab.reload()
+  tab.click("Figures")
+  expect reason_beside(tab, "Opening reserve").is_empty()
 }

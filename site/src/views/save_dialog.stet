@@ -5,6 +5,7 @@ import ../rules/shelf { Budget, desk_name, is_desk_name }
 import ../state/draft
 import ../state/saved
 import ./damage_notices { storage_refusal }
+import ./refusal_notice { RefusalNotice }
 
 pub fn may_replace(budget: Budget) -> Bool {
   claim if result { dialog.confirm returned true }
@@ -44,6 +45,7 @@ pub view SaveDialog(on.close) {
 
   <dialog.Dialog aria-label="Save this budget" on.close={on.close()}>
     <h2>"Save this budget"</h2>
+    <RefusalNotice/>
     <form on.submit={save()}>
       <label>
         "Name"

@@ -1,0 +1,2 @@
+.refused-figures { display: grid; gap: .25rem; margin: 0 0 .75rem; }
+p { margin: 0; }
