@@ -1,5 +1,10 @@
+import json
+import random
 import test_tabs { BrowserTab, css, wait }
-import ../helpers { closings, draft_closings, open_on_phone, scroll_until }
+import ../helpers { closings, draft_closings, open_on_phone, scroll_until, store_budgets }
+import ../rules/examples { ministers_draft }
+import ../rules/plan { plan_of }
+import ../rules/shelf { Budget }
 
 with test_tabs
 
@@ -7,15 +12,15 @@ type Pointer = finger | mouse
 
 // Presses whatever is at this point of the window.
 fn press_at(tab: BrowserTab, pointer: Pointer, x: F64, y: F64) {
-  whole = css("html")
-  down = y - tab.bounding_box(whole).y
+  whole = css(if tab.count(css("dialog[open]")) > 0 { "dialog[open]" } else { "html" })
+  box = tab.bounding_box(whole)
   match pointer {
     :finger => {
-      tab.finger_down(whole, x, down)
+      tab.finger_down(whole, x - box.x, y - box.y)
       tab.finger_up()
     }
     :mouse => {
-      tab.point_at(whole, x, down)
+      tab.point_at(whole, x - box.x, y - box.y)
       tab.pointer_down()
       tab.pointer_up()
     }
@@ -47,4 +52,43 @@ test "a double tap or click on Open opens the budget as it was saved" {
   expect tab.is_visible(css(".planner")) and closings(tab) == expected
   if name == "Earn first" { tab.click("Undo") }
   expect closings(tab) == draft_closings and tab.is_disabled("Undo")
+}
+
+// Presses a button, and then again 0.2 seconds later and `slip` pixels lower.
+fn expect_second_press_does_nothing(tab: BrowserTab, pointer: Pointer, target: Str, slip: F64) {
+  (x, y) = middle_of(tab, target)
+  press_at(tab, pointer, x, y)
+  wait(200ms)
+  after_one = (tab.screen(), tab.stored(:local, "draft"), tab.stored(:local, "budgets"))
+  press_at(tab, pointer, x, y + slip)
+  expect (tab.screen(), tab.stored(:local, "draft"), tab.stored(:local, "budgets")) == after_one
+  wait(1s)
+}
+
+test "whatever a button puts in its own place, and wherever that is, a second press leaves it be" {
+  set_time_limit(240s)
+  tab = open_on_phone()
+  store_budgets(tab, List.filled_by(3, i => Budget { name: "{i}", plan: ministers_draft() }))
+  pointer = each(Pointer.all)
+  most_slip = if pointer == :finger { 30.0 } else { 4.0 }
+  var draws = random.new(1)
+  for round in 0..6 {
+    slip = (draws.float() * 2.0 - 1.0) * most_slip
+    tab.store(:local, "draft", json.encode(plan_of([(0, :hire(:health, 1))])))
+    tab.click("Stress test")
+    open = "Open {round % 3}"
+    scroll_until(tab, open, 300.0 + draws.float() * 400.0)
+    expect_second_press_does_nothing(tab, pointer, open, slip)
+    expect_second_press_does_nothing(tab, pointer, "Discard", slip)
+    expect tab.is_visible("Hire 15 nurses")
+    expect_second_press_does_nothing(tab, pointer, "Dismiss", slip)
+
+    // These dialogs close over Plan, which is scrolled so that a control lies under the button.
+    (opener, closer) = [("Save budget", "Cancel"), ("Start afresh", "Discard")][round % 2]
+    tab.type("Hiring", "9")
+    tab.click(opener)
+    (_, y) = middle_of(tab, closer)
+    tab.scroll_by(closer, 0.0, middle_of(tab, ["Hiring", "Upkeep", "Hiring"][round % 3]).1 - y)
+    expect_second_press_does_nothing(tab, pointer, closer, slip)
+  }
 }
