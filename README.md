@@ -35,6 +35,7 @@ It's written in Stet, whose pages are experimental. It has been tried only in Ch
 - **The share that's handed on counts the buildings still under way.** A building is *under way* if its local cost is paid in full by 2032 and it isn't open in 2033. The share *once all are open* is 2033's free share, with those buildings' yearly earnings added to the revenue and their running costs to the bills. The goal needs both shares to reach 15.0%, with usual income. A sentence by the chart gives the second share with any fall that the chart's 2033 has, and the stress test gives it with none. It never enters the accounts or the CSV.
 - **The stress test stops at 2032,** since 2033's choices are the successor's.
 - **Scrolling never moves a slider.** A finger moves one only once it has gone 16 pixels sideways, and further sideways than up or down, without the page scrolling. So a tap on the track does nothing, and for a smaller change you drag past it and come back. A mouse and the keys act at once.
+- **A double tap or click does what a single one does,** if the first puts something else under the pointer, as Open and Discard do. For half a second after that's drawn, a press on the same spot is ignored. The same spot is within 40 pixels for a finger, and 8 for a mouse. Anything later or further off counts, and so do the keys and repeated presses of a button that stays, such as Undo.
 - **A figure takes effect on Enter or on leaving its field,** as one step of Undo. One that's empty, not a number, out of range or finer than 0.01 is refused. The field goes back to the old figure, and the reason stays beside it, across visits to other screens, until you type there, the figure changes or you reload. A changed figure shows its original. The free money on that screen is with usual income, whatever fall the plan and the accounts show.
 - **A refusal follows you out of Figures.** The other screens and Save budget say which figures weren't changed on your latest visit there, and why. They stop when that reason goes, or when you come back to Figures.
 - **In a half-typed field, Ctrl+Z takes back only that field's typing,** all at once, and Redo's keys (Ctrl+Shift+Z or ⇧⌘Z) bring it back. With no typing left, they're the page's Undo and Redo. In a dialog, they change nothing behind it. So a field that you aren't typing in shows the figure that the accounts use and that Save budget keeps.

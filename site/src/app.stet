@@ -11,6 +11,7 @@ import ./state/scenario
 import ./state/selection { Screen }
 import ./views/books { Books }
 import ./views/damage_notices { DraftNotice, ShelfNotice }
+import ./views/double_press { drop_double_presses }
 import ./views/fall_form { FallNotice }
 import ./views/figures_screen { FiguresScreen }
 import ./views/planner { Planner }
@@ -50,7 +51,10 @@ fn run(command: Command) {
 }
 
 view Page() {
-  <div on.keydown={if @listener.press(event, commands) is some(command) { run(command) }}>
+  <div
+    on.mount={drop_double_presses()}
+    on.keydown={if @listener.press(event, commands) is some(command) { run(command) }}
+  >
     <Masthead/>
     <main>
       <tabs.Panel id="screens">

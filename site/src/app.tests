@@ -1,7 +1,7 @@
 import json
 import test_tabs { BrowserTab, css, open_tab }
 import ./helpers {
-  bleakest_figures, ledger_line, open_with, open_with_everything, save_as, store_budgets,
+  bleakest_figures, ledger_line, open_with, open_with_everything, pause, save_as, store_budgets,
   stored_names,
 }
 import ./rules/examples { ministers_draft }
@@ -35,9 +35,12 @@ fn take_step(tab: BrowserTab, step: Step, number: Int) {
     :save => save_as(tab, "Try {number}")
     :delete => {
       tab.click(css(".verdicts tbody tr:nth-child(2) .icon"))
+      pause()
       tab.click("Delete")
     }
   }
+
+  pause()
 }
 
 test "whichever writes the browser refuses, the page says so, and passes nothing off as kept" {
@@ -61,6 +64,7 @@ test "whichever writes the browser refuses, the page says so, and passes nothing
 
     for way_out in ["Cancel", "Dismiss"] {
       if tab.is_visible(way_out) { tab.click(way_out) }
+      pause()
     }
 
     expect tab.texts(css(".verdicts tbody b"))[1..] == stored_names(tab)
@@ -82,6 +86,7 @@ test "no step after a refused write erases what another tab has stored since" {
   for step in Step.all {
     take_step(tab, step, 1)
     if tab.is_visible("Cancel") { tab.click("Cancel") }
+    pause()
   }
 
   tab.set_storage_full(false)

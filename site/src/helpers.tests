@@ -1,5 +1,5 @@
 import json
-import test_tabs { BrowserTab, css, open_blank_tab, open_tab }
+import test_tabs { BrowserTab, css, open_blank_tab, open_tab, wait }
 import ./rules/figures { Figure, Value, all_figures }
 import ./rules/nation { Ministry, Year, all_years }
 import ./rules/plan { Choice, Plan, plan_of }
@@ -26,6 +26,10 @@ pub fn open_on_phone() -> BrowserTab {
 // Asking for a box moves a test to Chromium. The simulated browser has no undo of its own, so it
 // can't show the harm that one does.
 pub fn use_chromium(tab: BrowserTab) { _ = tab.bounding_box(css("main")) }
+
+// A press that comes any sooner after a dialog opens or closes may be half of a double one. The page
+// then asks where it was, which moves the test to Chromium.
+pub fn pause() { wait(600ms) }
 
 // Presses keys, such as "7 enter ctrl+z", wherever the focus is.
 pub fn press_all(tab: BrowserTab, keys: Str) {
@@ -146,13 +150,16 @@ pub fn stored_plan(tab: BrowserTab) -> Plan {
 
 pub fn save_as(tab: BrowserTab, name: Str) {
   tab.click("Save budget")
+  pause()
   tab.type("Name", name)
   tab.click("Save")
+  pause()
 }
 
 // Stops at the question, if there is one.
 pub fn enter_name(tab: BrowserTab, name: Str) {
   tab.click("Save budget")
+  pause()
   tab.type("Name", name)
   tab.press_in("Name", "enter")
 }

@@ -1,6 +1,6 @@
 import json
 import random
-import test_tabs { BrowserTab, css, wait }
+import test_tabs { BrowserTab, css, open_tab, wait }
 import ../helpers { closings, draft_closings, open_on_phone, scroll_until, store_budgets }
 import ../rules/examples { ministers_draft }
 import ../rules/plan { plan_of }
@@ -91,4 +91,41 @@ test "whatever a button puts in its own place, and wherever that is, a second pr
     tab.scroll_by(closer, 0.0, middle_of(tab, ["Hiring", "Upkeep", "Hiring"][round % 3]).1 - y)
     expect_second_press_does_nothing(tab, pointer, closer, slip)
   }
+}
+
+test "a double click on Fund in full doesn't set the slider that moves up into its place" {
+  set_time_limit(120s)
+  tab = open_tab("/")
+  tab.resize(1000, 800)
+  tab.click("Drop Hospital wing")
+  wait(1s)
+  (_, y) = middle_of(tab, "Fund in full: Hospital wing")
+  press_twice(tab, :mouse, "Fund in full: Hospital wing")
+  slider = tab.bounding_box("Payment for Hospital wing")
+  expect slider.y < y < slider.y + slider.height
+  expect tab.is_visible("Pay $2.00m in 2028")
+}
+
+test "a press counts if it's half a second later, or further off, or on a button that stayed" {
+  set_time_limit(120s)
+  tab = open_on_phone()
+  tab.click("Stress test")
+  scroll_until(tab, "Open The ministers' draft", 400.0)
+  (x, y) = middle_of(tab, "Open The ministers' draft")
+  press_at(tab, :mouse, x, y)
+  wait(450ms)
+  press_at(tab, :mouse, x + 7.0, y)
+  expect tab.value("Upkeep") == "100"
+  if each(true, false) {
+    wait(100ms)
+    press_at(tab, :mouse, x, y)
+  } else {
+    press_at(tab, :mouse, x - 9.0, y)
+  }
+
+  expect tab.value("Upkeep") == "80"
+  tab.type("Hiring", "9")
+  tab.hover("Undo")
+  press_twice(tab, :mouse, "Undo")
+  expect tab.value("Hiring") == "3" and tab.value("Upkeep") == "100"
 }
