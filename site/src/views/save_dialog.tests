@@ -197,3 +197,42 @@ test "a budget that already has the desk's name can be opened and deleted, but n
   tab.click("Delete")
   expect stored_budgets(tab).is_empty()
 }
+
+test "a run of spaces inside a name counts as one" {
+  set_time_limit(120s)
+  tab = open_tab("/")
+  save_as(tab, "Plan A")
+  before = stored_budgets(tab)
+  enter_name(tab, "plan  a")
+  expect tab.is_visible("Replace “Plan A”?")
+  tab.click("Cancel")
+  expect stored_budgets(tab) == before and tab.value("Name") == "plan  a"
+
+  tab.type("Name", "On  your desk")
+  tab.press_in("Name", "enter")
+  expect tab.is_disabled("Save") and stored_budgets(tab) == before
+  expect tab.texts(css("dialog [role=status]"))
+    == ["“On your desk” is the stress test's name for the plan you're working on. Choose another."]
+
+  tab.type("Name", "PlanA")
+  tab.click("Save")
+  expect stored_names(tab)[3..] == ["Plan A", "PlanA"]
+}
+
+test "budgets whose names already read the same all stay, and each can be opened and deleted" {
+  set_time_limit(120s)
+  tab = open_with([])
+  names = ["Plan A", "Plan  A", "On  your desk"]
+  budgets =
+    List.filled_by(3, i => Budget { name: names[i], plan: plan_of([(0, :hire(:health, i + 1))]) })
+  store_budgets(tab, budgets)
+  tab.click("Stress test")
+  expect tab.texts(css(".verdicts tbody b"))[1..] == ["Plan A", "Plan A", "On your desk"]
+  chosen = each(0..3)
+  tab.click(css(`[aria-label="Open ` + names[chosen] + `"]`))
+  expect tab.value("Hiring") == "{chosen + 1}"
+  tab.click("Stress test")
+  tab.click(css(`[aria-label="Delete ` + names[chosen] + `"]`))
+  tab.click("Delete")
+  expect stored_budgets(tab) == budgets[..chosen] + budgets[chosen + 1..]
+}
