@@ -49,6 +49,14 @@ pub fn Shelf.save(edit self, budget: Budget, replacing: Budget?) -> Bool {
   // No other budget is ever lost, not even one with the same name.
   claim every i, other in old @budgets { replacing == other or @budgets.get(i) == other }
 
+  // It never replaces more than one, even of two that are alike in every way.
+  claim every later in 0..(old @budgets).size {
+    every earlier in 0..later {
+      @budgets.get(earlier) == (old @budgets)[earlier]
+        or @budgets.get(later) == (old @budgets)[later]
+    }
+  }
+
   // Whatever is saved can be told from the desk.
   claim every it in @budgets { (old @budgets).has(it) or not it.is_named(desk_name) }
 

@@ -78,3 +78,45 @@ test "stored figures that break their rules are damage, and hide no other budget
   shelf = from_stored(text.replace(sound, broken))
   expect shelf.budgets == [sample("B")] and shelf.unreadable.map(name_in) == [some("Mine")]
 }
+
+type Word = on | your | desk | yourdesk
+
+table Gap     | text: Str {
+  one         | " "
+  two         | "  "
+  tab         | "\t"
+  unbreakable | "\u{a0}"
+  mixed       | " \u{a0}  "
+}
+
+// A name as it's typed, and as it reads on the page.
+fn typed_and_read(parts: [(Word, Bool, Gap)]) -> (Text, Text) {
+  typed = parts.map(((word, is_loud, gap)) => {
+    (if is_loud { word.name.upper_ascii() } else { "{word.name}" }) + gap.text
+  })
+
+  (typed.join(""), parts.map(part => part.0.name).join(" "))
+}
+
+test "two names are the same just when they read the same" (
+  parts: List<(Word, Bool, Gap)>,
+  others: List<(Word, Bool, Gap)>,
+  gaps: [Gap; 3],
+) {
+  (name, reading) = typed_and_read(parts)
+  shelf = Shelf { budgets: [sample(name)] }
+  expect shelf.has(reading)
+  (other, other_reading) = typed_and_read(others)
+  expect shelf.has(other) == (other_reading == reading)
+  expect is_desk_name(name) == (reading == "on your desk")
+  expect is_desk_name("{gaps[0].text}On{gaps[1].text}your{gaps[2].text}desk")
+}
+
+test "among names that already read the same, a save replaces just one, and repeats no spelling" {
+  earlier = ["Plan A", "Plan  A", "Plan   A"].map(name => Budget { name, plan: plan_of([]) })
+  (typed, place) = each(("plan a", 0), ("PLAN  A", 1), ("Plan   A", 2), ("Plan    A", 0))
+  var shelf = Shelf { budgets: earlier }
+  expect shelf.named(typed) == earlier[place]
+  expect shelf.save(sample(typed), earlier[place])
+  expect shelf.budgets == earlier[..place] + [sample(typed)] + earlier[place + 1..]
+}
