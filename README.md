@@ -45,7 +45,8 @@ It's written in Stet, whose pages are experimental. It has been tried only in Ch
 - **Saving over a name asks first,** and names the budget that would go. Cancel changes nothing, and keeps the typed name. If another tab changes or deletes that budget meanwhile, nothing is replaced, and the page says so.
 - **Start afresh clears only the choices, and Restore the originals resets only the figures.**
 - **Those two and Open ask first,** unless the desk, figures included, is a saved budget, or they'd discard no choice and no changed figure. A changed figure is discarded if it gets another value. The choices are taken as a whole, so opening a budget that only adds to them asks too. If the desk's plan changes while the question is up, nothing is discarded, and the page says so. Undo and Redo never ask, since each takes back the other.
-- **No budget can be saved as "On your desk",** whatever its case or the spaces round it, since that's the desk's name in the stress test. One that already has it can still be opened and deleted.
+- **Names are the same if they differ only in case or spacing.** A run of spaces inside one counts as one space. Budgets that were saved under such names before all stay, and each can be opened and deleted. A save replaces just one of them: the one that's spaced as you typed it, or else the first.
+- **No budget can be saved as "On your desk",** whatever its case or spacing, since that's the desk's name in the stress test. One that already has it can still be opened and deleted.
 - **A saved budget that can't be read hides no other.** The stress test lists the sound ones and says that something can't be read. The damaged text stays in the browser until you delete it there, and the examples don't come back. If the plan on the desk can't be read, the page says so and shows the ministers' draft.
 - **What the browser won't store isn't passed off as saved.** A refused save or deletion is reported and taken back. The plan on the desk can still be changed, under a warning that stays until it's stored.
 
@@ -93,7 +94,7 @@ These hold for any step that doesn't crash. That each control takes the right st
 - A choice changes no other choice and no figure. Drop takes back all of one project's payments, and nothing else (plan.stet).
 - Setting a figure changes no choice and no other figure, and putting it back restores the plan (plan.stet). No entry is accepted outside its figure's range (typed_figure.stet). That the ranges are the ones above, that a valid entry is accepted as typed, and that saved budgets are left alone, are only tested.
 - Replacing the choices keeps the desk's figures, restoring the originals keeps its choices, and opening a whole budget brings both (replacement.stet).
-- Saving puts a budget in the list, and loses none but the one that the officer agreed to replace. If what's under that name has changed meanwhile, it does nothing. Nothing is saved under the desk's name (shelf.stet). Which names count as the same is only tested.
+- Saving puts a budget in the list, and loses none but the one that the officer agreed to replace, even where several share its name. If what's under that name has changed meanwhile, it does nothing. Nothing is saved under the desk's name (shelf.stet). Which names count as the same is only tested.
 - Deleting takes out one budget, and only if it still has the name and the plan that were chosen. Deleting damaged entries spares the rest (shelf.stet).
 - Each entry of a damaged list is either listed or set aside, and none is lost (shelf.stet). Finding the entries in the stored text, and rescuing budgets from text that's cut short, are only tested.
 - The steps that delete run only after a yes in a dialog, and saving replaces a budget only after a yes about that one (app.stet).

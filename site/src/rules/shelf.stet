@@ -21,19 +21,32 @@ pub Shelf is Json {
 data Stored { budgets: List<RawJson> }
 Stored is Json
 
-// Names that differ only in case or in the spaces round them are the same name.
-fn Budget.is_named(self, name: Str) -> Bool { unicode.name_key(@name) == unicode.name_key(name) }
+// Names are the same if they have the same words, whatever their case and however they're spaced.
+fn name_key(name: Str) -> Text { unicode.name_key(unicode.words(name).join(" ")) }
 
-pub fn is_desk_name(name: Str) -> Bool { unicode.name_key(name) == unicode.name_key(desk_name) }
+fn Budget.is_named(self, name: Str) -> Bool { name_key(@name) == name_key(name) }
+
+pub fn is_desk_name(name: Str) -> Bool { name_key(name) == name_key(desk_name) }
 
 pub fn Shelf.has(self, name: Str) -> Bool { @budgets.any(budget => budget.is_named(name)) }
+
+// Earlier versions saved names that differ only in their spacing. Of those, this prefers the one
+// that's spaced like `name`, so that a save never leaves two that are spelled alike.
+fn Shelf.place_of(self, name: Str) -> Size? {
+  claim (result is none) == not @has(name)
+  claim if result is some(place) { place < @budgets.size and @budgets[place].is_named(name) }
+
+  spelling = unicode.name_key(name)
+  @budgets.find_where(it => it.is_named(name) and unicode.name_key(it.name) == spelling)
+    else @budgets.find_where(it => it.is_named(name))
+}
 
 // The budget that saving under this name would replace.
 pub fn Shelf.named(self, name: Str) -> Budget? {
   claim (result is none) == not @has(name)
   claim if result is some(found) { @budgets.has(found) and found.is_named(name) }
 
-  @budgets.first_where(budget => budget.is_named(name))
+  @budgets[try @place_of(name)]
 }
 
 // `replacing` is the budget that the officer has agreed to lose, if any. Returns false if that
@@ -61,7 +74,7 @@ pub fn Shelf.save(edit self, budget: Budget, replacing: Budget?) -> Bool {
   claim every it in @budgets { (old @budgets).has(it) or not it.is_named(desk_name) }
 
   if @named(budget.name) != replacing { return false }
-  match @budgets.find_where(other => other.is_named(budget.name)) {
+  match @place_of(budget.name) {
     some(place) => @budgets[place] = budget
     none => @budgets.push(budget)
   }
