@@ -27,8 +27,8 @@ pub fn open_on_phone() -> BrowserTab {
 // can't show the harm that one does.
 pub fn use_chromium(tab: BrowserTab) { _ = tab.bounding_box(css("main")) }
 
-// A press that comes any sooner after a dialog opens or closes may be half of a double one. The page
-// then asks where it was, which moves the test to Chromium.
+// A press that comes any sooner after a dialog opens or closes may be half of a double one. The
+// page then asks where it was, which moves the test to Chromium.
 pub fn pause() { wait(600ms) }
 
 // Presses keys, such as "7 enter ctrl+z", wherever the focus is.
