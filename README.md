@@ -13,7 +13,7 @@ It's written in Stet, whose pages are experimental. It has been tried only in Ch
 
     stet run --watch    # serves the page
     stet prove          # proves the claims
-    stet test           # runs the tests, a few of which need Chromium
+    stet test           # runs the tests, many of which need Chromium
     stet release        # writes the site to site/dist
 
 ## The rules
@@ -21,11 +21,11 @@ It's written in Stet, whose pages are experimental. It has been tried only in Ch
 - **The books balance.** Each year's spending and closing balance equal its income and opening balance. Money is counted in steps of $0.01m, and shown in them unless the accounts are rounded. Either way, the figures on the page add up exactly.
 - **A deficit is allowed, and shown.** It comes out of the reserve. Past that it's an overdraft, which costs 8% in the next year, rounded down. A negative opening reserve is an overdraft too. Choices are never cut to fit, even when fishing income falls.
 - **Round to $0.1m changes only how the accounts are shown,** on their screen and in the CSV. Each amount, totals included, is the exact one rounded to the nearest tenth, with halves away from zero, and the decimal is always written. The CSV's first cell is then "$ millions, rounded to 0.1", followed by any fall. The switch is off whenever the page is loaded, and nothing else moves it. It isn't saved with a budget, and isn't a step of Undo.
-- **Rounded accounts still add up.** Where rounded amounts would miss the total income, the total spending, the surplus or deficit or the closing balance, a line of *rounding* just above that one holds the difference. It's in both the table and the CSV, and only if some year needs it. A year's sum beside the table names its rounding too.
+- **Rounded accounts still add up.** Where rounded amounts would miss the total income, the total spending, the surplus or deficit or the closing balance, a line of *rounding* just above that one holds the difference. It's in both the table and the CSV, and only if some year needs it. A year's sum beside the table names its rounding too, and ends in the sum of its rounded terms, which may not be the exact sum rounded.
 - **Rounding hides no deficit or overdraft.** One of less than $0.05m keeps its sign, unlike a share. It's −0.0, in red, with a sentence under the table to explain it, and -0.0 in the CSV.
 - **A fall takes its percentage of each year's own fishing income,** with the loss rounded down to $0.01m.
 - **Donor money goes only to its named project, once the local match is paid in full.** A match can be paid over several years, and counts as spent when it's paid. One that's never completed stays spent. Work starts in the year that completes it, and the grant comes in one part for each year of work. The parts are rounded down to $0.01m, and the last takes the remainder.
-- **A project takes no more than its local cost.** If you raise an early payment, the later ones shrink to what's still needed, and they come back if you lower it again. **Drop** takes back all of them.
+- **A project takes no more than its local cost.** If you raise an early payment, the later ones shrink to what's still needed, and they come back if you lower it again. Later payments come back even if they had shrunk to nothing, and so couldn't be seen. **Drop** takes back all of them.
 - **Changing a local cost changes no choice.** If it rises past what's been offered, the project is short. If it falls, payments shrink to what's needed, and come back if it rises again. A payment's slider moves by $0.10m, or by $0.01m when the payment or what's needed lies between those steps.
 - **Running costs begin when a building is finished,** which is as its last year of work ends. So they first show in the next year, along with its upkeep and any earnings.
 - **New staff stay.** Their first year is paid from free money, and every later one comes off the top.
@@ -34,6 +34,7 @@ It's written in Stet, whose pages are experimental. It has been tried only in Ch
 - **A goal is met at its figure, and not short of it.** The free share is judged as it's shown, so 14.95% counts as 15.0%.
 - **The share that's handed on counts the buildings still under way.** A building is *under way* if its local cost is paid in full by 2032 and it isn't open in 2033. The share *once all are open* is 2033's free share, with those buildings' yearly earnings added to the revenue and their running costs to the bills. The goal needs both shares to reach 15.0%, with usual income. A sentence by the chart gives the second share with any fall that the chart's 2033 has, and the stress test gives it with none. It never enters the accounts or the CSV.
 - **The stress test stops at 2032,** since 2033's choices are the successor's.
+- **The stress test and the reserve's goal judge the ends of years.** So an opening overdraft that's cleared in 2028 doesn't count, though it still costs its interest.
 - **Scrolling never moves a slider.** A finger moves one only once it has gone 16 pixels sideways, and further sideways than up or down, without the page scrolling. So a tap on the track does nothing, and for a smaller change you drag past it and come back. A mouse and the keys act at once.
 - **A double tap or click does what a single one does,** if the first puts something else under the pointer, as Open and Discard do. For half a second after that's drawn, a press on the same spot is ignored. The same spot is within 40 pixels for a finger, and 8 for a mouse. Anything later or further off counts, and so do the keys and repeated presses of a button that stays, such as Undo.
 - **A figure takes effect on Enter or on leaving its field,** as one step of Undo. One that's empty, not a number, out of range or finer than 0.01 is refused. The field goes back to the old figure, and the reason stays beside it, across visits to other screens, until you type there, the figure changes or you reload. A changed figure shows its original. The free money on that screen is with usual income, whatever fall the plan and the accounts show.
@@ -43,6 +44,7 @@ It's written in Stet, whose pages are experimental. It has been tried only in Ch
 - **Figures belong to a budget.** They're kept with the desk, saved with a budget and brought back by Open. Changing one changes no choice and no saved budget, and putting it back restores every answer. Whatever was stored before there were figures has the originals, and stored figures that break their rules count as damage.
 - **The stress test tries each budget on its own figures,** and marks those that were saved with figures other than the desk's. While **Try all on the desk's figures** is on, it tries their choices on the desk's figures, the marks stay, and Open brings only the choices. That switch is off whenever the page is loaded. The amount that's lost, and fishing's share of 2028's revenue, are always the desk's.
 - **Saving over a name asks first,** and names the budget that would go. Cancel changes nothing, and keeps the typed name. If another tab changes or deletes that budget meanwhile, nothing is replaced, and the page says so.
+- **Delete is for good.** It asks first, naming the budget, and Undo doesn't bring that back.
 - **Start afresh clears only the choices, and Restore the originals resets only the figures.**
 - **Those two and Open ask first,** unless the desk, figures included, is a saved budget, or they'd discard no choice and no changed figure. A changed figure is discarded if it gets another value. The choices are taken as a whole, so opening a budget that only adds to them asks too. If the desk's plan changes while the question is up, nothing is discarded, and the page says so. Undo and Redo never ask, since each takes back the other.
 - **Names are the same if they differ only in case or spacing.** A run of spaces inside one counts as one space. Budgets that were saved under such names before all stay, and each can be opened and deleted. A save replaces just one of them: the one that's spaced as you typed it, or else the first.
@@ -53,6 +55,8 @@ It's written in Stet, whose pages are experimental. It has been tried only in Ch
 The *free share* is the part of the nation's own revenue, without grants, that's left after salaries, running costs, repairs and interest. Its chart goes on to 2033, the year that you hand on. The original figures are made up, and prices are constant.
 
 ## Limits
+
+The owner has accepted these.
 
 - A browser that's killed can lose the last minute's saves, and of two tabs that save within a few milliseconds, one can lose.
 - There's no checksum, and none is wanted. So damage that leaves another valid plan, such as 7 teams for 4, isn't noticed.
@@ -113,6 +117,8 @@ The desk and the first 21 saved budgets each get a different pair of color numbe
 - Every amount in the CSV reads back with its sign, its years balance, and it matches the screen. The rounded CSV is the exact one as it would be retyped by hand, with lines of rounding that make it add up.
 - **Round to $0.1m** changes no other screen and nothing that's stored, and stays as it is until a reload.
 - What the page shows. Page tests read back the figures, tables and charts against answers worked out by hand, down to a deficit of $0.01m. They also try typing and refusing figures, the ends of their ranges, Undo, saving, sorting, 22 lines in one chart, two tabs at once, a tab that misses another's writes, reading the charts by keyboard, a phone's width and random use.
+- That a swipe changes nothing, and that a second tap or click adds nothing to the first, at drawn positions on a phone's screen. Touch is emulated in Chromium, and no real phone has been tried.
+- That the fields and the stored plan agree with a model after drawn typing, Undo and Redo, and that a refused figure is reported however its field is left.
 - Damaged storage, both for the plan on the desk and for the saved budgets, whose text is cut and garbled at every position.
 - Storage that refuses writes, with one tab or two.
 
@@ -122,4 +128,4 @@ A stored plan's words and years, and the limits on its hires, upkeep, payments a
 
 In site/src, rules/ has the plain functions and their claims, rules/proofs/ has the accounts' lemmas, state/ has the vars, and views/ draws them. A plan holds both the choices and the figures. The originals and the ranges are in rules/figures.stet.
 
-The page uses Stet's look, data tables, tabs, dialogs, toasts, tooltips, shortcuts, icons and undo. The charts and the island are SVG drawn here, since this copy of Stet has no part for charts. The Figures screen puts plain fields in data tables, and leaves the data table's grid. That edits one cell at a time with a spreadsheet's keys, in a list that scrolls, where this screen needs fields that a phone can tap, each with its own original and reason.
+The page uses Stet's look, data tables, tabs, dialogs, toasts, tooltips, shortcuts, icons and undo. The charts and the island are SVG drawn here, since this copy of Stet has no part for charts. The Figures screen puts plain fields in data tables, and leaves the data table's grid. That edits one cell at a time with a spreadsheet's keys, in a list that scrolls, where this screen needs fields that a phone can tap, each with its own original and reason. The sliders leave extra/gestures too. It's for a surface that takes every touch, where a swipe over a slider has to scroll the page. Its double tap is for one element, where the two halves here land on different screens.
