@@ -1,5 +1,5 @@
 import csv
-import test_tabs { BrowserTab, css }
+import test_tabs { BrowserTab, css, open_tab }
 import ../helpers {
   apply_fall, bleakest_figures, enter_figure, ledger_line, open_with, open_with_everything, pick,
   save_as, store_budgets, table_rows,
@@ -254,6 +254,16 @@ test "rounded amounts that wouldn't add up get a line of rounding, which isn't r
 
   flip_rounding(tab)
   expect tab.count(css(".line-rounding, .note")) == 0
+}
+
+test "a year's sum names its rounding only if that year needs some" {
+  tab = open_tab("/")
+  tab.click("Start afresh")
+  tab.type("Hiring", "1")
+  flip_rounding(tab)
+  sums = tab.texts(css(".sums dd"))
+  expect sums[4] == "41.2 + 20.4 + 0.1 of rounding = 36.1 + 25.6 = 61.7"
+  expect sums.map(sum => sum.contains("rounding")) == [false, false, false, false, true]
 }
 
 test "a deficit and an overdraft that round to nothing are still shown" {

@@ -108,6 +108,26 @@ test "Ctrl+Z takes back a field's typing, and then the page's last step" {
   expect tab.texts(css(".free"))[0] == "4.00" and closings(tab)?.ends_with("|−0.19") == true
 }
 
+test "Ctrl+Y brings back a field's typing, and is never the page's Redo" {
+  set_time_limit(120s)
+  tab = open_tab("/")
+  use_chromium(tab)
+  tab.click("Figures")
+  tab.focus(taxes)
+  for (keys, shown) in [
+    ("ctrl+a 1 6 ctrl+z", "17.00"),
+    ("ctrl+y", "16"),
+    ("enter", "16.00"),
+    ("ctrl+z", "17.00"),
+    ("ctrl+y", "17.00"),
+  ] {
+    press_all(tab, keys)
+    expect tab.value(taxes) == shown
+  }
+
+  expect tab.is_enabled("Redo")
+}
+
 test "Ctrl+Z in a question changes nothing behind it" {
   set_time_limit(120s)
   tab = open_tab("/")

@@ -1,5 +1,7 @@
-import test_tabs { css }
-import ../helpers { apply_fall, enter_figure, ledger_line, open_with, pick, stored_plan }
+import test_tabs { css, open_tab }
+import ../helpers {
+  apply_fall, closings, draft_closings, enter_figure, ledger_line, open_with, pick, stored_plan,
+}
 import ../rules/figures { Terms, YearFigures }
 
 with test_tabs
@@ -67,6 +69,35 @@ test "a local cost that rises leaves a project short, and one that falls shrinks
   enter_figure(tab, cost, "2.35")
   expect ledger_line(tab, "Construction, our part") == "2.00|0.35|0.00|0.00|0.00"
   expect ledger_line(tab, "Closing balance") == "5.00|8.95|13.55|17.05|20.85"
+}
+
+test "a payment that had shrunk to nothing comes back when the local cost rises" {
+  set_time_limit(120s)
+  tab = open_tab("/")
+  tab.click("Start afresh")
+  for year in ["2030", "2028"] {
+    pick(tab, year)
+    tab.click("Fund in full: Hospital wing")
+  }
+
+  expect ledger_line(tab, "Construction, our part") == "2.00|0.00|0.00|0.00|0.00"
+  enter_figure(tab, "Local cost, Hospital wing", "3.00")
+  expect ledger_line(tab, "Construction, our part") == "2.00|0.00|1.00|0.00|0.00"
+  expect ledger_line(tab, "Grant received: Hospital wing") == "0.00|0.00|4.00|4.00|0.00"
+  expect closings(tab)?.ends_with("|21.60") == true
+}
+
+test "a grant of nothing has no line in the accounts, and its project is still built" {
+  set_time_limit(120s)
+  tab = open_tab("/")
+  enter_figure(tab, "Whole grant, Hospital wing", "0")
+  expect ledger_line(tab, "Grant received: Hospital wing") is none
+  expect ledger_line(tab, "Grant spent: Hospital wing") is none
+  expect ledger_line(tab, "Total income")?.starts_with("44.50|48.70|") == true
+  expect ledger_line(tab, "Running new buildings")?.split('|').list()[2] == "2.35"
+  expect closings(tab) == draft_closings
+  tab.click("Plan")
+  expect tab.is_visible("It opens in 2030.")
 }
 
 test "a grant is spread over the typed years of work" {

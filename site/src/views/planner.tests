@@ -1,7 +1,17 @@
-import test_tabs { css }
-import ../helpers { ledger_line, open_with, pick }
+import test_tabs { css, open_tab }
+import ../helpers { closings, ledger_line, open_with, pick }
 
 with test_tabs
+
+// This is the example in README.md.
+test "dropping the stadium from the ministers' draft leaves more free, and more in the reserve" {
+  tab = open_tab("/")
+  expect tab.is_visible("The free share shrinks from 17.5% to 5.5%")
+  pick(tab, "Education")
+  tab.click("Drop Games stadium")
+  expect tab.is_visible("The free share shrinks from 17.5% to 7.6%")
+  expect closings(tab) == "3.59|4.02|5.24|6.72|6.91"
+}
 
 test "hiring is paid from this year's free money, and shrinks the next year's" {
   tab = open_with([])

@@ -1,8 +1,8 @@
 import json
 import test_tabs { BrowserTab, css, open_tab }
 import ../helpers {
-  apply_fall, enter_name, open_with, save_as, store_budgets, stored_budgets, stored_names,
-  stored_plan, table_rows,
+  apply_fall, closings, enter_figure, enter_name, ledger_line, open_with, pause, save_as,
+  store_budgets, stored_budgets, stored_names, stored_plan, table_rows,
 }
 import ../rules/examples { first_shelf }
 import ../rules/figures { Figure, Value }
@@ -55,6 +55,34 @@ test "a budget that holds can still hand on a negative share" {
     == "On your desk|Holds|Up to 35%|$3.80m|$12.80m|−0.7%|−0.7%|"
 }
 
+test "an opening overdraft that's cleared in 2028 costs its interest, but the budget holds" {
+  set_time_limit(120s)
+  tab = open_tab("/")
+  tab.click("Start afresh")
+  enter_figure(tab, "Opening reserve", "−2")
+  expect ledger_line(tab, "Interest")?.starts_with("0.16|") == true
+  expect closings(tab)?.starts_with("1.84|") == true
+  tab.click("Stress test")
+  expect verdict_of(tab, 0) == "Holds|Up to 43%|$11.84m"
+  tab.click("Plan")
+  expect tab.is_visible("The reserve would hold.")
+}
+
+test "Open says what it has put on the desk, unless the desk hasn't changed" {
+  set_time_limit(120s)
+  tab = open_tab("/")
+  tab.click("Stress test")
+  tab.click("Open The ministers' draft")
+  expect tab.is_visible("Hire 15 nurses") and not tab.is_visible("Dismiss")
+  tab.click("Stress test")
+  tab.click(desk_figures_switch)
+  tab.click("Open Earn first")
+  expect tab.is_visible("Dismiss")
+    and tab.is_visible(
+      "The choices of “Earn first” are on your desk. Undo brings back what was there."
+    )
+}
+
 test "opening a budget can be undone, and changing the desk leaves the saved one alone" {
   tab = open_with([(0, :hire(:health, 9))])
   tab.click("Stress test")
@@ -84,6 +112,22 @@ test "deleting asks first, and the examples stay deleted" {
   tab.reload()
   tab.click("Stress test")
   expect tab.is_visible("Save a budget, and it will be tested here too.")
+}
+
+test "Undo after a deletion takes back the desk's last change, and the budget stays gone" {
+  set_time_limit(120s)
+  tab = open_tab("/")
+  tab.type("Hiring", "4")
+  tab.click("Stress test")
+  tab.click("Delete Earn first")
+  pause()
+  tab.click("Delete")
+  pause()
+  tab.click("Undo")
+  expect table_rows(tab, ".verdicts")[0].split('|').list()[4] == "$2.81m"
+  expect tab.texts(css(".verdicts tbody b"))
+    == ["On your desk", "The ministers' draft", "Take every gift"]
+  expect tab.is_disabled("Undo")
 }
 
 test "deleting spares what another tab saves under that name while the question is open" {
