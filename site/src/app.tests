@@ -1,8 +1,7 @@
-import json
 import test_tabs { BrowserTab, css, open_tab }
 import ./helpers {
-  bleakest_figures, ledger_line, open_with, open_with_everything, pause, save_as, store_budgets,
-  stored_names,
+  bleakest_figures, closings, desk_key, ledger_line, listed_names, open_with, open_with_everything,
+  pause, save_as, store_budgets, store_plan, stored_names, stored_plan,
 }
 import ./rules/examples { ministers_draft }
 import ./rules/plan { Plan, plan_of }
@@ -12,11 +11,11 @@ with test_tabs
 
 test "a saved plan that breaks a rule isn't used" {
   tab = open_tab("/")
-  tab.store(:local, "draft", `{"hires":[[["health",0],4]]}`)
+  tab.store(:local, desk_key, `{"hires":[[["health",0],4]]}`)
   tab.reload()
   expect tab.is_visible("Hire 20 nurses")
   for damaged in [`{"hires":[[["health",0],-4]]}`, `{"pledges":[[["solar",0],-1.00]]}`, "oops"] {
-    tab.store(:local, "draft", damaged)
+    tab.store(:local, desk_key, damaged)
     tab.reload()
     expect tab.is_visible("Hire 15 nurses")
   }
@@ -49,7 +48,7 @@ test "whichever writes the browser refuses, the page says so, and passes nothing
   // This is overdrawn with no fall at all, which keeps the stress test quick.
   plan = plan_of([(0, :fund(:wharf, 3.00)), (0, :fund(:airport, 2.50)), (0, :fund(:solar, 2.40))])
   tab = open_tab("/")
-  tab.store(:local, "draft", json.encode(plan))
+  store_plan(tab, plan)
   store_budgets(tab, [Budget { name: "A", plan }, Budget { name: "B", plan }])
   tab.click("Stress test")
   var teams = 0
@@ -67,8 +66,8 @@ test "whichever writes the browser refuses, the page says so, and passes nothing
       pause()
     }
 
-    expect tab.texts(css(".verdicts tbody b"))[1..] == stored_names(tab)
-    kept = json.decode<Plan>(tab.stored(:local, "draft") else "")
+    expect listed_names(tab)[1..] == stored_names(tab)
+    kept = stored_plan(tab)
     expect tab.is_visible(css(".unkept")) == (kept.teams_hired(:health, 0) != teams)
   }
 }
@@ -91,7 +90,7 @@ test "no step after a refused write erases what another tab has stored since" {
 
   tab.set_storage_full(false)
   store_budgets(tab, budgets)
-  tab.store(:local, "draft", json.encode(plan_of([(4, :hire(:fisheries, 6))])))
+  store_plan(tab, plan_of([(4, :hire(:fisheries, 6))]))
   match each("hire", "save", "delete", "Undo", "Drop Hospital wing") {
     name if Step.from_name(name) is some(step) => take_step(tab, step, 2)
     button => {
@@ -101,7 +100,7 @@ test "no step after a refused write erases what another tab has stored since" {
   }
 
   expect stored_names(tab).has("Yours")
-  expect json.decode<Plan>(tab.stored(:local, "draft") else "").teams_hired(:fisheries, 4) == 6
+  expect stored_plan(tab).teams_hired(:fisheries, 4) == 6
 }
 
 // The island's tips only repeat the desk, the table of choices and the accounts.
@@ -147,7 +146,7 @@ test "the bleakest figures still add up" {
   tab = open_with([], figures: bleakest_figures())
   expect tab.texts(css(".share-list li"))[0] == "2028 −20799600.0%"
   expect ledger_line(tab, "Interest")?.starts_with("79.99|") == true
-  expect ledger_line(tab, "Closing balance") == "−3082.95|−5332.55|−7762.12|−10386.05|−13219.90"
+  expect closings(tab) == "−3082.95|−5332.55|−7762.12|−10386.05|−13219.90"
 }
 
 test "at the ends of the ranges, every screen draws and fits, and no axis is cut off" {

@@ -6,10 +6,40 @@ import ./rules/plan { Choice, Plan, plan_of }
 import ./rules/projects { Project }
 import ./rules/shelf { Budget, Shelf }
 
+// Browsers already have work under these keys, so they're spelled out here too, and not imported.
+pub const desk_key = "draft"
+pub const budgets_key = "budgets"
+
+// Puts a plan on the desk, as another tab would.
+pub fn store_plan(tab: BrowserTab, plan: Plan, is_heard: Bool = true) {
+  tab.store(:local, desk_key, json.encode(plan), is_heard: is_heard)
+}
+
+pub fn stored_plan(tab: BrowserTab) -> Plan {
+  json.decode<Plan>(tab.stored(:local, desk_key) else "")
+}
+
+pub fn store_budgets(tab: BrowserTab, budgets: List<Budget>, is_heard: Bool = true) {
+  tab.store(:local, budgets_key, json.encode(Shelf { budgets }), is_heard: is_heard)
+}
+
+pub fn stored_budgets(tab: BrowserTab) -> List<Budget> {
+  json.decode<Shelf>(tab.stored(:local, budgets_key) else "").budgets
+}
+
+pub fn stored_names(tab: BrowserTab) -> List<Text> {
+  stored_budgets(tab).map(budget => budget.name)
+}
+
+// The desk's plan and the saved budgets, byte for byte.
+pub fn stored_texts(tab: BrowserTab) -> (Text?, Text?) {
+  (tab.stored(:local, desk_key), tab.stored(:local, budgets_key))
+}
+
 // Opens the page with just these choices on the desk, and these figures in place of the originals.
 pub fn open_with(choices: [(Year, Choice)], figures: [(Figure, Value)] = []) -> BrowserTab {
   tab = open_tab("/")
-  tab.store(:local, "draft", json.encode(plan_of(choices, figures: figures)))
+  store_plan(tab, plan_of(choices, figures: figures))
   tab.reload()
   tab
 }
@@ -85,18 +115,6 @@ pub fn open_with_everything(except: [(Figure, Value)]) -> BrowserTab {
   open_with(choices, figures: all_figures().map(it => (it, it.range().1)) + except)
 }
 
-pub fn store_budgets(tab: BrowserTab, budgets: List<Budget>) {
-  tab.store(:local, "budgets", json.encode(Shelf { budgets }))
-}
-
-pub fn stored_budgets(tab: BrowserTab) -> List<Budget> {
-  json.decode<Shelf>(tab.stored(:local, "budgets") else "").budgets
-}
-
-pub fn stored_names(tab: BrowserTab) -> List<Text> {
-  stored_budgets(tab).map(budget => budget.name)
-}
-
 pub fn number_at(tab: BrowserTab, selector: Str, attribute: Str) -> F64 {
   tab.attribute(css(selector), attribute)?.to_float() else panic("that attribute isn't a number")
 }
@@ -138,14 +156,13 @@ pub const draft_closings = "3.09|3.52|3.54|3.82|2.81"
 
 pub fn closings(tab: BrowserTab) -> Text? { ledger_line(tab, "Closing balance") }
 
+// The names in the stress test's table, from the top.
+pub fn listed_names(tab: BrowserTab) -> List<Text> { tab.texts(css(".verdicts tbody b")) }
+
 pub fn enter_figure(tab: BrowserTab, label: Str, typed: Str) {
   tab.click("Figures")
   tab.type(label, typed)
   tab.press_in(label, "enter")
-}
-
-pub fn stored_plan(tab: BrowserTab) -> Plan {
-  json.decode<Plan>(tab.stored(:local, "draft") else "")
 }
 
 pub fn save_as(tab: BrowserTab, name: Str) {

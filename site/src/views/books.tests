@@ -1,8 +1,8 @@
 import csv
 import test_tabs { BrowserTab, css, open_tab }
 import ../helpers {
-  apply_fall, bleakest_figures, enter_figure, ledger_line, open_with, open_with_everything, pick,
-  save_as, store_budgets, table_rows,
+  apply_fall, bleakest_figures, closings, enter_figure, ledger_line, open_with,
+  open_with_everything, pick, save_as, store_budgets, stored_texts, table_rows,
 }
 
 with test_tabs
@@ -111,13 +111,13 @@ test "the accounts, a fall and the CSV follow the nation's figures" {
   expect tab.texts(css(".share"))[..3] == ["17.0%", "12.8%", "12.6%"]
   expect ledger_line(tab, "Interest") == "0.20|0.00|0.00|0.00|0.00"
   expect ledger_line(tab, "Salaries of existing staff") == "24.00|24.00|26.50|24.00|24.00"
-  expect ledger_line(tab, "Closing balance") == "1.25|3.10|5.20|10.10|15.30"
+  expect closings(tab) == "1.25|3.10|5.20|10.10|15.30"
 
   apply_fall(tab, 33, "for two years")
   tab.type("Starting", "in 2029")
   expect tab.is_visible("$11.07m is lost by the end of 2032.")
   expect ledger_line(tab, "Fishing licenses") == "18.00|10.42|12.06|18.00|18.00"
-  expect ledger_line(tab, "Closing balance") == "1.25|−2.03|−6.03|−1.61|3.47"
+  expect closings(tab) == "1.25|−2.03|−6.03|−1.61|3.47"
   tab.click("Download CSV")
   written = csv.rows(tab.downloads()[0].text(), ',').map(row => row.join("|"))
   expect written[1..] == table_rows(tab, ".ledger").map(row => row.replace("−", "-"))
@@ -153,7 +153,7 @@ test "the switch gives the accounts and their CSV to one decimal" {
   expect ledger_line(tab, "Grant received: Hospital wing") == "4.0|4.0|0.0|0.0|0.0"
   expect ledger_line(tab, "Total income") == "44.0|44.3|40.6|40.9|41.2"
   expect ledger_line(tab, "Total spending") == "42.0|40.0|37.4|37.4|37.4"
-  expect ledger_line(tab, "Closing balance") == "5.0|9.3|12.5|16.0|19.8"
+  expect closings(tab) == "5.0|9.3|12.5|16.0|19.8"
   expect tab.texts(css(".sums dd"))[0] == "44.0 + 3.0 = 42.0 + 5.0 = 47.0"
   expect tab.count(css(".line-rounding, .note")) == 0
   expect tab.texts(css(".ledger thead th"))[0] == "$ millions, rounded to 0.1"
@@ -180,11 +180,11 @@ test "a half rounds up, and the figure that was typed is kept in full" {
   enter_figure(tab, "Taxes, 2028", "17.25")
   expect ledger_line(tab, "Taxes and duties") == "17.3|17.3|17.6|17.9|18.2"
   expect ledger_line(tab, "Total income") == "40.3|40.3|40.6|40.9|41.2"
-  expect ledger_line(tab, "Closing balance") == "7.3|11.6|16.2|21.1|26.3"
+  expect closings(tab) == "7.3|11.6|16.2|21.1|26.3"
 
   enter_figure(tab, "Taxes, 2028", "17.24")
   expect ledger_line(tab, "Taxes and duties") == "17.2|17.3|17.6|17.9|18.2"
-  expect ledger_line(tab, "Closing balance") == "7.2|11.5|16.1|21.0|26.2"
+  expect closings(tab) == "7.2|11.5|16.1|21.0|26.2"
   tab.click("Figures")
   expect tab.value("Taxes, 2028") == "17.24"
 }
@@ -195,7 +195,7 @@ test "a negative half rounds away from zero" {
   expect ledger_line(tab, "Opening balance") == "−4.3|−0.6|3.7|8.3|13.2"
   expect ledger_line(tab, "Interest") == "0.3|0.0|0.0|0.0|0.0"
   expect ledger_line(tab, "Surplus or deficit") == "3.7|4.3|4.6|4.9|5.2"
-  expect ledger_line(tab, "Closing balance") == "−0.6|3.7|8.3|13.2|18.4"
+  expect closings(tab) == "−0.6|3.7|8.3|13.2|18.4"
   expect tab.texts(css(".sums dd"))[0] == "40.0 − 4.3 = 36.3 − 0.6 = 35.7"
 }
 
@@ -208,7 +208,7 @@ test "a rounded CSV names its fall after the rounding, and the stress test isn't
   expect ledger_line(tab, "Fishing licenses") == "18.0|12.1|18.0|18.0|18.0"
   expect ledger_line(tab, "Total income") == "40.0|34.4|40.6|40.9|41.2"
   expect ledger_line(tab, "Surplus or deficit") == "4.0|−1.6|4.6|4.9|5.2"
-  expect ledger_line(tab, "Closing balance") == "7.0|5.4|10.0|14.9|20.1"
+  expect closings(tab) == "7.0|5.4|10.0|14.9|20.1"
   expect download_and_compare(tab)
     == "$ millions, rounded to 0.1, with fishing income down 33% from 2029, for one year"
   tab.click("Stress test")
@@ -271,7 +271,7 @@ test "a deficit and an overdraft that round to nothing are still shown" {
   flip_rounding(tab)
   expect ledger_line(tab, "Opening balance") == "0.0|−0.0|4.3|8.9|13.8"
   expect ledger_line(tab, "Surplus or deficit") == "−0.0|4.3|4.6|4.9|5.2"
-  expect ledger_line(tab, "Closing balance") == "−0.0|4.3|8.9|13.8|19.0"
+  expect closings(tab) == "−0.0|4.3|8.9|13.8|19.0"
   expect tab.texts(css(".ledger .danger")) == ["−0.0", "−0.0", "−0.0"]
   expect tab.texts(css(".note")) == ["−0.0 is a deficit or an overdraft of less than $0.05m."]
   expect tab.texts(css(".sums dd"))[0] == "40.0 + 0.0 = 40.0 − 0.0 = 40.0"
@@ -284,11 +284,10 @@ test "the switch changes no other screen, and nothing that's stored" {
   save_as(tab, "Mine")
   screen = each("Plan", "Stress test", "Figures")
   tab.click(screen)
-  before = (tab.texts(css("main")), tab.stored(:local, "draft"), tab.stored(:local, "budgets"))
+  before = (tab.texts(css("main")), stored_texts(tab))
   flip_rounding(tab)
   tab.click(screen)
-  expect (tab.texts(css("main")), tab.stored(:local, "draft"), tab.stored(:local, "budgets"))
-    == before
+  expect (tab.texts(css("main")), stored_texts(tab)) == before
   expect tab.is_disabled("Undo")
 }
 

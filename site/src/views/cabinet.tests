@@ -1,5 +1,5 @@
 import test_tabs { css, open_tab }
-import ../helpers { ledger_line, open_with, open_with_every_goal_met, pick, table_rows }
+import ../helpers { closings, open_with, open_with_every_goal_met, pick, table_rows }
 import ../rules/money { Money }
 
 with test_tabs
@@ -63,7 +63,7 @@ test "a share of just 14.95% is 15.0% everywhere and meets the goal, and one ste
   expect tab.texts(css("[data-year='2033'] .share")) == [shown]
   standing = "With usual income, it's {shown} in 2033."
   expect tab.is_visible(standing) and tab.texts(css(".cabinet .met p")).has(standing) == is_met
-  expect ledger_line(tab, "Closing balance") == "7.00|11.30|15.90|20.80|26.00"
+  expect closings(tab) == "7.00|11.30|15.90|20.80|26.00"
   tab.click("Stress test")
   expect table_rows(tab, ".verdicts")[0].ends_with("|{shown}|{shown}|")
 }

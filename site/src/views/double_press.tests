@@ -1,7 +1,8 @@
-import json
 import random
 import test_tabs { BrowserTab, css, open_tab, wait }
-import ../helpers { closings, draft_closings, open_on_phone, scroll_until, store_budgets }
+import ../helpers {
+  closings, draft_closings, open_on_phone, scroll_until, store_budgets, store_plan, stored_texts,
+}
 import ../rules/examples { ministers_draft }
 import ../rules/plan { plan_of }
 import ../rules/shelf { Budget }
@@ -59,9 +60,9 @@ fn expect_second_press_does_nothing(tab: BrowserTab, pointer: Pointer, target: S
   (x, y) = middle_of(tab, target)
   press_at(tab, pointer, x, y)
   wait(200ms)
-  after_one = (tab.screen(), tab.stored(:local, "draft"), tab.stored(:local, "budgets"))
+  after_one = (tab.screen(), stored_texts(tab))
   press_at(tab, pointer, x, y + slip)
-  expect (tab.screen(), tab.stored(:local, "draft"), tab.stored(:local, "budgets")) == after_one
+  expect (tab.screen(), stored_texts(tab)) == after_one
   wait(1s)
 }
 
@@ -74,7 +75,7 @@ test "whatever a button puts in its own place, and wherever that is, a second pr
   var draws = random.new(1)
   for round in 0..6 {
     slip = (draws.float() * 2.0 - 1.0) * most_slip
-    tab.store(:local, "draft", json.encode(plan_of([(0, :hire(:health, 1))])))
+    store_plan(tab, plan_of([(0, :hire(:health, 1))]))
     tab.click("Stress test")
     open = "Open {round % 3}"
     scroll_until(tab, open, 300.0 + draws.float() * 400.0)

@@ -1,9 +1,8 @@
-import json
 import random
 import test_tabs { BrowserTab, css, open_tab }
 import ../helpers {
-  closings, enter_figure, ledger_line, open_with, press_all, save_as, stored_budgets, stored_plan,
-  use_chromium,
+  closings, enter_figure, ledger_line, open_with, press_all, save_as, store_plan, stored_budgets,
+  stored_plan, use_chromium,
 }
 import ../rules/plan { Plan, plan_of }
 
@@ -261,7 +260,7 @@ test "two tabs that are typing at once keep both figures" {
 test "a figure doesn't erase work that this tab never heard of" {
   tab = open_with([])
   var theirs = plan_of([(4, :hire(:fisheries, 6))], figures: [(:year(0, :taxes), 20)])
-  tab.store(:local, "draft", json.encode(theirs), is_heard: false)
+  store_plan(tab, theirs, is_heard: false)
   enter_figure(tab, "Opening reserve", "4")
   theirs.set_figure(:reserve, 4)
   expect stored_plan(tab) == theirs

@@ -51,7 +51,7 @@ test "a local cost that rises leaves a project short, and one that falls shrinks
   enter_figure(tab, cost, "2.35")
   expect ledger_line(tab, grant) is none
   expect ledger_line(tab, "Running new buildings") == "0.00|0.00|0.00|0.00|0.00"
-  expect ledger_line(tab, "Closing balance") == "5.00|9.30|13.90|18.80|24.00"
+  expect closings(tab) == "5.00|9.30|13.90|18.80|24.00"
 
   tab.click("Plan")
   expect tab.is_visible("$0.35m short, so the donor pays nothing.")
@@ -59,7 +59,7 @@ test "a local cost that rises leaves a project short, and one that falls shrinks
   tab.click("Fund in full: Hospital wing")
   expect tab.is_visible("Pay $0.35m in 2029") and tab.is_visible("It opens in 2031.")
   expect ledger_line(tab, grant) == "0.00|4.00|4.00|0.00|0.00"
-  expect ledger_line(tab, "Closing balance") == "5.00|8.95|13.55|17.05|20.85"
+  expect closings(tab) == "5.00|8.95|13.55|17.05|20.85"
 
   enter_figure(tab, cost, "1.50")
   expect ledger_line(tab, "Construction, our part") == "1.50|0.00|0.00|0.00|0.00"
@@ -68,7 +68,7 @@ test "a local cost that rises leaves a project short, and one that falls shrinks
 
   enter_figure(tab, cost, "2.35")
   expect ledger_line(tab, "Construction, our part") == "2.00|0.35|0.00|0.00|0.00"
-  expect ledger_line(tab, "Closing balance") == "5.00|8.95|13.55|17.05|20.85"
+  expect closings(tab) == "5.00|8.95|13.55|17.05|20.85"
 }
 
 test "a payment that had shrunk to nothing comes back when the local cost rises" {
@@ -109,7 +109,7 @@ test "a grant is spread over the typed years of work" {
   pick(tab, "Transport")
   tab.click("Fund in full: Airport terminal")
   expect ledger_line(tab, "Grant received: Airport terminal") == "3.33|3.33|3.34|0.00|0.00"
-  expect ledger_line(tab, "Closing balance") == "−5.00|−1.10|3.42|7.67|12.22"
+  expect closings(tab) == "−5.00|−1.10|3.42|7.67|12.22"
 
   enter_figure(tab, "Years of work, Airport terminal", "5")
   tab.click("Plan")

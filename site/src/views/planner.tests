@@ -92,7 +92,7 @@ test "the desk follows a ministry's figures" {
   expect tab.texts(css(".purse li")) == ["Hiring $1.00m", "Upkeep $3.07m", "Construction $0"]
   expect tab.is_visible("Brings $1.36m of repairs in 2030.")
   expect ledger_line(tab, "Repairs") == "0.00|0.00|1.36|0.00|0.00"
-  expect ledger_line(tab, "Closing balance") == "5.93|8.48|9.97|13.12|16.57"
+  expect closings(tab) == "5.93|8.48|9.97|13.12|16.57"
 }
 
 test "a year's bills are its own" {

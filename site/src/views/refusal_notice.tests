@@ -1,7 +1,6 @@
-import json
 import random
 import test_tabs { BrowserTab, css, open_tab }
-import ../helpers { closings, enter_figure, ledger_line, open_with, stored_plan }
+import ../helpers { closings, enter_figure, ledger_line, open_with, store_plan, stored_plan }
 import ../rules/figures { Figure }
 import ../rules/plan { plan_of }
 
@@ -85,7 +84,7 @@ test "a reason lasts until its own figure changes, on whatever screen, and doesn
       tab.click("Open Earn first")
       tab.click("Discard")
     }
-    else => tab.store(:local, "draft", json.encode(plan_of([])))
+    else => store_plan(tab, plan_of([]))
   }
 
   expect notices(tab) == ["“Opening reserve” wasn't changed. It can't be empty."]

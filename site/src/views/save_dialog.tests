@@ -1,11 +1,10 @@
-import json
 import test_tabs { css, open_tab }
 import ../helpers {
-  enter_name, open_with, press_all, save_as, store_budgets, stored_budgets, stored_names,
+  budgets_key, enter_name, listed_names, open_with, press_all, save_as, store_budgets,
+  stored_budgets, stored_names,
 }
 import ../rules/examples { first_shelf }
 import ../rules/plan { Plan, plan_of }
-import ../rules/shelf { Shelf }
 
 with test_tabs
 
@@ -16,7 +15,7 @@ test "a budget needs a name, and Cancel saves nothing" {
   expect tab.is_disabled("Save")
   tab.type("Name", "Half done")
   tab.click("Cancel")
-  expect tab.stored(:local, "budgets") is none
+  expect tab.stored(:local, budgets_key) is none
   tab.click("Save budget")
   expect tab.value("Name") == ""
 }
@@ -42,7 +41,7 @@ test "Enter asks before replacing, and declining keeps the budget and the typed 
   }
 
   expect not tab.is_visible("Replace “Earn first”?")
-  expect tab.stored(:local, "budgets") is none and tab.value("Name") == "earn first"
+  expect tab.stored(:local, budgets_key) is none and tab.value("Name") == "earn first"
 
   tab.press_in("Name", "enter")
   tab.click("Replace")
@@ -93,7 +92,7 @@ test "whatever another tab does to the list, heard or not, a yes costs only the 
     ([other], [other]),
   ]
   (theirs, expected) = each(outcomes)
-  tab.store(:local, "budgets", json.encode(Shelf { budgets: theirs }), is_heard: each(true, false))
+  store_budgets(tab, theirs, is_heard: each(true, false))
   tab.click("Replace")
   expect stored_budgets(tab) == expected
   expect tab.is_visible("“A” has changed in another tab, so nothing was replaced.")
@@ -102,10 +101,10 @@ test "whatever another tab does to the list, heard or not, a yes costs only the 
 
 test "a name that was taken without this tab hearing of it isn't replaced unasked" {
   tab = open_with([(0, :hire(:health, 1))])
-  theirs = Shelf { budgets: [Budget { name: "Mine", plan: Plan() }] }
-  tab.store(:local, "budgets", json.encode(theirs), is_heard: false)
+  theirs = [Budget { name: "Mine", plan: Plan() }]
+  store_budgets(tab, theirs, is_heard: false)
   enter_name(tab, "Mine")
-  expect stored_budgets(tab) == theirs.budgets
+  expect stored_budgets(tab) == theirs
   expect tab.is_visible("“Mine” has changed in another tab, so nothing was replaced.")
   tab.press_in("Name", "enter")
   expect tab.is_visible("Replace “Mine”?")
@@ -172,7 +171,7 @@ test "trying a refused save again keeps what another tab has saved since" {
 test "the desk's own name is refused, by the button or by Enter, and the dialog says why" {
   tab = open_with([])
   enter_name(tab, " on YOUR desk ")
-  expect tab.stored(:local, "budgets") is none
+  expect tab.stored(:local, budgets_key) is none
   expect tab.is_disabled("Save")
   expect tab.texts(css("dialog [role=status]"))
     == ["“On your desk” is the stress test's name for the plan you're working on. Choose another."]
@@ -227,7 +226,7 @@ test "budgets whose names already read the same all stay, and each can be opened
     List.filled_by(3, i => Budget { name: names[i], plan: plan_of([(0, :hire(:health, i + 1))]) })
   store_budgets(tab, budgets)
   tab.click("Stress test")
-  expect tab.texts(css(".verdicts tbody b"))[1..] == ["Plan A", "Plan A", "On your desk"]
+  expect listed_names(tab)[1..] == ["Plan A", "Plan A", "On your desk"]
   chosen = each(0..3)
   tab.click(css(`[aria-label="Open ` + names[chosen] + `"]`))
   expect tab.value("Hiring") == "{chosen + 1}"

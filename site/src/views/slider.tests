@@ -1,6 +1,6 @@
 import random
 import test_tabs { BrowserTab, css }
-import ../helpers { closings, draft_closings, open_on_phone, scroll_until }
+import ../helpers { closings, desk_key, draft_closings, open_on_phone, scroll_until }
 
 with test_tabs
 
@@ -75,7 +75,7 @@ fn standing(tab: BrowserTab, sliders: [Text]) -> (List<Text>, List<Text>, Text?,
   (
     sliders.map(slider => tab.value(slider)),
     tab.texts(css(".lever, .fall-form")),
-    tab.stored(:local, "draft"),
+    tab.stored(:local, desk_key),
     tab.is_enabled("Undo"),
     tab.is_enabled("Redo"),
   )

@@ -1,8 +1,8 @@
 import test_tabs { BrowserTab, css, role, wait }
 import unicode
 import ../helpers {
-  apply_fall, band_span, enter_name, number_at, open_with, pick, read_axis, save_as, store_budgets,
-  table_rows,
+  apply_fall, band_span, enter_name, listed_names, number_at, open_with, pick, read_axis, save_as,
+  store_budgets, table_rows,
 }
 import ../rules/plan { Plan, plan_of }
 
@@ -132,7 +132,7 @@ test "the desk and 21 budgets each have a look of their own, the same everywhere
 
   // The table is unsorted, then ascending, and then descending.
   for rows in [names, names, names.reversed()] {
-    expect tab.texts(css(".verdicts tbody b")) == rows
+    expect listed_names(tab) == rows
     for i, name in rows {
       expect look_of(tab, ".verdicts tbody tr:nth-child({i + 1}) .sample") == looks[name]
     }
@@ -191,7 +191,7 @@ test "however a listed name is typed again, no two rows come to share a name" {
   tab = open_with([])
   store_budgets(tab, [Budget { name: "Mine", plan: Plan() }])
   tab.click("Stress test")
-  listed = tab.texts(css(".verdicts tbody b"))
+  listed = listed_names(tab)
   name = listed[each(0..listed.size)]
   enter_name(tab, each(name, name.upper_ascii(), "\u{a0} {name.lower_ascii()}\u{3000}"))
   if tab.is_visible("Replace") { tab.click("Replace") }

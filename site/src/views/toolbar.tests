@@ -1,7 +1,6 @@
-import json
 import test_tabs { BrowserTab, open_tab }
-import ../helpers { open_with }
-import ../rules/plan { Plan, plan_of }
+import ../helpers { open_with, store_plan, stored_plan }
+import ../rules/plan { plan_of }
 
 with test_tabs
 
@@ -66,14 +65,14 @@ test "no step on the desk erases work that this tab never heard of" {
   tab.type("Hiring", "2")
   tab.click("Fund in full: Hospital wing")
   tab.click("Undo")
-  tab.store(:local, "draft", json.encode(plan_of([(4, :hire(:fisheries, 6))])), is_heard: false)
+  store_plan(tab, plan_of([(4, :hire(:fisheries, 6))]), is_heard: false)
   match each("slide", "Undo", "Redo", "Fund in full: Hospital wing", "Drop Outer island clinic") {
     "slide" => tab.type("Hiring", "3")
     button => tab.click(button)
   }
 
   for _ in 0..2 {
-    expect json.decode<Plan>(tab.stored(:local, "draft") else "").teams_hired(:fisheries, 4) == 6
+    expect stored_plan(tab).teams_hired(:fisheries, 4) == 6
     if tab.is_enabled("Undo") { tab.click("Undo") }
   }
 }

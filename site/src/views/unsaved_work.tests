@@ -1,8 +1,10 @@
 import json
 import test_tabs { BrowserTab, css, open_tab }
-import ../helpers { enter_figure, open_with, pick, save_as, store_budgets, stored_plan }
+import ../helpers {
+  desk_key, enter_figure, open_with, pick, save_as, store_budgets, store_plan, stored_plan,
+}
 import ../rules/plan { Plan, plan_of }
-import ../rules/shelf { Budget, Shelf }
+import ../rules/shelf { Budget }
 
 with test_tabs
 
@@ -28,13 +30,13 @@ test "there's no question when the desk is empty, or its plan is saved" {
 }
 
 fn expect_both_to_ask(tab: BrowserTab) {
-  before = tab.stored(:local, "draft")
+  before = tab.stored(:local, desk_key)
   tab.click("Stress test")
   for button in ["Start afresh", "Open Earn first"] {
     tab.click(button)
     expect tab.is_visible("Discard the plan on your desk?")
     tab.click("Cancel")
-    expect tab.stored(:local, "draft") == before
+    expect tab.stored(:local, desk_key) == before
   }
 }
 
@@ -95,22 +97,20 @@ test "whatever another tab does, heard or not, unsaved work goes only after a ye
 
   tab.click("Stress test")
   match meddling {
-    :new_plan_before => tab.store(:local, "draft", json.encode(theirs), is_heard: is_heard)
+    :new_plan_before => store_plan(tab, theirs, is_heard: is_heard)
     :new_plan_while_asked => {
       tab.click(button)
-      tab.store(:local, "draft", json.encode(theirs), is_heard: is_heard)
+      store_plan(tab, theirs, is_heard: is_heard)
       tab.click("Discard")
     }
-    :saved_copy_deleted => {
-      tab.store(:local, "budgets", json.encode(Shelf { budgets: [empty] }), is_heard: is_heard)
-    }
+    :saved_copy_deleted => store_budgets(tab, [empty], is_heard: is_heard)
   }
 
   tab.click(button)
   at_stake = if meddling == :saved_copy_deleted { mine } else { theirs }
-  expect tab.stored(:local, "draft") == json.encode(at_stake)
+  expect tab.stored(:local, desk_key) == json.encode(at_stake)
   tab.click("Discard")
-  expect tab.stored(:local, "draft") == json.encode(Plan())
+  expect tab.stored(:local, desk_key) == json.encode(Plan())
 }
 
 test "a plan that the browser refused to store is asked about, and Cancel keeps it" {
@@ -119,9 +119,7 @@ test "a plan that the browser refused to store is asked about, and Cancel keeps 
   tab.type("Hiring", "3")
   tab.set_storage_full(false)
   is_stored_elsewhere = each(false, true)
-  if is_stored_elsewhere {
-    tab.store(:local, "draft", json.encode(plan_of([(0, :hire(:health, 9))])))
-  }
+  if is_stored_elsewhere { store_plan(tab, plan_of([(0, :hire(:health, 9))])) }
 
   tab.click("Start afresh")
   tab.click("Cancel")
@@ -207,7 +205,7 @@ test "a yes doesn't discard a figure that another tab has typed since, heard or 
   tab.click("Figures")
   tab.click("Restore the originals")
   theirs = plan_of([], figures: [(:reserve, 5.00)])
-  tab.store(:local, "draft", json.encode(theirs), is_heard: each(true, false))
+  store_plan(tab, theirs, is_heard: each(true, false))
   tab.click("Discard")
   expect stored_plan(tab) == theirs
   expect tab.is_visible("The plan on your desk has changed meanwhile, so nothing was discarded.")

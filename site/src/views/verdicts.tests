@@ -1,14 +1,12 @@
-import json
 import test_tabs { BrowserTab, css, open_tab }
 import ../helpers {
-  apply_fall, closings, enter_figure, enter_name, ledger_line, open_with, pause, save_as,
-  store_budgets, stored_budgets, stored_names, stored_plan, table_rows,
+  apply_fall, budgets_key, closings, enter_figure, enter_name, ledger_line, listed_names, open_with,
+  pause, save_as, store_budgets, stored_budgets, stored_names, stored_plan, table_rows,
 }
 import ../rules/examples { first_shelf }
 import ../rules/figures { Figure, Value }
 import ../rules/nation { Ministry, Year }
 import ../rules/plan { Choice, Plan, plan_of }
-import ../rules/shelf { Shelf }
 
 with test_tabs
 
@@ -36,7 +34,7 @@ test "the share once all are open has no fall in it, and sorts by its own figure
 
   apply_fall(tab, 10, "for good")
   tab.click("Once all are open, if no fall")
-  expect tab.texts(css(".verdicts tbody b"))
+  expect listed_names(tab)
     == ["The ministers' draft", "On your desk", "Take every gift", "Earn first"]
   expect table_rows(tab, ".verdicts").map(row => row.split('|').list()[5..7].join(" then "))
     == ["5.5% then 5.5%", "20.5% then 12.9%", "13.0% then 14.6%", "21.4% then 21.4%"]
@@ -125,8 +123,7 @@ test "Undo after a deletion takes back the desk's last change, and the budget st
   pause()
   tab.click("Undo")
   expect table_rows(tab, ".verdicts")[0].split('|').list()[4] == "$2.81m"
-  expect tab.texts(css(".verdicts tbody b"))
-    == ["On your desk", "The ministers' draft", "Take every gift"]
+  expect listed_names(tab) == ["On your desk", "The ministers' draft", "Take every gift"]
   expect tab.is_disabled("Undo")
 }
 
@@ -169,7 +166,7 @@ test "a budget that can't be read hides no other, and brings no example back" {
   tab = open_with([])
   tab.store(
     :local,
-    "budgets",
+    budgets_key,
     each(
       `{"budgets":[{"name":"Bad","plan":{"hires":[[["health",0],-4]]}},{"name":"Sound","plan":{}}]}`,
       `{"budgets":[{"name":"Sound","plan":{}},{"name":"Bad","plan":{"hir`,
@@ -183,14 +180,13 @@ test "a budget that can't be read hides no other, and brings no example back" {
   save_as(tab, "New")
   tab.reload()
   tab.click("Stress test")
-  expect tab.texts(css(".verdicts tbody b")) == ["On your desk", "Sound", "New"]
-  expect (tab.stored(:local, "budgets") else "").contains("Bad")
+  expect listed_names(tab) == ["On your desk", "Sound", "New"]
+  expect (tab.stored(:local, budgets_key) else "").contains("Bad")
 }
 
 test "a budget that's past the table's first page can be reached" {
   tab = open_with([])
-  budgets = List.filled_by(30, i => Budget { name: "Try {i}", plan: Plan() })
-  tab.store(:local, "budgets", json.encode(Shelf { budgets }))
+  store_budgets(tab, List.filled_by(30, i => Budget { name: "Try {i}", plan: Plan() }))
   tab.click("Stress test")
   tab.click("Next page")
   expect tab.is_visible("Open Try 29")
@@ -200,7 +196,7 @@ test "a budget that survives no fall sorts as the weakest" {
   tab = open_with([])
   tab.click("Stress test")
   tab.click("Survives a fall of")
-  expect tab.texts(css(".verdicts tbody b"))
+  expect listed_names(tab)
     == ["Take every gift", "The ministers' draft", "Earn first", "On your desk"]
 }
 
@@ -226,9 +222,9 @@ test "every column sorts from worst to best, and back" {
   expect headings.size == 7
   for heading in headings {
     tab.click(heading)
-    expect tab.texts(css(".verdicts tbody b")) == ["A", "B", "C", "On your desk"]
+    expect listed_names(tab) == ["A", "B", "C", "On your desk"]
     tab.click(heading)
-    expect tab.texts(css(".verdicts tbody b")) == ["On your desk", "C", "B", "A"]
+    expect listed_names(tab) == ["On your desk", "C", "B", "A"]
   }
 }
 
