@@ -1,15 +1,15 @@
 import test_tabs { BrowserTab, css, open_tab }
 import ./helpers {
   bleakest_figures, closings, desk_key, ledger_line, listed_names, open_with, open_with_everything,
-  pause, save_as, store_budgets, store_plan, stored_names, stored_plan,
+  overdrawn_plan, pause, save_as, store_budgets, store_plan, stored_names, stored_plan,
 }
 import ./rules/examples { ministers_draft }
-import ./rules/plan { Plan, plan_of }
+import ./rules/plan { plan_of }
 import ./rules/shelf { Budget }
 
 with test_tabs
 
-test "a saved plan that breaks a rule isn't used" {
+test "a plan on the desk that breaks a rule isn't used" {
   tab = open_tab("/")
   tab.store(:local, desk_key, `{"hires":[[["health",0],4]]}`)
   tab.reload()
@@ -44,9 +44,7 @@ fn take_step(tab: BrowserTab, step: Step, number: Int) {
 
 test "whichever writes the browser refuses, the page says so, and passes nothing off as kept" {
   set_time_limit(120s)
-
-  // This is overdrawn with no fall at all, which keeps the stress test quick.
-  plan = plan_of([(0, :fund(:wharf, 3.00)), (0, :fund(:airport, 2.50)), (0, :fund(:solar, 2.40))])
+  plan = overdrawn_plan()
   tab = open_tab("/")
   store_plan(tab, plan)
   store_budgets(tab, [Budget { name: "A", plan }, Budget { name: "B", plan }])

@@ -102,8 +102,8 @@ pub fn bleakest_figures() -> List<(Figure, Value)> {
   figures
 }
 
-// Every figure is at its most, and every choice is made that can be.
-pub fn open_with_everything(except: [(Figure, Value)]) -> BrowserTab {
+// Every choice is made that can be.
+pub fn busiest_choices() -> List<(Year, Choice)> {
   var choices = List<(Year, Choice)>()
   for project in Project.all { choices.push((0, :fund(project, 99.99))) }
   for year in all_years {
@@ -112,7 +112,17 @@ pub fn open_with_everything(except: [(Figure, Value)]) -> BrowserTab {
     }
   }
 
-  open_with(choices, figures: all_figures().map(it => (it, it.range().1)) + except)
+  choices
+}
+
+// The busiest choices, with every figure at its most.
+pub fn open_with_everything(except: [(Figure, Value)]) -> BrowserTab {
+  open_with(busiest_choices(), figures: all_figures().map(it => (it, it.range().1)) + except)
+}
+
+// This is overdrawn with no fall at all, which keeps the stress test quick.
+pub fn overdrawn_plan() -> Plan {
+  plan_of([(0, :fund(:wharf, 3.00)), (0, :fund(:airport, 2.50)), (0, :fund(:solar, 2.40))])
 }
 
 pub fn number_at(tab: BrowserTab, selector: Str, attribute: Str) -> F64 {
@@ -165,19 +175,23 @@ pub fn enter_figure(tab: BrowserTab, label: Str, typed: Str) {
   tab.press_in(label, "enter")
 }
 
-pub fn save_as(tab: BrowserTab, name: Str) {
+// Opens Save budget, and types the name.
+fn type_name(tab: BrowserTab, name: Str) {
   tab.click("Save budget")
   pause()
   tab.type("Name", name)
+}
+
+// Saves by the button, under a name that's free.
+pub fn save_as(tab: BrowserTab, name: Str) {
+  type_name(tab, name)
   tab.click("Save")
   pause()
 }
 
-// Stops at the question, if there is one.
+// Tries any name by Enter, and stops at the question or the refusal, if there is one.
 pub fn enter_name(tab: BrowserTab, name: Str) {
-  tab.click("Save budget")
-  pause()
-  tab.type("Name", name)
+  type_name(tab, name)
   tab.press_in("Name", "enter")
 }
 

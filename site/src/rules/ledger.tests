@@ -1,7 +1,7 @@
 import ./accounts { forecast }
 import ./figures { Figure }
 import ./fishing { Fall, no_fall }
-import ./model { busy_plan }
+import ./generators { busy_plan }
 import ./nation { Year }
 import ./plan { Choice, plan_of }
 

@@ -3,11 +3,12 @@
 import ./accounts { forecast }
 import ./figures { Figure, Figures }
 import ./fishing { Fall, Length }
+import ./generators { busy_plan }
 import ./handover { AllOpen, once_all_open }
 import ./ministries
 import ./money { Money }
 import ./nation { Ministry, Year }
-import ./plan { Choice, Plan, allowed, plan_of }
+import ./plan { Choice, Plan }
 import ./projects { Project }
 
 data Books {
@@ -96,17 +97,6 @@ fn Books.run_year(edit self, plan: Plan, fall: Fall, year: Int) -> Outcome {
   var grants: Money = 0
   for project in Project.all { grants += @run_project(plan, project, year) }
   Outcome { free, grants, closing: @balance }
-}
-
-// Random pledges seldom complete a match, so some projects are also funded outright.
-pub fn busy_plan(
-  choices: [(Year, Choice)],
-  funded: [(Year, Project)],
-  edits: [(Figure, i32)],
-) -> Plan {
-  var plan = plan_of(choices, figures: allowed(edits))
-  for (year, project) in funded { plan.choose(year, :fund(project, 99.99)) }
-  plan
 }
 
 test "the forecast agrees with the clerk's books" (

@@ -1,13 +1,5 @@
 import ./figures { all_figures }
-
-// Makes any number into a value that the figure allows. Small ones land near the range's two ends.
-pub fn allowed(edits: [(Figure, i32)]) -> List<(Figure, Value)> {
-  edits.map(((figure, number)) => {
-    (least, most) = figure.range()
-    step = if figure.is_whole() { 100 } else { 1 }
-    (figure, least + Value.units(Int(number).floor_mod((most - least).units / step + 1) * step))
-  })
-}
+import ./generators { allowed }
 
 test "a choice is for one ministry and one year" {
   plan = plan_of([(1, :hire(:health, 3)), (1, :maintain(:transport, 40))])
@@ -26,7 +18,7 @@ test "choices that are taken back leave no trace" {
   expect plan == Plan()
 }
 
-test "a plan reads back as it was saved" (
+test "a plan reads back as it was stored" (
   choices: List<(Year, Choice)>,
   edits: List<(Figure, i32)>,
 ) {

@@ -1,7 +1,7 @@
 import ./accounts { forecast }
 import ./figures { Figure }
 import ./fishing { no_fall }
-import ./model { busy_plan }
+import ./generators { busy_plan }
 import ./plan { Choice, plan_of }
 
 test "the trails and the interest explain all that a plan changes" (

@@ -1,5 +1,5 @@
 import ./figures { all_figures }
-import ./plan { allowed }
+import ./generators { allowed }
 
 test read {
   :reserve, "-2.55"                       => :accepted(-2.55)
@@ -20,7 +20,7 @@ test read {
   :project(:airport, :build_years), "1.5" => :refused(:too_fine)
 }
 
-test "each figure takes just the range that the ticket gives it" {
+test "each figure takes both ends of its range, and nothing past them" {
   (figure, below, least, most, above) = each(
     (Figure.reserve, "-1000", "-999.99", "999.99", "1000"),
     (Figure.year(0, :fishing), "-0.01", "0", "999.99", "1000"),

@@ -7,6 +7,15 @@ import ../helpers {
 
 with test_tabs
 
+// Checks that the CSV has the table's lines and amounts, and returns its first cell.
+fn download_and_compare(tab: BrowserTab) -> Text {
+  tab.click("Download CSV")
+  rows = csv.rows(tab.downloads().last()?.text() else "", ',')
+  expect rows[1..].map(row => row.join("|"))
+    == table_rows(tab, ".ledger").map(row => row.replace("−", "-"))
+  rows[0][0]
+}
+
 test "the accounts show every line, with the deficit and the overdraft" {
   tab = open_with([
     (0, :fund(:hospital, 2.00)),
@@ -60,9 +69,7 @@ test "the CSV has just what the screen has, even when every year is in deficit" 
 
   // There are five deficits, five overdrafts at a year's end, and four at its start.
   expect tab.count(css(".ledger .danger")) == 14
-  tab.click("Download CSV")
-  written = csv.rows(tab.downloads()[0].text(), ',').map(row => row.join("|"))
-  expect written[1..] == table_rows(tab, ".ledger").map(row => row.replace("−", "-"))
+  _ = download_and_compare(tab)
 }
 
 test "all five years are shown to balance, even once the overdraft is more than the income" {
@@ -118,9 +125,7 @@ test "the accounts, a fall and the CSV follow the nation's figures" {
   expect tab.is_visible("$11.07m is lost by the end of 2032.")
   expect ledger_line(tab, "Fishing licenses") == "18.00|10.42|12.06|18.00|18.00"
   expect closings(tab) == "1.25|−2.03|−6.03|−1.61|3.47"
-  tab.click("Download CSV")
-  written = csv.rows(tab.downloads()[0].text(), ',').map(row => row.join("|"))
-  expect written[1..] == table_rows(tab, ".ledger").map(row => row.replace("−", "-"))
+  _ = download_and_compare(tab)
 }
 
 const round_switch = "Round to $0.1m"
@@ -128,15 +133,6 @@ const round_switch = "Round to $0.1m"
 fn flip_rounding(tab: BrowserTab) {
   tab.click("Accounts")
   tab.click(round_switch)
-}
-
-// Checks that the CSV has the table's lines and amounts, and returns its first cell.
-fn download_and_compare(tab: BrowserTab) -> Text {
-  tab.click("Download CSV")
-  rows = csv.rows(tab.downloads().last()?.text() else "", ',')
-  expect rows[1..].map(row => row.join("|"))
-    == table_rows(tab, ".ledger").map(row => row.replace("−", "-"))
-  rows[0][0]
 }
 
 fn in_2032(tab: BrowserTab, label: Str) -> Text? { (try ledger_line(tab, label)).cut_last('|').1 }

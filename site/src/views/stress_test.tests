@@ -1,10 +1,10 @@
 import test_tabs { BrowserTab, css, role, wait }
 import unicode
 import ../helpers {
-  apply_fall, band_span, enter_name, listed_names, number_at, open_with, pick, read_axis, save_as,
-  store_budgets, table_rows,
+  apply_fall, band_span, enter_name, listed_names, number_at, open_with, overdrawn_plan, pick,
+  read_axis, save_as, store_budgets, table_rows,
 }
-import ../rules/plan { Plan, plan_of }
+import ../rules/plan { Plan }
 
 with test_tabs
 
@@ -94,8 +94,7 @@ test "a budget has the same color in the chart, the legend and the table" {
 }
 
 fn open_with_budgets(count: Int) -> BrowserTab {
-  // This is overdrawn with no fall at all, which keeps the stress test quick.
-  plan = plan_of([(0, :fund(:wharf, 3.00)), (0, :fund(:airport, 2.50)), (0, :fund(:solar, 2.40))])
+  plan = overdrawn_plan()
   tab = open_with([])
   store_budgets(tab, List.filled_by(count, i => Budget { name: "Try {i + 1}", plan }))
   tab.click("Stress test")

@@ -1,8 +1,5 @@
 import test_tabs { css }
-import ../helpers { open_with, table_rows }
-import ../rules/nation { Ministry }
-import ../rules/plan { Choice }
-import ../rules/projects { Project }
+import ../helpers { busiest_choices, open_with, table_rows }
 
 with test_tabs
 
@@ -37,15 +34,7 @@ test "with no choices, it says how to make one" {
 }
 
 test "the busiest plan shows every row, and the interest that it runs up" {
-  var choices = List<(Year, Choice)>()
-  for project in Project.all { choices.push((0, :fund(project, 3.00))) }
-  for year in all_years {
-    for ministry in Ministry.all {
-      choices.extend([(year, :hire(ministry, 10)), (year, :maintain(ministry, 0))])
-    }
-  }
-
-  shown = table_rows(open_with(choices), ".trails")
+  shown = table_rows(open_with(busiest_choices()), ".trails")
   expect shown.size == 62
 
   // 2028 has 10.00, and spends 16.40 on buildings and 4.40 on staff. 8% of 10.80 is 0.86.

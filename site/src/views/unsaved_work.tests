@@ -8,7 +8,7 @@ import ../rules/shelf { Budget }
 
 with test_tabs
 
-test "Cancel keeps the plan, and a saved plan that's been changed is asked about too" {
+test "Cancel keeps the plan, and one that's been changed since it was saved is asked about too" {
   tab = open_with([(0, :hire(:health, 9))])
   save_as(tab, "Mine")
   tab.type("Hiring", "8")
