@@ -5,16 +5,16 @@ import widgets/tabs
 import widgets/toasts
 import widgets/tooltips
 import ./rules/nation { budget_years }
-import ./state/draft
+import ./state/desk
 import ./state/saved
 import ./state/scenario
 import ./state/selection { Screen }
-import ./views/books { Books }
-import ./views/damage_notices { DraftNotice, ShelfNotice }
+import ./views/accounts_screen { AccountsScreen }
+import ./views/damage_notices { DeskNotice, ShelfNotice }
 import ./views/double_press { drop_double_presses }
 import ./views/fall_form { FallNotice }
 import ./views/figures_screen { FiguresScreen }
-import ./views/planner { Planner }
+import ./views/plan_screen { PlanScreen }
 import ./views/refusal_notice { RefusalNotice }
 import ./views/save_dialog
 import ./views/stress_test { StressTest }
@@ -30,8 +30,8 @@ claim before saved.save(_, replacing) {
 }
 
 // Undo doesn't outlast the tab, so work that's only on the desk is never replaced without a yes.
-claim before draft.open(replacement) {
-  draft.would_lose_only_copy(replacement) returned false or dialog.confirm returned true
+claim before desk.open(replacement) {
+  desk.would_lose_only_copy(replacement) returned false or dialog.confirm returned true
 }
 
 type Command = undo | redo
@@ -45,8 +45,8 @@ var listener = shortcuts.Listener()
 
 fn run(command: Command) {
   match command {
-    :undo => draft.undo()
-    :redo => draft.redo()
+    :undo => desk.undo()
+    :redo => desk.redo()
   }
 }
 
@@ -58,14 +58,14 @@ view Page() {
     <Masthead/>
     <main>
       <tabs.Panel id="screens">
-        <DraftNotice/>
+        <DeskNotice/>
         if selection.screen != :figures { <RefusalNotice/> }
         if selection.screen == :stress_test { <ShelfNotice/> }
-        if selection.screen is :planner | :books { <FallNotice/> }
+        if selection.screen is :plan | :accounts { <FallNotice/> }
         match selection.screen {
-          :planner => <Planner/>
-          :books => <Books
-            years={draft.years[..budget_years]}
+          :plan => <PlanScreen/>
+          :accounts => <AccountsScreen
+            years={desk.years[..budget_years]}
             fall={scenario.applied_fall}
             precision={selection.precision}
           />

@@ -101,7 +101,7 @@ test "no step after a refused write erases what another tab has stored since" {
   expect stored_plan(tab).teams_hired(:fisheries, 4) == 6
 }
 
-// The island's tips only repeat the desk, the table of choices and the accounts.
+// The island's tips only repeat the year's controls, the table of choices and the accounts.
 test "on every screen, the focus can reach whatever has a tooltip, or its group" {
   tab = open_tab("/")
   tab.click(each(Screen.all).label)

@@ -1,7 +1,7 @@
 // The entries that were refused. They're kept here, since a field goes when its screen does.
 import ../rules/figures { Figure, Value }
 import ../rules/typed_figure { Refusal }
-import ./draft
+import ./desk
 
 // `kept` is the value that the figure was left with. `is_recent` says that it was refused on the
 // latest visit to Figures.
@@ -15,7 +15,7 @@ pub fn of(figure: Figure) -> Refusal? { @standing.first_where(it => it.figure ==
 
 pub fn add(figure: Figure, why: Refusal) {
   forget(figure)
-  @standing.push(Refused { figure, why, kept: draft.plan.figures().get(figure) })
+  @standing.push(Refused { figure, why, kept: desk.plan.figures().get(figure) })
 }
 
 pub fn forget(figure: Figure) { @standing.retain(it => it.figure != figure) }
@@ -26,7 +26,7 @@ pub fn begin_visit() {
 
 // A refusal is old news once Undo, or anything else, has changed the figure.
 task forget_changed {
-  restart on draft.plan.figures()
+  restart on desk.plan.figures()
 
-  @standing.retain(it => it.kept == draft.plan.figures().get(it.figure))
+  @standing.retain(it => it.kept == desk.plan.figures().get(it.figure))
 }

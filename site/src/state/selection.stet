@@ -4,13 +4,13 @@ import ../rules/money { Precision }
 import ../rules/nation { Ministry, Year, all_years }
 
 pub table Screen | label: Str {
-  planner        | "Plan"
-  books          | "Accounts"
+  plan           | "Plan"
+  accounts       | "Accounts"
   stress_test    | "Stress test"
   figures        | "Figures"
 }
 
-pub var screen = Screen.planner
+pub var screen = Screen.plan
 pub var year: Year = 0
 pub var ministry = Ministry.health
 pub var precision = Precision.exact

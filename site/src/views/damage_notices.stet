@@ -3,7 +3,7 @@ import json { RawJson }
 import widgets/dialog
 import widgets/toasts
 import ../rules/shelf { name_in }
-import ../state/draft
+import ../state/desk
 import ../state/saved
 
 pub const storage_refusal = "The browser's storage is full or turned off."
@@ -12,13 +12,13 @@ pub fn report_failed_deletion() {
   toasts.show("Nothing was deleted. {storage_refusal}", kind: :error)
 }
 
-pub view DraftNotice() {
-  if draft.has_failed {
+pub view DeskNotice() {
+  if desk.has_failed {
     <p class="alert danger damage unkept" role="alert">
       "Your latest changes will be lost when you leave this page. {storage_refusal}"
     </p>
   }
-  if draft.is_unreadable {
+  if desk.is_unreadable {
     <p class="alert warning damage" role="alert">
       "The plan that was on your desk can't be read, so the ministers' draft is there instead."
     </p>

@@ -50,7 +50,7 @@ test "a double tap or click on Open opens the budget as it was saved" {
 
   scroll_until(tab, "Open {name}", 400.0)
   press_twice(tab, each(Pointer.all), "Open {name}")
-  expect tab.is_visible(css(".planner")) and closings(tab) == expected
+  expect tab.is_visible(css(".plan-screen")) and closings(tab) == expected
   if name == "Earn first" { tab.click("Undo") }
   expect closings(tab) == draft_closings and tab.is_disabled("Undo")
 }

@@ -5,7 +5,7 @@ import widgets/shortcuts
 import ../rules/figures { Figure, originals }
 import ../rules/nation { calendar_year }
 import ../rules/typed_figure { reason, value_text }
-import ../state/draft
+import ../state/desk
 import ../state/refusals
 
 pub fn label_of(figure: Figure) -> Text {
@@ -25,14 +25,14 @@ pub view FigureField(figure: Figure) {
 
   // The entry that Ctrl+Z has just taken back, for Redo's keys.
   var taken_back: Text? = none
-  live current = draft.plan.figures().get(figure)
+  live current = desk.plan.figures().get(figure)
   live is_changed = @current != originals.get(figure)
 
   fn enter() {
     @taken_back = none
     typed = replace(edit @entry, none) else return
     match typed_figure.read(figure, typed) {
-      :accepted(value) => draft.set_figure(figure, value)
+      :accepted(value) => desk.set_figure(figure, value)
       :refused(why) => refusals.add(figure, why)
     }
   }
@@ -44,12 +44,12 @@ pub view FigureField(figure: Figure) {
 
   fn undo() {
     @taken_back = @entry.take()
-    if @taken_back is none { draft.undo() }
+    if @taken_back is none { desk.undo() }
   }
 
   fn redo() {
     if @entry is none { @entry = @taken_back.take() }
-    if @entry is none { draft.redo() }
+    if @entry is none { desk.redo() }
   }
 
   // The page's shortcuts leave these keys to a field.

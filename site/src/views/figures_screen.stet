@@ -7,7 +7,7 @@ import ../rules/fishing { no_fall }
 import ../rules/money { figure }
 import ../rules/nation { Ministry, budget_years, calendar_year }
 import ../rules/projects { Project }
-import ../state/draft
+import ../state/desk
 import ../state/refusals
 import ./figure_field { FigureField }
 import ./unsaved_work { may_replace_desk }
@@ -23,7 +23,7 @@ fn item_column(field: Str, label: Str) -> Column {
 action restore_originals() {
   skip if running
 
-  if await may_replace_desk(:original_figures) { draft.open(:original_figures) }
+  if await may_replace_desk(:original_figures) { desk.open(:original_figures) }
 }
 
 pub view FiguresScreen() {
@@ -35,7 +35,7 @@ pub view FiguresScreen() {
         <h2>"Budget with your own figures"</h2>
         <button
           class="small end"
-          disabled={draft.plan.has_originals()}
+          disabled={desk.plan.has_originals()}
           on.click={restore_originals()}
         >
           "Restore the originals"
@@ -57,7 +57,7 @@ pub view FiguresScreen() {
 }
 
 view Years() {
-  live years = forecast(draft.plan, no_fall)
+  live years = forecast(desk.plan, no_fall)
 
   <section class="panel years">
     <h2>"Each year"</h2>

@@ -5,7 +5,7 @@ import ../rules/nation { Year, calendar_year, last_year }
 import ../rules/plan { Choice, Pledge }
 import ../rules/projects { Project, purpose }
 import ../rules/works { Stage, Works, opening_year, works_in }
-import ../state/draft
+import ../state/desk
 import ./slider { Slider }
 
 pub table stage_label(stage: Stage) -> Str {
@@ -35,8 +35,8 @@ pub view ProjectCard(year: Year, works: Works) {
     if works.shortfall() + works.local_payment > 0 { <Payment year={year} works={works}/> }
     <p class="progress">
       <span class.warning={works.stage == :waiting}>{progress(works)}</span>
-      if works_in(draft.plan, project, last_year).local_paid > 0 {
-        <button class="link" aria-label="Drop {project.title}" on.click={draft.cancel(project)}>
+      if works_in(desk.plan, project, last_year).local_paid > 0 {
+        <button class="link" aria-label="Drop {project.title}" on.click={desk.cancel(project)}>
           "Drop"
         </button>
       }
@@ -77,7 +77,7 @@ view Payment(year: Year, works: Works) {
       class="small"
       aria-label="Fund in full: {works.project.title}"
       disabled={works.shortfall() == 0}
-      on.click={draft.choose(year, payment(works.project, needed))}
+      on.click={desk.choose(year, payment(works.project, needed))}
     >
       "Fund in full"
     </button>
@@ -89,14 +89,14 @@ view Payment(year: Year, works: Works) {
     max={needed.units}
     step={step}
     position={works.local_payment.units}
-    on.slide={draft.slide(year, payment(works.project, Money.units(value)))}
-    on.finish={draft.end_slide()}
+    on.slide={desk.slide(year, payment(works.project, Money.units(value)))}
+    on.finish={desk.end_slide()}
   />
 }
 
 fn progress(works: Works) -> Text {
   build_years = works.terms.build_years
-  opens = opening_year(draft.plan, works.project).map(year => calendar_year(year))
+  opens = opening_year(desk.plan, works.project).map(year => calendar_year(year))
   short = "{dollars(works.shortfall())} short"
   match (works.stage, opens) {
     (:waiting, none) if works.project.donor is none => "{short}, so work can't start."

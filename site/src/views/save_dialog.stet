@@ -2,7 +2,7 @@ import unicode
 import widgets/dialog
 import widgets/toasts
 import ../rules/shelf { Budget, desk_name, is_desk_name }
-import ../state/draft
+import ../state/desk
 import ../state/saved
 import ./damage_notices { storage_refusal }
 import ./refusal_notice { RefusalNotice }
@@ -27,7 +27,7 @@ pub view SaveDialog(on.close) {
     skip if running
 
     if @name.is_empty() or is_desk_name(@name) { return }
-    budget = Budget { name: @name, plan: draft.plan }
+    budget = Budget { name: @name, plan: desk.plan }
     replacing = saved.named(budget.name)
     if replacing is some(other) and not await may_replace(other) { return }
     match saved.save(budget, replacing) {

@@ -4,7 +4,7 @@ import ../rules/fishing { Fall }
 import ../rules/nation { budget_years, calendar_year, last_year }
 import ../rules/shelf { Budget, desk_name }
 import ../rules/stress { survives }
-import ../state/draft
+import ../state/desk
 import ../state/saved
 import ../state/scenario
 import ./balance_chart { BalanceChart, LineSample, Series }
@@ -24,9 +24,9 @@ fn series_of(budgets: [Budget], fall: Fall) -> List<Series> {
 }
 
 pub view StressTest() {
-  live budgets = [Budget { name: desk_name, plan: draft.plan }] + saved.budgets
+  live budgets = [Budget { name: desk_name, plan: desk.plan }] + saved.budgets
   live tried = if scenario.uses_desk_figures {
-    @budgets.map(it => Budget { name: it.name, plan: it.plan.with_figures(draft.plan.figures()) })
+    @budgets.map(it => Budget { name: it.name, plan: it.plan.with_figures(desk.plan.figures()) })
   } else {
     @budgets
   }
@@ -35,7 +35,7 @@ pub view StressTest() {
   live survivors = @tried.count(budget => survives(budget.plan, scenario.fall))
 
   <div class="stress-test">
-    <FallForm plan={draft.plan} fall={scenario.fall}/>
+    <FallForm plan={desk.plan} fall={scenario.fall}/>
     <section class="panel balances">
       <h2>
         "Budgets with no overdraft up to {calendar_year(last_year)}: {@survivors} of {@budgets.size}"

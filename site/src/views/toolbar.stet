@@ -1,7 +1,7 @@
 import icons { Icon }
 import ../rules/plan { Plan }
 import ../rules/replacement { Replacement }
-import ../state/draft
+import ../state/desk
 import ./save_dialog { SaveDialog }
 import ./unsaved_work { may_replace_desk }
 
@@ -9,7 +9,7 @@ action start_afresh() {
   skip if running
 
   no_choices = Replacement.choices_of(Plan())
-  if await may_replace_desk(no_choices) { draft.open(no_choices) }
+  if await may_replace_desk(no_choices) { desk.open(no_choices) }
 }
 
 pub view Toolbar() {
@@ -20,8 +20,8 @@ pub view Toolbar() {
       class="icon"
       aria-label="Undo"
       data-tip="Undo"
-      disabled={not draft.can_undo}
-      on.click={draft.undo()}
+      disabled={not desk.can_undo}
+      on.click={desk.undo()}
     >
       <Icon name={icons.undo_2}/>
     </button>
@@ -29,14 +29,12 @@ pub view Toolbar() {
       class="icon"
       aria-label="Redo"
       data-tip="Redo"
-      disabled={not draft.can_redo}
-      on.click={draft.redo()}
+      disabled={not desk.can_redo}
+      on.click={desk.redo()}
     >
       <Icon name={icons.redo_2}/>
     </button>
-    <button disabled={not draft.plan.has_choices()} on.click={start_afresh()}>
-      "Start afresh"
-    </button>
+    <button disabled={not desk.plan.has_choices()} on.click={start_afresh()}>"Start afresh"</button>
     <button on.click={@is_saving = true}><Icon name={icons.save}/>"Save budget"</button>
   </div>
   if @is_saving { <SaveDialog on.close={@is_saving = false}/> }

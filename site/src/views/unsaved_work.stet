@@ -1,16 +1,16 @@
 import widgets/dialog
 import widgets/toasts
 import ../rules/replacement { Replacement }
-import ../state/draft
+import ../state/desk
 import ../state/saved
 
 // Asks the officer first, unless nothing would be lost. A yes covers only the plan it was for.
 pub fn may_replace_desk(replacement: Replacement) -> Bool {
   // A tab that's been frozen may not have heard what the others have stored.
-  draft.read_again()
+  desk.read_again()
   saved.read_again()
-  if not draft.would_lose_only_copy(replacement) { return true }
-  asked_about = draft.plan
+  if not desk.would_lose_only_copy(replacement) { return true }
+  asked_about = desk.plan
   (question, why) = if replacement == :original_figures {
     ("Discard the figures that you've changed?", "The plan that has them isn't a saved budget.")
   } else {
@@ -25,8 +25,8 @@ pub fn may_replace_desk(replacement: Replacement) -> Bool {
   )
 
   if not is_agreed { return false }
-  draft.read_again()
-  if draft.plan == asked_about { return true }
+  desk.read_again()
+  if desk.plan == asked_about { return true }
   toasts.show(
     "The plan on your desk has changed meanwhile, so nothing was discarded.",
     kind: :warning,

@@ -12,7 +12,7 @@ import ../rules/nation { budget_years, calendar_year, last_year }
 import ../rules/replacement { Replacement }
 import ../rules/shelf { Budget }
 import ../rules/stress { first_overdrawn, largest_safe_fall }
-import ../state/draft
+import ../state/desk
 import ../state/saved
 import ../state/scenario
 import ../state/selection
@@ -100,7 +100,7 @@ view Cell(row: Row, field: Str, budget: Budget) {
   match field {
     "name" => {
       <b><LineSample number={row.number}/>{row.name}</b>
-      if budget.plan.figures() != draft.plan.figures() {
+      if budget.plan.figures() != desk.plan.figures() {
         <small class="other-figures warning">"Saved with other figures"</small>
       }
     }
@@ -133,12 +133,12 @@ action open(budget: Budget) {
   }
 
   if not await may_replace_desk(replacement) { return }
-  if replacement.applied_to(draft.plan) != draft.plan {
+  if replacement.applied_to(desk.plan) != desk.plan {
     toasts.show("{opened} on your desk. Undo brings back what was there.")
   }
 
-  draft.open(replacement)
-  selection.show_screen(:planner)
+  desk.open(replacement)
+  selection.show_screen(:plan)
 }
 
 action delete(budget: Budget) {

@@ -1,5 +1,5 @@
 // A picture of the nation in one year of the plan. A click on a district picks its ministry, which
-// the desk's tabs do for the keyboard.
+// the ministries' tabs do for the keyboard.
 import ../../rules/accounts { Accounts }
 import ../../rules/ministries
 import ../../rules/money { Money, dollars }

@@ -1,7 +1,7 @@
 // The island's picture, with its title and a button that plays the years through.
 import icons { Icon }
 import ../../rules/nation { calendar_year }
-import ../../state/draft
+import ../../state/desk
 import ../../state/selection
 import ./island { Island }
 
@@ -21,8 +21,8 @@ pub view Postcard() {
       </button>
     </header>
     <Island
-      plan={draft.plan}
-      year={draft.years[selection.year]}
+      plan={desk.plan}
+      year={desk.years[selection.year]}
       selected={selection.ministry}
       on.select={selection.show_ministry(value)}
     />

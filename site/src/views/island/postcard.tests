@@ -50,7 +50,7 @@ test "Stop leaves the year where it is" {
   expect tab.is_visible("Motuvai in 2029")
 }
 
-test "touching the desk stops the playing, so that a choice can't land in the wrong year" {
+test "touching a control for the year stops the playing, so that a choice can't land in the wrong year" {
   tab = open_with([])
   tab.click("Play five years")
   wait(2s)

@@ -81,7 +81,7 @@ test "the plan is still there after a reload" {
   expect tab.is_visible("Hire 35 nurses")
 }
 
-test "the desk follows a ministry's figures" {
+test "a ministry's choices are costed with its figures" {
   tab = open_with([], figures: [
     (:ministry(:health, :team_salary), 0.25), (:ministry(:health, :upkeep), 1.35),
   ])

@@ -10,13 +10,13 @@ import ../rules/nation { calendar_year }
 import ../state/selection
 import ./year_table { one_page, year_columns, year_of }
 
-pub view Books(years: [Accounts], fall: Fall, precision: Precision) {
+pub view AccountsScreen(years: [Accounts], fall: Fall, precision: Precision) {
   live columns =
     [data_table.column("label", ledger.unit(precision), sortable: false)] + year_columns()
   live lines = ledger.lines(years, precision)
   live table = data_table.table(@lines, line => line.label, @columns, one_page)
 
-  <div class="books">
+  <div class="accounts-screen">
     <section class="panel ledger">
       <header class="row">
         <h2>"The accounts"</h2>

@@ -12,6 +12,7 @@ import ../rules/shelf { read_exactly }
 import ./saved
 import ./scenario
 
+// The key is older than the name "desk", and stays so that stored plans still open.
 live store = storage.slot(
   "draft",
   examples.ministers_draft(),

@@ -4,23 +4,23 @@ import ../rules/accounts { Accounts }
 import ../rules/goals { goals }
 import ../rules/money { dollars }
 import ../rules/nation { all_years, calendar_year }
-import ../state/draft
+import ../state/desk
 import ../state/selection
 import ./cabinet { Cabinet, Introduction }
 import ./island/postcard { Postcard }
-import ./ministry_desk { MinistryDesk }
+import ./ministry_choices { MinistryChoices }
 import ./purse { Purse }
 import ./share_chart { ShareChart }
 import ./trail_table { TrailTable }
 
-pub view Planner() {
-  live standing = goals(draft.plan)
+pub view PlanScreen() {
+  live standing = goals(desk.plan)
 
   <Introduction goals={@standing}/>
-  <div class="planner">
+  <div class="plan-screen">
     // The year mustn't change under someone who is making a choice.
     <section
-      class="panel desk"
+      class="panel"
       on.pointerdown={selection.stop_playing()}
       on.focusin={selection.stop_playing()}
     >
@@ -32,16 +32,16 @@ pub view Planner() {
         selected={selection.year}
         on.select={selection.show_year(value)}
       >
-        view label(year) { <YearLabel year={draft.years[year]}/> }
+        view label(year) { <YearLabel year={desk.years[year]}/> }
       </tabs.Tabs>
       <tabs.Panel id="years">
-        <Purse year={draft.years[selection.year]}/>
-        <MinistryDesk year={selection.year} ministry={selection.ministry}/>
+        <Purse year={desk.years[selection.year]}/>
+        <MinistryChoices year={selection.year} ministry={selection.ministry}/>
       </tabs.Panel>
     </section>
-    <div class="outlook"><Postcard/><ShareChart years={draft.years}/></div>
-    <TrailTable plan={draft.plan} years={draft.years}/>
-    <Cabinet goals={@standing} has_originals={draft.plan.has_originals()}/>
+    <div class="outlook"><Postcard/><ShareChart years={desk.years}/></div>
+    <TrailTable plan={desk.plan} years={desk.years}/>
+    <Cabinet goals={@standing} has_originals={desk.plan.has_originals()}/>
   </div>
 }
 

@@ -4,12 +4,12 @@ import ../rules/ministries { allocation }
 import ../rules/money { dollars }
 import ../rules/nation { Ministry, Year, calendar_year, repair_delay, team_size }
 import ../rules/plan { max_teams }
-import ../state/draft
+import ../state/desk
 import ../state/selection
 import ./project_card { ProjectCard }
 import ./slider { Slider }
 
-pub view MinistryDesk(year: Year, ministry: Ministry) {
+pub view MinistryChoices(year: Year, ministry: Ministry) {
   <tabs.Tabs
     id="ministries"
     class="tiles quiet"
@@ -20,14 +20,14 @@ pub view MinistryDesk(year: Year, ministry: Ministry) {
   >
     view label(it) {
       <b>{it.title}</b>
-      <small>{dollars(allocation(draft.plan, it, year).total())}</small>
+      <small>{dollars(allocation(desk.plan, it, year).total())}</small>
     }
   </tabs.Tabs>
   <tabs.Panel id="ministries">
     <div class="levers" key={(year, ministry)}>
       <Hiring year={year} ministry={ministry}/>
       <Upkeep year={year} ministry={ministry}/>
-      for works in ministries.works_of(draft.plan, ministry, year) key works.project {
+      for works in ministries.works_of(desk.plan, ministry, year) key works.project {
         <ProjectCard year={year} works={works}/>
       }
     </div>
@@ -35,8 +35,8 @@ pub view MinistryDesk(year: Year, ministry: Ministry) {
 }
 
 view Hiring(year: Year, ministry: Ministry) {
-  teams = draft.plan.teams_hired(ministry, year)
-  cost = dollars(allocation(draft.plan, ministry, year).hiring)
+  teams = desk.plan.teams_hired(ministry, year)
+  cost = dollars(allocation(desk.plan, ministry, year).hiring)
   people = if teams == 0 { "no {ministry.staff}" } else { "{teams * team_size} {ministry.staff}" }
 
   <div class="lever ink-staff">
@@ -47,12 +47,12 @@ view Hiring(year: Year, ministry: Ministry) {
       min="0"
       max={max_teams}
       position={teams}
-      on.slide={draft.slide(year, :hire(ministry, value))}
-      on.finish={draft.end_slide()}
+      on.slide={desk.slide(year, :hire(ministry, value))}
+      on.finish={desk.end_slide()}
     />
     <p>
       if teams == 0 {
-        "A team of {team_size} costs {dollars(draft.plan.team_salary(ministry))}, every year."
+        "A team of {team_size} costs {dollars(desk.plan.team_salary(ministry))}, every year."
       } else {
         "Their pay takes {cost} from each later year."
       }
@@ -61,13 +61,13 @@ view Hiring(year: Year, ministry: Ministry) {
 }
 
 view Upkeep(year: Year, ministry: Ministry) {
-  percent = draft.plan.upkeep_percent(ministry, year)
-  bill = ministries.repairs(draft.plan, ministry, year + repair_delay)
+  percent = desk.plan.upkeep_percent(ministry, year)
+  bill = ministries.repairs(desk.plan, ministry, year + repair_delay)
 
   <div class="lever ink-upkeep">
     <header>
       <h3>"Do {percent}% of the upkeep"</h3>
-      <b>{dollars(allocation(draft.plan, ministry, year).upkeep)}</b>
+      <b>{dollars(allocation(desk.plan, ministry, year).upkeep)}</b>
     </header>
     <Slider
       aria-label="Upkeep"
@@ -76,8 +76,8 @@ view Upkeep(year: Year, ministry: Ministry) {
       max="100"
       step="10"
       position={percent}
-      on.slide={draft.slide(year, :maintain(ministry, value))}
-      on.finish={draft.end_slide()}
+      on.slide={desk.slide(year, :maintain(ministry, value))}
+      on.finish={desk.end_slide()}
     />
     <p class.warning={bill > 0}>
       if bill == 0 {

@@ -1,4 +1,4 @@
-.books { display: grid; grid-template-columns: minmax(0, 1.8fr) minmax(0, 1fr); align-items: start; gap: 1rem; }
+.accounts-screen { display: grid; grid-template-columns: minmax(0, 1.8fr) minmax(0, 1fr); align-items: start; gap: 1rem; }
 label, .note { margin-top: .6rem; }
 .line-item, .line-rounding { display: block; padding-inline-start: .9rem; font-weight: 400; }
 .ledger :global(tr:has(.line-rounding) span) { color: var(--muted-foreground); font-style: italic; }
@@ -10,5 +10,5 @@ ul { margin-top: .6rem; padding-inline-start: 1.1rem; }
 li + li { margin-top: .4rem; }
 
 @media (width < 60rem) {
-  .books { grid-template-columns: minmax(0, 1fr); }
+  .accounts-screen { grid-template-columns: minmax(0, 1fr); }
 }
