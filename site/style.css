@@ -35,7 +35,7 @@ main { padding: 1rem var(--gutter) 3rem; }
 .legend { display: flex; flex-wrap: wrap; gap: .15rem 1rem; margin: 0; padding: 0; list-style: none; font-size: .82rem; }
 .legend li { margin: 0; overflow-wrap: anywhere; }
 
-/* These are tabs that each show a name over a figure. */
+/* These are tabs that each show a name over an amount. */
 .tiles { display: flex; gap: .35rem; border: 0; box-shadow: none; }
 .tiles [role=tab] { display: grid; flex: 1 1 0; align-content: start; justify-items: center; gap: 0; min-width: 0; height: auto; margin: 0; padding: .35rem .15rem; border: 0; border-radius: 8px; background: var(--secondary); box-shadow: none; color: var(--foreground); line-height: 1.3; white-space: normal; }
 .tiles [role=tab]::after { content: none; }
@@ -58,9 +58,9 @@ main { padding: 1rem var(--gutter) 3rem; }
   .masthead [role=tablist] { flex: 1 0 100%; margin: 0; }
   .masthead [role=tab] { flex: 1 1 auto; justify-content: center; padding-inline: .5rem; }
   .panel { padding: .8rem .7rem; }
-  .panel .figures table { font-size: .75rem; }
-  .panel .figures tr > :first-child { min-width: 6rem; }
-  .panel .figures tr > :not(:first-child) { padding-inline: .2rem; }
+  .panel .amounts table { font-size: .75rem; }
+  .panel .amounts tr > :first-child { min-width: 6rem; }
+  .panel .amounts tr > :not(:first-child) { padding-inline: .2rem; }
   .tiles [role=tab] { font-size: .78rem; }
   .tiles [role=tab] small { font-size: .7rem; }
   .levers { grid-template-columns: 1fr; }
@@ -68,6 +68,6 @@ main { padding: 1rem var(--gutter) 3rem; }
 
 .panel tr { --row-background: var(--card); }
 .panel thead th { background: var(--card); }
-.panel .figures { margin-top: .75rem; font-variant-numeric: tabular-nums; }
-.panel .figures :is(td, th) { height: auto; padding-block: .3rem; white-space: nowrap; }
-.panel .figures tr > :first-child { min-width: 8.5rem; white-space: normal; }
+.panel .amounts { margin-top: .75rem; font-variant-numeric: tabular-nums; }
+.panel .amounts :is(td, th) { height: auto; padding-block: .3rem; white-space: nowrap; }
+.panel .amounts tr > :first-child { min-width: 8.5rem; white-space: normal; }

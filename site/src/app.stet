@@ -11,7 +11,7 @@ import ./state/scenario
 import ./state/selection { Screen }
 import ./views/accounts_screen { AccountsScreen }
 import ./views/damage_notices { DeskNotice, ShelfNotice }
-import ./views/double_press { drop_double_presses }
+import ./views/double_press { ignore_double_presses }
 import ./views/fall_form { FallNotice }
 import ./views/figures_screen { FiguresScreen }
 import ./views/plan_screen { PlanScreen }
@@ -21,8 +21,8 @@ import ./views/stress_test { StressTest }
 import ./views/toolbar { Toolbar }
 
 // Deleting can't be undone, so it always waits for a yes.
-claim before saved.remove(_) { dialog.confirm returned true }
-claim before saved.discard(_) { dialog.confirm returned true }
+claim before saved.delete(_) { dialog.confirm returned true }
+claim before saved.delete_unreadable(_) { dialog.confirm returned true }
 
 // Nor can saving over a budget, and the yes has to be to losing that very one.
 claim before saved.save(_, replacing) {
@@ -52,7 +52,7 @@ fn run(command: Command) {
 
 view Page() {
   <div
-    on.mount={drop_double_presses()}
+    on.mount={ignore_double_presses()}
     on.keydown={if @listener.press(event, commands) is some(command) { run(command) }}
   >
     <Masthead/>

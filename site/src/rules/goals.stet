@@ -14,7 +14,7 @@ pub const feared_fall = Fall { percent: 25, from: 2, length: :two_years }
 
 pub data Goal { key wish: Text, is_met: Bool, standing: Text }
 
-// The claims below spell out each wish's figures, so that a slip in the code can't move them too.
+// The claims below spell out each wish's numbers, so that a slip in the code can't move them too.
 pub fn goals(plan: Plan) -> List<Goal> {
   claim never panics
   claim terminates

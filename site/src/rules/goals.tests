@@ -5,7 +5,7 @@ fn verdict(goal: Goal) -> Text {
   "{if goal.is_met { "Met" } else { "Missed" }}: {goal.standing}"
 }
 
-test "the wishes name the figures that the claims prove" {
+test "the wishes name the numbers that the claims prove" {
   expect goals(Plan()).map(goal => goal.wish) == [
     "Hire 100 nurses and teachers by 2030",
     "Open the hospital wing by 2031",
@@ -56,7 +56,7 @@ test "the share in 2033 and the share once all are open must each be shown as 15
   expect verdict(free_share(plan))
     == "Missed: With usual income, it's 17.1% in 2033, and 14.9% once all buildings are open."
 
-  plan.cancel(:stadium)
+  plan.drop(:stadium)
   plan.choose(1, :hire(:transport, 10))
   plan.choose(2, :hire(:transport, 10))
   plan.choose(4, :fund(:wharf, 3.00))

@@ -3,7 +3,7 @@ import csv
 import fields
 import ./accounts { Accounts }
 import ./fishing { Fall }
-import ./money { Money, Precision, figure, rounded }
+import ./money { Money, Precision, amount_text, rounded }
 import ./nation { calendar_year }
 import ./projects { Project }
 
@@ -234,7 +234,7 @@ pub fn to_csv(years: [Accounts], fall: Fall, precision: Precision = :exact) -> T
   var out = csv.Writer.for_people(',')
   out.write_row([heading] + years.map(it => "{calendar_year(it.year)}"))
   for it in lines(years, precision) {
-    cells = it.amounts.map(amount => figure(amount, precision).replace("−", "-"))
+    cells = it.amounts.map(amount => amount_text(amount, precision).replace("−", "-"))
     out.write_row([it.label] + cells)
   }
 

@@ -27,7 +27,7 @@ pub fn rounded(amount: Money, precision: Precision) -> Money {
 
 // Writes an amount with no unit, for a column of millions. The sign is the exact amount's, so that
 // a deficit which rounds to nothing is still shown.
-pub fn figure(amount: Money, precision: Precision = :exact) -> Text {
+pub fn amount_text(amount: Money, precision: Precision = :exact) -> Text {
   claim result.starts_with("−") == (amount < 0)
 
   size = rounded(amount, precision).abs()
@@ -84,10 +84,10 @@ pub proof fn the_goal_agrees_with_what_is_shown(part: Money, whole: Money) {
 
 expect percent_of(0.70, 30) == 0.21
 expect percent_of(0.99, 8) == 0.07
-expect figure(-0.50) == "−0.50" and figure(12) == "12.00"
+expect amount_text(-0.50) == "−0.50" and amount_text(12) == "12.00"
 expect dollars(0) == "$0" and dollars(0.09) == "$0.09m" and dollars(-1.20) == "−$1.20m"
 
-test figure {
+test amount_text {
   18, :tenths     => "18.0"
   17.24, :tenths  => "17.2"
   17.25, :tenths  => "17.3"

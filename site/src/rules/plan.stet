@@ -140,7 +140,7 @@ pub fn Plan.choose(edit self, year: Year, choice: Choice) {
 }
 
 // Takes back every year's pledge to the project.
-pub fn Plan.cancel(edit self, project: Project) {
+pub fn Plan.drop(edit self, project: Project) {
   claim every other: Project, year: Int {
     @pledge(other, year) == if other == project { 0 } else { (old self).pledge(other, year) }
   }

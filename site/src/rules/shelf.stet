@@ -83,7 +83,7 @@ pub fn Shelf.save(edit self, budget: Budget, replacing: Budget?) -> Bool {
 }
 
 // It takes the whole budget that the officer chose, since its name may hold other work by now.
-pub fn Shelf.remove(edit self, chosen: Budget) {
+pub fn Shelf.delete(edit self, chosen: Budget) {
   claim every other in old @budgets { other == chosen or @budgets.has(other) }
   claim @unreadable == old @unreadable
 
@@ -95,7 +95,7 @@ pub fn Shelf.remove(edit self, chosen: Budget) {
   if @budgets.find(chosen) is some(place) { _ = @budgets.remove(place) }
 }
 
-pub fn Shelf.discard(edit self, entries: [RawJson]) {
+pub fn Shelf.delete_unreadable(edit self, entries: [RawJson]) {
   claim every entry in old @unreadable { @unreadable.has(entry) == not entries.has(entry) }
   claim @budgets == old @budgets
 

@@ -30,7 +30,7 @@ pub fn read(figure: Figure, typed: Str) -> Reading {
 }
 
 pub fn value_text(figure: Figure, value: Value) -> Text {
-  if figure.is_whole() { "{value.units / 100}" } else { money.figure(value) }
+  if figure.is_whole() { "{value.units / 100}" } else { money.amount_text(value) }
 }
 
 pub fn reason(figure: Figure, refusal: Refusal) -> Text {

@@ -47,7 +47,7 @@ pub fn end_slide() {
 
 pub fn choose(year: Year, choice: Choice) { change(it => it.choose(year, choice)) }
 
-pub fn cancel(project: Project) { change(it => it.cancel(project)) }
+pub fn drop(project: Project) { change(it => it.drop(project)) }
 
 pub fn set_figure(figure: Figure, value: Value) {
   proved require figure.allows(value)

@@ -36,9 +36,9 @@ pub fn save(budget: Budget, replacing: Budget?) -> Saving {
   if write(next) { :done } else { :refused }
 }
 
-pub fn remove(budget: Budget) -> Bool { change(it => it.remove(budget)) }
+pub fn delete(budget: Budget) -> Bool { change(it => it.delete(budget)) }
 
-pub fn discard(entries: [RawJson]) -> Bool { change(it => it.discard(entries)) }
+pub fn delete_unreadable(entries: [RawJson]) -> Bool { change(it => it.delete_unreadable(entries)) }
 
 fn change(make_change: fn(edit Shelf)) -> Bool {
   @store.read_again()

@@ -5,7 +5,7 @@ import extra/data_table
 import ../rules/accounts { Accounts }
 import ../rules/fishing { Fall }
 import ../rules/ledger { Line }
-import ../rules/money { Money, Precision, figure, rounded }
+import ../rules/money { Money, Precision, amount_text, rounded }
 import ../rules/nation { calendar_year }
 import ../state/selection
 import ./year_table { one_page, year_columns, year_of }
@@ -40,7 +40,7 @@ pub view AccountsScreen(years: [Accounts], fall: Fall, precision: Precision) {
         table={@table}
         label="Accounts by year"
         cards={false}
-        class="pin-first figures"
+        class="pin-first amounts"
       >
         view cell(line, field) {
           <Cell line={line} field={field} precision={precision}/>
@@ -55,7 +55,9 @@ pub view AccountsScreen(years: [Accounts], fall: Fall, precision: Precision) {
 view Cell(line: Line, field: Str, precision: Precision) {
   if year_of(field) is some(year) {
     amount = line.amounts[year]
-    <span class.danger={amount < 0 and line.kind != :rounding}>{figure(amount, precision)}</span>
+    <span class.danger={amount < 0 and line.kind != :rounding}>
+      {amount_text(amount, precision)}
+    </span>
   } else {
     <span class="line-{line.kind.name}">{line.label}</span>
   }
@@ -75,7 +77,11 @@ view RoundingNotes(lines: [Line], precision: Precision) {
 }
 
 fn term(amount: Money, precision: Precision) -> Text {
-  if amount < 0 { "− {figure(-amount, precision)}" } else { "+ {figure(amount, precision)}" }
+  if amount < 0 {
+    "− {amount_text(-amount, precision)}"
+  } else {
+    "+ {amount_text(amount, precision)}"
+  }
 }
 
 view Reconciliation(years: [Accounts], precision: Precision) {
@@ -88,10 +94,10 @@ view Reconciliation(years: [Accounts], precision: Precision) {
         total = rounded(year.spending(), precision) + rounded(year.closing, precision)
         <dt>"{calendar_year(year.year)}"</dt>
         <dd>
-          "{figure(year.income(), precision)} {term(year.opening, precision)} "
+          "{amount_text(year.income(), precision)} {term(year.opening, precision)} "
           if gap != 0 { "{term(gap, precision)} of rounding " }
-          "= {figure(year.spending(), precision)} {term(year.closing, precision)} = "
-          <b>{figure(total, precision)}</b>
+          "= {amount_text(year.spending(), precision)} {term(year.closing, precision)} = "
+          <b>{amount_text(total, precision)}</b>
         </dd>
       }
     </dl>

@@ -95,7 +95,7 @@ test "a CSV of accounts under a fall says so" {
     == "$ millions, with fishing income down 10% from 2028, for good"
 }
 
-test "a CSV names a fall just when its figures have one, and in the screen's words" {
+test "a CSV names a fall just when its amounts have one, and in the screen's words" {
   tab = open_with([])
   store_budgets(tab, [])
   apply_fall(tab, each(0, 1, 100), each("for one year", "for good"))

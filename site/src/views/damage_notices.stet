@@ -32,11 +32,11 @@ fn describe(entry: RawJson) -> Text {
   }
 }
 
-action discard(entries: List<RawJson>) {
+action delete_unreadable(entries: List<RawJson>) {
   skip if running
 
   if await dialog.confirm("Delete what can't be read?", accept: "Delete", is_destructive: true) {
-    if not saved.discard(entries) { report_failed_deletion() }
+    if not saved.delete_unreadable(entries) { report_failed_deletion() }
   }
 }
 
@@ -46,7 +46,9 @@ pub view ShelfNotice() {
       <div role="alert">
         for i, entry in saved.unreadable key i { <p>{describe(entry)}</p> }
       </div>
-      <button class="link" on.click={discard(saved.unreadable)}>"Delete what can't be read"</button>
+      <button class="link" on.click={delete_unreadable(saved.unreadable)}>
+        "Delete what can't be read"
+      </button>
     </div>
   }
 }

@@ -1,5 +1,5 @@
-// Drops the second half of a double click or tap, if the first has put something else in its place.
-// Stet drops such a click by itself, but a slider acts on the press that comes before the click.
+// Ignores the second half of a double click or tap, if the first put something else in its place.
+// Stet ignores such a click by itself, but a slider acts on the press that comes before the click.
 import browser
 
 const double_press_time = 500ms
@@ -13,20 +13,20 @@ data Click { control: Element, event: MouseEvent }
 
 var recent_click: Click? = none
 
-// Whether the latest press is being dropped.
-var is_dropping = false
+// Whether the latest press is being ignored.
+var is_ignoring = false
 
 // These listen ahead of every control, in dialogs too.
-pub fn drop_double_presses() {
-  document.on_pointerdown(press => @is_dropping = is_second_half(press), capture: true)
-  document.on_mousedown(press => if @is_dropping { drop(press) }, capture: true)
+pub fn ignore_double_presses() {
+  document.on_pointerdown(press => @is_ignoring = is_second_half(press), capture: true)
+  document.on_mousedown(press => if @is_ignoring { ignore(press) }, capture: true)
   document.on_click(click => hear_click(click), capture: true)
 }
 
 fn hear_click(click: MouseEvent) {
   // A key's click has no count, and is never half of anything.
   if click.detail == 0 { return }
-  if @is_dropping { return drop(click) }
+  if @is_ignoring { return ignore(click) }
   control = click.target_element?.closest("button, dialog") else return
   remember(Click { control, event: click })
 }
@@ -58,7 +58,7 @@ fn has_given_way(control: Element) -> Bool {
     or document.query_selector_all("dialog[open]").list().last()?.contains(control) == false
 }
 
-fn drop(event: MouseEvent) {
+fn ignore(event: MouseEvent) {
   event.prevent_default()
   event.stop_propagation()
 }

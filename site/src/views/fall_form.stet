@@ -62,7 +62,7 @@ pub view FallForm(plan: Plan, fall: Fall) {
   </section>
 }
 
-// Says so whenever the figures on a screen aren't those of usual years.
+// Says so whenever the amounts on a screen aren't those of usual years.
 pub view FallNotice() {
   if scenario.is_applied {
     <p class="fall-notice">

@@ -4,7 +4,7 @@ import extra/data_table { Column, column }
 import ../rules/accounts { forecast }
 import ../rules/figures { Figure, MinistryItem, ProjectItem, YearItem }
 import ../rules/fishing { no_fall }
-import ../rules/money { figure }
+import ../rules/money { amount_text }
 import ../rules/nation { Ministry, budget_years, calendar_year }
 import ../rules/projects { Project }
 import ../state/desk
@@ -74,7 +74,7 @@ view Years() {
           <FigureField figure={:year(year, item)}/>
         } else {
           free = @years[year].free_money()
-          <b class="free" class.danger={free < 0}>{figure(free)}</b>
+          <b class="free" class.danger={free < 0}>{amount_text(free)}</b>
         }
       }
     </FigureTable>

@@ -36,7 +36,7 @@ pub view ProjectCard(year: Year, works: Works) {
     <p class="progress">
       <span class.warning={works.stage == :waiting}>{progress(works)}</span>
       if works_in(desk.plan, project, last_year).local_paid > 0 {
-        <button class="link" aria-label="Drop {project.title}" on.click={desk.cancel(project)}>
+        <button class="link" aria-label="Drop {project.title}" on.click={desk.drop(project)}>
           "Drop"
         </button>
       }

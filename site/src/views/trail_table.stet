@@ -2,7 +2,7 @@
 import fields
 import extra/data_table
 import ../rules/accounts { Accounts }
-import ../rules/money { Money, figure }
+import ../rules/money { Money, amount_text }
 import ../rules/nation { Year, all_years, calendar_year, team_size }
 import ../rules/plan { Plan }
 import ../rules/trails { Legacy, Trail }
@@ -30,8 +30,8 @@ fn describe(plan: Plan, trail: Trail) -> (Text, Ink) {
 fn legacy_text(legacy: Legacy) -> Text {
   match legacy {
     :nothing => ""
-    :yearly(cost) => "{figure(cost)} a year"
-    :repair_bill(cost, year) => "{figure(cost)} in {calendar_year(year)}"
+    :yearly(cost) => "{amount_text(cost)} a year"
+    :repair_bill(cost, year) => "{amount_text(cost)} in {calendar_year(year)}"
     :never_built => "Never built"
   }
 }
@@ -74,7 +74,7 @@ pub view TrailTable(plan: Plan, years: [Accounts]) {
       label="Choices and their costs"
       empty="Hire someone, fund a building or skip some upkeep, and it will show here."
       cards={false}
-      class="pin-first figures"
+      class="pin-first amounts"
     >
       view cell(row, field) { <Cell row={row} field={field}/> }
     </data_table.Table>
@@ -83,14 +83,14 @@ pub view TrailTable(plan: Plan, years: [Accounts]) {
 
 view Cell(row: Row, field: Str) {
   match (year_of(field), row.ink) {
-    (some(year), none) => <b>{figure(row.costs[year])}</b>
+    (some(year), none) => <b>{amount_text(row.costs[year])}</b>
     (some(year), some(ink)) => if row.costs[year] != 0 {
       <span
         class="cost ink-{ink.name}"
         class.chosen={row.chosen_in == year}
         class.gain={row.costs[year] < 0}
       >
-        {figure(row.costs[year])}
+        {amount_text(row.costs[year])}
       </span>
     }
     (none, _) if field == "later" => <span class="muted">{row.later}</span>

@@ -24,7 +24,7 @@ test "each budget gets its own verdict" {
   ]
 }
 
-test "the share once all are open has no fall in it, and sorts by its own figures" {
+test "the share once all are open has no fall in it, and sorts by its own values" {
   tab = open_with([
     (4, :fund(:hospital, 2.00)),
     (4, :fund(:school, 1.50)),
