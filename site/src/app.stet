@@ -1,6 +1,5 @@
 import icons { Icon }
 import widgets/dialog
-import widgets/shortcuts
 import widgets/tabs
 import widgets/toasts
 import widgets/tooltips
@@ -19,6 +18,7 @@ import ./views/refusal_notice { RefusalNotice }
 import ./views/save_dialog
 import ./views/stress_test { StressTest }
 import ./views/toolbar { Toolbar }
+import ./views/undo_keys { press_on_page }
 
 // Deleting can't be undone, so it always waits for a yes.
 claim before saved.delete(_) { dialog.confirm returned true }
@@ -34,27 +34,8 @@ claim before desk.open(replacement) {
   desk.would_lose_only_copy(replacement) returned false or dialog.confirm returned true
 }
 
-type Command = undo | redo
-
-const commands = [
-  shortcuts.Command { id: Command.undo, label: "Undo", keys: "mod+z" },
-  shortcuts.Command { id: Command.redo, label: "Redo", keys: "mod+shift+z" },
-]
-
-var listener = shortcuts.Listener()
-
-fn run(command: Command) {
-  match command {
-    :undo => desk.undo()
-    :redo => desk.redo()
-  }
-}
-
 view Page() {
-  <div
-    on.mount={ignore_double_presses()}
-    on.keydown={if @listener.press(event, commands) is some(command) { run(command) }}
-  >
+  <div on.mount={ignore_double_presses()} on.keydown={press_on_page(event)}>
     <Masthead/>
     <main>
       <tabs.Panel id="screens">

@@ -1,7 +1,7 @@
 // The figures that the officer can type, and their originals. Prices are constant.
 import json { Json }
 import ./money { Money }
-import ./nation { Ministry, budget_years }
+import ./nation { Ministry, budget_years, calendar_year }
 import ./projects { Project }
 
 pub type Reserve = Money where -999.99 <= it <= 999.99
@@ -138,6 +138,15 @@ pub type Figure =
   | year(ForecastYear, YearItem)
   | ministry(Ministry, MinistryItem)
   | project(Project, ProjectItem)
+
+pub fn Figure.label(self) -> Text {
+  match self {
+    :reserve => "Opening reserve"
+    :year(year, item) => "{item.label}, {calendar_year(year)}"
+    :ministry(ministry, item) => "{item.label}, {ministry.title}"
+    :project(project, item) => "{item.label}, {project.title}"
+  }
+}
 
 // What a figure is set to. It's money, unless it's the years of work.
 pub type Value = Money
