@@ -5,6 +5,7 @@ import extra/data_table
 import ../rules/accounts { Accounts }
 import ../rules/fishing { Fall }
 import ../rules/ledger { Line }
+import ../rules/ledger_csv { to_csv }
 import ../rules/money { Money, Precision, amount_text, rounded }
 import ../rules/nation { calendar_year }
 import ../state/selection
@@ -22,7 +23,7 @@ pub view AccountsScreen(years: [Accounts], fall: Fall, precision: Precision) {
         <h2>"The accounts"</h2>
         <button
           class="small end"
-          on.click={Files.download(File([ledger.to_csv(years, fall, precision)], "accounts.csv"))}
+          on.click={Files.download(File([to_csv(years, fall, precision)], "accounts.csv"))}
         >
           <Icon name={icons.download}/>"Download CSV"
         </button>
@@ -90,14 +91,13 @@ view Reconciliation(years: [Accounts], precision: Precision) {
     <p class="muted">"Income + opening balance = spending + closing balance"</p>
     <dl class="sums">
       for year in years key year.year {
-        gap = ledger.rounding_to_balance(year, precision)
-        total = rounded(year.spending(), precision) + rounded(year.closing, precision)
+        sum = ledger.year_sum(year, precision)
         <dt>"{calendar_year(year.year)}"</dt>
         <dd>
           "{amount_text(year.income(), precision)} {term(year.opening, precision)} "
-          if gap != 0 { "{term(gap, precision)} of rounding " }
+          if sum.rounding != 0 { "{term(sum.rounding, precision)} of rounding " }
           "= {amount_text(year.spending(), precision)} {term(year.closing, precision)} = "
-          <b>{amount_text(total, precision)}</b>
+          <b>{amount_text(sum.total, precision)}</b>
         </dd>
       }
     </dl>
