@@ -1,3 +1,6 @@
+// Amounts of money and shares of them, and how they're rounded and written.
+part proofs/money
+
 // Money is in millions of dollars. The smallest amount is 0.01, or $10,000, so every amount can be
 // shown in full.
 pub type Money = Decimal(2)
@@ -75,11 +78,6 @@ pub fn share_text(part: Money, whole: Money) -> Text {
 // A share that's shown as the target, to a tenth of a point, counts as reaching it.
 pub fn reaches_share(part: Money, whole: Money, target: Percent) -> Bool {
   part * 10_000 >= whole * (target * 100 - 5)
-}
-
-pub proof fn the_goal_agrees_with_what_is_shown(part: Money, whole: Money) {
-  require whole > 0
-  claim reaches_share(part, whole, 15) == (rounded_share(part, whole) >= 150)
 }
 
 expect percent_of(0.70, 30) == 0.21

@@ -6,6 +6,8 @@ import ./money { Money, Percent }
 import ./nation { Ministry, Year, budget_years }
 import ./projects { Project }
 
+part proofs/plan
+
 pub const max_teams = 10
 
 // How many teams one ministry hires in one year.
@@ -83,23 +85,6 @@ pub fn Plan.set_figure(edit self, figure: Figure, value: Value) {
   var figures = copy @figures()
   figures.set(figure, value)
   self = @with_figures(figures)
-}
-
-// Every answer is worked out from a plan's choices and its figures, so they all come back too.
-pub proof fn putting_a_figure_back_restores_the_plan(plan: Plan, figure: Figure, value: Value) {
-  require figure.allows(value)
-
-  spec back = with_figure(with_figure(plan, figure, value), figure, plan.figures().get(figure))
-  claim back.has_choices_of(plan)
-  claim every it: Figure { back.figures().get(it) == plan.figures().get(it) }
-}
-
-spec fn with_figure(plan: Plan, figure: Figure, value: Value) -> Plan {
-  require figure.allows(value)
-
-  var changed = plan
-  changed.set_figure(figure, value)
-  changed
 }
 
 pub type Choice = hire(Ministry, Teams) | maintain(Ministry, Percent) | fund(Project, Pledge)
