@@ -1,8 +1,9 @@
-// Turns a test's generated inputs into figures and plans that an officer could have made.
+// Turns a test's inputs into figures, plans and budgets that an officer could have made.
 import ./figures { Figure, Value }
 import ./nation { Year }
 import ./plan { Choice, Plan, plan_of }
 import ./projects { Project }
+import ./shelf { Budget }
 
 // Makes any number into a value that the figure allows. Small ones land near the range's two ends.
 pub fn allowed(edits: [(Figure, i32)]) -> List<(Figure, Value)> {
@@ -22,4 +23,8 @@ pub fn busy_plan(
   var plan = plan_of(choices, figures: allowed(edits))
   for (year, project) in funded { plan.choose(year, :fund(project, 99.99)) }
   plan
+}
+
+pub fn budget_named(name: Str) -> Budget {
+  Budget { name, plan: plan_of([(0, :hire(:health, 4)), (1, :fund(:solar, 2.40))]) }
 }

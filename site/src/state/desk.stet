@@ -8,7 +8,7 @@ import ../rules/nation { Year }
 import ../rules/plan { Choice, Plan }
 import ../rules/projects { Project }
 import ../rules/replacement { Replacement, loses_only_copy }
-import ../rules/shelf { read_exactly }
+import ../rules/stored_text { read_exactly }
 import ./saved
 import ./scenario
 

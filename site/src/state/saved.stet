@@ -1,18 +1,18 @@
 // The saved budgets, which are kept in the browser.
 import json { RawJson }
 import storage
+import ../rules/budget_names { is_desk_name }
 import ../rules/examples
 import ../rules/shelf { Budget, Shelf }
+import ../rules/stored_text { shelf_text }
 
 const storage_key = "budgets"
 
 // This is never none, or the examples would take the place of a damaged shelf.
-fn read_shelf(text: Str) -> Shelf? { shelf.from_stored(text) }
-
-fn write_shelf(it: Shelf) -> Text { it.to_stored() }
+fn read_shelf(text: Str) -> Shelf? { stored_text.read_shelf(text) }
 
 live store =
-  storage.slot(storage_key, examples.first_shelf(), from_text: read_shelf, to_text: write_shelf)
+  storage.slot(storage_key, examples.first_shelf(), from_text: read_shelf, to_text: shelf_text)
 
 pub live budgets = @store.value.budgets
 pub live unreadable = @store.value.unreadable
@@ -23,34 +23,37 @@ pub fn has(name: Str) -> Bool { @store.value.has(name) }
 
 pub fn named(name: Str) -> Budget? { @store.value.named(name) }
 
-// It's `outdated` if another tab has changed what the name holds, and `refused` if the browser
-// won't store it.
-pub type Saving = done | outdated | refused
+// A save is `outdated` if another tab has changed what the name holds. Any change is `refused` if
+// the browser won't store it.
+pub type Outcome = done | outdated | refused
 
-pub fn save(budget: Budget, replacing: Budget?) -> Saving {
-  proved require not shelf.is_desk_name(budget.name)
+pub fn save(budget: Budget, replacing: Budget?) -> Outcome {
+  proved require not is_desk_name(budget.name)
 
-  @store.read_again()
-  var next = copy @store.value
-  if not next.save(budget, replacing) { return :outdated }
-  if write(next) { :done } else { :refused }
+  change(it => it.save(budget, replacing))
 }
 
-pub fn delete(budget: Budget) -> Bool { change(it => it.delete(budget)) }
-
-pub fn delete_unreadable(entries: [RawJson]) -> Bool { change(it => it.delete_unreadable(entries)) }
-
-fn change(make_change: fn(edit Shelf)) -> Bool {
-  @store.read_again()
-  var next = copy @store.value
-  make_change(edit next)
-  write(next)
+pub fn delete(budget: Budget) -> Outcome {
+  change(it => {
+    it.delete(budget)
+    true
+  })
 }
 
-// Returns false if the browser refuses to store the change. The slot's own `change` would keep it
-// in memory even then, and the page would list a budget that the next visit won't find.
-fn write(next: Shelf) -> Bool {
-  is_stored = Storage.set(:local, storage_key, write_shelf(next))
+pub fn delete_unreadable(entries: [RawJson]) -> Outcome {
+  change(it => {
+    it.delete_unreadable(entries)
+    true
+  })
+}
+
+// Changes the newest shelf, unless `try_change` returns false. The slot's own `change` would keep a
+// refused change in memory, and the page would list a budget that the next visit won't find.
+fn change(try_change: fn(edit Shelf) -> Bool) -> Outcome {
   @store.read_again()
-  is_stored
+  var next = copy @store.value
+  if not try_change(edit next) { return :outdated }
+  is_stored = Storage.set(:local, storage_key, shelf_text(next))
+  @store.read_again()
+  if is_stored { :done } else { :refused }
 }

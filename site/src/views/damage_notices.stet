@@ -2,7 +2,7 @@
 import json { RawJson }
 import widgets/dialog
 import widgets/toasts
-import ../rules/shelf { name_in }
+import ../rules/stored_text { name_in }
 import ../state/desk
 import ../state/saved
 
@@ -36,7 +36,7 @@ action delete_unreadable(entries: List<RawJson>) {
   skip if running
 
   if await dialog.confirm("Delete what can't be read?", accept: "Delete", is_destructive: true) {
-    if not saved.delete_unreadable(entries) { report_failed_deletion() }
+    if saved.delete_unreadable(entries) == :refused { report_failed_deletion() }
   }
 }
 

@@ -1,7 +1,8 @@
 import unicode
 import widgets/dialog
 import widgets/toasts
-import ../rules/shelf { Budget, desk_name, is_desk_name }
+import ../rules/budget_names { desk_name, is_desk_name }
+import ../rules/shelf { Budget }
 import ../state/desk
 import ../state/saved
 import ./damage_notices { storage_refusal }

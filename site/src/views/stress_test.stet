@@ -1,8 +1,9 @@
 // The screen that tests the saved budgets, and the one on the desk, against the same fall.
 import ../rules/accounts { forecast }
+import ../rules/budget_names { desk_name }
 import ../rules/fishing { Fall }
 import ../rules/nation { budget_years, calendar_year, last_year }
-import ../rules/shelf { Budget, desk_name }
+import ../rules/shelf { Budget }
 import ../rules/stress { survives }
 import ../state/desk
 import ../state/saved

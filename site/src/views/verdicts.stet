@@ -148,7 +148,7 @@ action delete(budget: Budget) {
   if not await dialog.confirm("Delete {name}?", accept: "Delete", is_destructive: true) { return }
   if not saved.budgets.has(budget) {
     toasts.show("{name} has changed in another tab, so it wasn't deleted here.", kind: :warning)
-  } else if not saved.delete(budget) {
+  } else if saved.delete(budget) == :refused {
     report_failed_deletion()
   }
 }
