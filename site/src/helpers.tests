@@ -88,14 +88,14 @@ pub fn open_with_every_goal_met() -> BrowserTab {
 
 // There's next to no revenue, and the existing bills are as large as they can be.
 pub fn bleakest_figures() -> List<(Figure, Value)> {
-  var figures: List<(Figure, Value)> = [(:reserve, -999.99)]
+  var figures: List<(Figure, Value)> = [(:reserve, :money(-999.99))]
   for year in 0..=5 {
     figures.extend([
-      (:year(year, :fishing), 0),
-      (:year(year, :trust_fund), 0),
-      (:year(year, :taxes), 0.01),
-      (:year(year, :salaries), 999.99),
-      (:year(year, :running_costs), 999.99),
+      (:year(year, :fishing), :money(0)),
+      (:year(year, :trust_fund), :money(0)),
+      (:year(year, :taxes), :money(0.01)),
+      (:year(year, :salaries), :money(999.99)),
+      (:year(year, :running_costs), :money(999.99)),
     ])
   }
 
@@ -117,7 +117,7 @@ pub fn busiest_choices() -> List<(Year, Choice)> {
 
 // The busiest choices, with every figure at its most.
 pub fn open_with_everything(except: [(Figure, Value)]) -> BrowserTab {
-  open_with(busiest_choices(), figures: all_figures().map(it => (it, it.range().1)) + except)
+  open_with(busiest_choices(), figures: all_figures().map(it => (it, it.range().ends().1)) + except)
 }
 
 // This is overdrawn with no fall at all, which keeps the stress test quick.

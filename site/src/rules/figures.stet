@@ -148,27 +148,49 @@ pub fn Figure.label(self) -> Text {
   }
 }
 
-// What a figure is set to. It's money, unless it's the years of work.
-pub type Value = Money
+// What a figure is set to.
+pub type Value = money(Money) | years(Int)
 
-pub fn Figure.is_whole(self) -> Bool { self is :project(_, :build_years) }
+pub fn Value.amount(self) -> Money {
+  :money(amount) = self else panic("years of work aren't money")
+  amount
+}
 
-// The least and the most that it can be.
-pub fn Figure.range(self) -> (Value, Value) {
+fn Value.year_count(self) -> Int {
+  :years(count) = self else panic("money isn't years of work")
+  count
+}
+
+// The least and the most that a figure can be.
+pub type Range = money(least: Money, most: Money) | years(least: Int, most: Int)
+
+pub fn Range.ends(self) -> (Value, Value) {
   match self {
-    :reserve => (-999.99, 999.99)
-    :year(_, :taxes) => (0.01, 999.99)
-    :year(_, _) => (0, 999.99)
-    :ministry(_, _) | :project(_, :local_cost) => (0.01, 99.99)
-    :project(_, :build_years) => (1, 5)
-    :project(project, :grant) if project.donor is none => (0, 0)
-    :project(_, _) => (0, 99.99)
+    :money(least, most) => (:money(least), :money(most))
+    :years(least, most) => (:years(least), :years(most))
   }
 }
 
+pub fn Figure.range(self) -> Range {
+  match self {
+    :reserve => :money(-999.99, 999.99)
+    :year(_, :taxes) => :money(0.01, 999.99)
+    :year(_, _) => :money(0, 999.99)
+    :ministry(_, _) | :project(_, :local_cost) => :money(0.01, 99.99)
+    :project(_, :build_years) => :years(1, 5)
+    :project(project, :grant) if project.donor is none => :money(0, 0)
+    :project(_, _) => :money(0, 99.99)
+  }
+}
+
+pub fn Figure.is_in_years(self) -> Bool { @range() is :years(_, _) }
+
 pub fn Figure.allows(self, value: Value) -> Bool {
-  (least, most) = @range()
-  least <= value <= most and (value.units % 100 == 0 or not @is_whole())
+  match (@range(), value) {
+    (:money(least, most), :money(amount)) => least <= amount <= most
+    (:years(least, most), :years(count)) => least <= count <= most
+    else => false
+  }
 }
 
 pub fn Figures.get(self, figure: Figure) -> Value {
@@ -176,20 +198,20 @@ pub fn Figures.get(self, figure: Figure) -> Value {
   claim figure.allows(result)
 
   match figure {
-    :reserve => @opening_reserve
-    :year(year, :fishing) => @of_year(year).fishing
-    :year(year, :taxes) => @of_year(year).taxes
-    :year(year, :trust_fund) => @of_year(year).trust_fund
-    :year(year, :salaries) => @of_year(year).salaries
-    :year(year, :running_costs) => @of_year(year).running_costs
-    :ministry(ministry, :team_salary) => @of_ministry(ministry).team_salary
-    :ministry(ministry, :upkeep) => @of_ministry(ministry).upkeep
-    :project(project, :local_cost) => @terms(project).local_cost
-    :project(project, :grant) => @terms(project).grant
-    :project(project, :running_cost) => @terms(project).running_cost
-    :project(project, :upkeep) => @terms(project).upkeep
-    :project(project, :earnings) => @terms(project).earnings
-    :project(project, :build_years) => Value.units(@terms(project).build_years * 100)
+    :reserve => :money(@opening_reserve)
+    :year(year, :fishing) => :money(@of_year(year).fishing)
+    :year(year, :taxes) => :money(@of_year(year).taxes)
+    :year(year, :trust_fund) => :money(@of_year(year).trust_fund)
+    :year(year, :salaries) => :money(@of_year(year).salaries)
+    :year(year, :running_costs) => :money(@of_year(year).running_costs)
+    :ministry(ministry, :team_salary) => :money(@of_ministry(ministry).team_salary)
+    :ministry(ministry, :upkeep) => :money(@of_ministry(ministry).upkeep)
+    :project(project, :local_cost) => :money(@terms(project).local_cost)
+    :project(project, :grant) => :money(@terms(project).grant)
+    :project(project, :running_cost) => :money(@terms(project).running_cost)
+    :project(project, :upkeep) => :money(@terms(project).upkeep)
+    :project(project, :earnings) => :money(@terms(project).earnings)
+    :project(project, :build_years) => :years(@terms(project).build_years)
   }
 }
 
@@ -201,20 +223,20 @@ pub fn Figures.set(edit self, figure: Figure, value: Value) {
   }
 
   match figure {
-    :reserve => @opening_reserve = value
-    :year(year, :fishing) => @years[year].fishing = value
-    :year(year, :taxes) => @years[year].taxes = value
-    :year(year, :trust_fund) => @years[year].trust_fund = value
-    :year(year, :salaries) => @years[year].salaries = value
-    :year(year, :running_costs) => @years[year].running_costs = value
-    :ministry(ministry, :team_salary) => @ministries[Int(ministry)].team_salary = value
-    :ministry(ministry, :upkeep) => @ministries[Int(ministry)].upkeep = value
-    :project(project, :local_cost) => @projects[Int(project)].local_cost = value
-    :project(project, :grant) => @projects[Int(project)].grant = value
-    :project(project, :running_cost) => @projects[Int(project)].running_cost = value
-    :project(project, :upkeep) => @projects[Int(project)].upkeep = value
-    :project(project, :earnings) => @projects[Int(project)].earnings = value
-    :project(project, :build_years) => @projects[Int(project)].build_years = value.units / 100
+    :reserve => @opening_reserve = value.amount()
+    :year(year, :fishing) => @years[year].fishing = value.amount()
+    :year(year, :taxes) => @years[year].taxes = value.amount()
+    :year(year, :trust_fund) => @years[year].trust_fund = value.amount()
+    :year(year, :salaries) => @years[year].salaries = value.amount()
+    :year(year, :running_costs) => @years[year].running_costs = value.amount()
+    :ministry(ministry, :team_salary) => @ministries[Int(ministry)].team_salary = value.amount()
+    :ministry(ministry, :upkeep) => @ministries[Int(ministry)].upkeep = value.amount()
+    :project(project, :local_cost) => @projects[Int(project)].local_cost = value.amount()
+    :project(project, :grant) => @projects[Int(project)].grant = value.amount()
+    :project(project, :running_cost) => @projects[Int(project)].running_cost = value.amount()
+    :project(project, :upkeep) => @projects[Int(project)].upkeep = value.amount()
+    :project(project, :earnings) => @projects[Int(project)].earnings = value.amount()
+    :project(project, :build_years) => @projects[Int(project)].build_years = value.year_count()
   }
 }
 

@@ -1,5 +1,6 @@
 // Turns a test's inputs into figures, plans and budgets that an officer could have made.
 import ./figures { Figure, Value }
+import ./money { Money }
 import ./nation { Year }
 import ./plan { Choice, Plan, plan_of }
 import ./projects { Project }
@@ -8,11 +9,16 @@ import ./shelf { Budget }
 // Makes any number into a value that the figure allows. Small ones land near the range's two ends.
 pub fn allowed(edits: [(Figure, i32)]) -> List<(Figure, Value)> {
   edits.map(((figure, number)) => {
-    (least, most) = figure.range()
-    step = if figure.is_whole() { 100 } else { 1 }
-    (figure, least + Value.units(Int(number).floor_mod((most - least).units / step + 1) * step))
+    value: Value = match figure.range() {
+      :money(least, most) => :money(Money.units(within(number, least.units, most.units)))
+      :years(least, most) => :years(within(number, least, most))
+    }
+
+    (figure, value)
   })
 }
+
+fn within(number: Int, least: Int, most: Int) -> Int { least + number.floor_mod(most - least + 1) }
 
 // Random pledges seldom complete a match, so some projects are also funded outright.
 pub fn busy_plan(

@@ -100,14 +100,14 @@ test "an auditor who adds down the rounded CSV reaches every total, with little 
 
 test "each sum that rounding upsets has its own line, just above it" {
   plan = plan_of([], figures: [
-    (:reserve, 2.97),
-    (:year(0, :fishing), 18.05),
-    (:year(0, :taxes), 17.05),
-    (:year(1, :salaries), 24.04),
-    (:year(1, :running_costs), 9.04),
-    (:year(2, :salaries), 24.05),
-    (:year(3, :taxes), 17.94),
-    (:year(3, :salaries), 24.06),
+    (:reserve, :money(2.97)),
+    (:year(0, :fishing), :money(18.05)),
+    (:year(0, :taxes), :money(17.05)),
+    (:year(1, :salaries), :money(24.04)),
+    (:year(1, :running_costs), :money(9.04)),
+    (:year(2, :salaries), :money(24.05)),
+    (:year(3, :taxes), :money(17.94)),
+    (:year(3, :salaries), :money(24.06)),
   ])
 
   // The surpluses are 4.10, 4.22, 4.55, 4.88 and 5.20, so the years close at 7.07, 11.29, 15.84,

@@ -22,8 +22,10 @@ data Books {
 }
 
 fn Books.new(plan: Plan) -> Books {
-  Books { figures: plan.figures(), balance: plan.figures().get(:reserve) }
+  Books { figures: plan.figures(), balance: plan.figures().get(:reserve).amount() }
 }
+
+fn Books.amount(self, figure: Figure) -> Money { @figures.get(figure).amount() }
 
 data Outcome { free: Money, grants: Money, closing: Money }
 
@@ -39,8 +41,8 @@ table years_of(length: Length) -> Int {
 }
 
 fn Books.revenue(self, year: Int, fall: Fall) -> Money {
-  fishing = @figures.get(:year(year, :fishing))
-  var revenue = fishing + @figures.get(:year(year, :taxes)) + @figures.get(:year(year, :trust_fund))
+  fishing = @amount(:year(year, :fishing))
+  var revenue = fishing + @amount(:year(year, :taxes)) + @amount(:year(year, :trust_fund))
   if fall.from <= year < fall.from + years_of(fall.length) {
     revenue -= Money.units(fishing.units * fall.percent / 100)
   }
@@ -51,16 +53,16 @@ fn Books.revenue(self, year: Int, fall: Fall) -> Money {
 
 fn Books.free_money(self, year: Int, fall: Fall) -> Money {
   var free = @revenue(year, fall) - @payroll - (@repair_bills.get(year) else 0)
-  free -= @figures.get(:year(year, :salaries)) + @figures.get(:year(year, :running_costs))
+  free -= @amount(:year(year, :salaries)) + @amount(:year(year, :running_costs))
   if @balance < 0 { free -= Money.units(-@balance.units * 8 / 100) }
   for project in @open_projects(year) { free -= @figures.terms(project).running_cost }
   free
 }
 
 fn Books.run_ministry(edit self, plan: Plan, ministry: Ministry, year: Int) {
-  pay = @figures.get(:ministry(ministry, :team_salary)) * plan.teams_hired(ministry, year)
+  pay = @amount(:ministry(ministry, :team_salary)) * plan.teams_hired(ministry, year)
   buildings = @open_projects(year).filter(project => project.ministry == ministry)
-  due = @figures.get(:ministry(ministry, :upkeep))
+  due = @amount(:ministry(ministry, :upkeep))
     + buildings.sum(project => @figures.terms(project).upkeep)
   done = Money.units(due.units * plan.upkeep_percent(ministry, year) / 100)
   @payroll += pay

@@ -68,7 +68,7 @@ test "stored figures that break their rules are damage, and hide no other budget
     (`"build_years":3`, `"build_years":1.5`),
   )
 
-  mine = Budget { name: "Mine", plan: plan_of([], figures: [(:reserve, 4.00)]) }
+  mine = Budget { name: "Mine", plan: plan_of([], figures: [(:reserve, :money(4.00))]) }
   text = shelf_text(Shelf { budgets: [mine, budget_named("B")] })
   expect read_shelf(text).budgets == [mine, budget_named("B")]
   expect read_shelf(text[..text.size - 9]).budgets == [mine]

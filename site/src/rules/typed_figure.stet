@@ -1,7 +1,7 @@
 // Reads what the officer has typed for a figure.
 import unicode
 import ./figures { Figure, Value, originals }
-import ./money
+import ./money { Money, amount_text }
 
 pub type Refusal = empty | not_a_number | out_of_range | too_fine
 pub type Reading = accepted(Value) | refused(Refusal)
@@ -19,27 +19,38 @@ pub fn read(figure: Figure, typed: Str) -> Reading {
     return :refused(:not_a_number)
   }
 
-  places = if figure.is_whole() { 0 } else { 2 }
+  places = if figure.is_in_years() { 0 } else { 2 }
   if fraction.bytes.find_last_where(it => it != '0') is some(last) and last >= places {
     return :refused(:too_fine)
   }
 
-  // By now, a number that Value can't hold is a very large one.
-  value = Value.read(text) else return :refused(:out_of_range)
+  // By now, the only numbers that can't be read are very large ones, and ".0" as years.
+  value = read_number(figure, text) else return :refused(:out_of_range)
   if figure.allows(value) { :accepted(value) } else { :refused(:out_of_range) }
 }
 
-pub fn value_text(figure: Figure, value: Value) -> Text {
-  if figure.is_whole() { "{value.units / 100}" } else { money.amount_text(value) }
+fn read_number(figure: Figure, text: Str) -> Value? {
+  if figure.is_in_years() {
+    :years(try text.cut('.').0.to_int())
+  } else {
+    :money(try Money.read(text))
+  }
+}
+
+pub fn value_text(value: Value) -> Text {
+  match value {
+    :money(amount) => amount_text(amount)
+    :years(count) => "{count}"
+  }
 }
 
 pub fn reason(figure: Figure, refusal: Refusal) -> Text {
-  (least, most) = figure.range()
+  (least, most) = figure.range().ends()
   match refusal {
     :empty => "It can't be empty."
-    :not_a_number => "It must be a number, such as {value_text(figure, originals.get(figure))}."
-    :out_of_range => "It must be from {value_text(figure, least)} to {value_text(figure, most)}."
-    :too_fine if figure.is_whole() => "It must be a whole number."
+    :not_a_number => "It must be a number, such as {value_text(originals.get(figure))}."
+    :out_of_range => "It must be from {value_text(least)} to {value_text(most)}."
+    :too_fine if figure.is_in_years() => "It must be a whole number."
     :too_fine => "It can't be finer than 0.01."
   }
 }

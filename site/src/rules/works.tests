@@ -33,7 +33,8 @@ test "a project with no donor is built on local money" {
 
 test "a grant's parts are rounded down, and the last takes the remainder" {
   plan = plan_of([(0, :fund(:solar, 2.40))], figures: [
-    (:project(:solar, :grant), 0.09), (:project(:solar, :build_years), 5),
+    (:project(:solar, :grant), :money(0.09)),
+    (:project(:solar, :build_years), :years(5)),
   ])
 
   expect five_years(plan, :solar).map(works => works.donor_payment)

@@ -112,7 +112,8 @@ test "a CSV names a fall just when its amounts have one, and in the screen's wor
 
 test "the accounts, a fall and the CSV follow the nation's figures" {
   tab = open_with([], figures: [
-    (:reserve, -2.55), (:year(1, :fishing), 15.55), (:year(2, :salaries), 26.50),
+    (:reserve, :money(-2.55)), (:year(1, :fishing), :money(15.55)),
+    (:year(2, :salaries), :money(26.50)),
   ])
 
   expect tab.texts(css(".share"))[..3] == ["17.0%", "12.8%", "12.6%"]
@@ -186,7 +187,7 @@ test "a half rounds up, and the figure that was typed is kept in full" {
 }
 
 test "a negative half rounds away from zero" {
-  tab = open_with([], figures: [(:reserve, -4.25)])
+  tab = open_with([], figures: [(:reserve, :money(-4.25))])
   flip_rounding(tab)
   expect ledger_line(tab, "Opening balance") == "−4.3|−0.6|3.7|8.3|13.2"
   expect ledger_line(tab, "Interest") == "0.3|0.0|0.0|0.0|0.0"
@@ -232,7 +233,7 @@ test "the switch isn't saved or undone, and is off after a reload" {
 }
 
 test "rounded amounts that wouldn't add up get a line of rounding, which isn't red" {
-  tab = open_with([], figures: [(:reserve, 3.05), (:year(0, :taxes), 17.25)])
+  tab = open_with([], figures: [(:reserve, :money(3.05)), (:year(0, :taxes), :money(17.25))])
   flip_rounding(tab)
 
   // It's really 3.05 + 4.25 = 7.30.
@@ -263,7 +264,10 @@ test "a year's sum names its rounding only if that year needs some" {
 }
 
 test "a deficit and an overdraft that round to nothing are still shown" {
-  tab = open_with([], figures: [(:reserve, 0), (:year(0, :salaries), each(28.01, 28.04))])
+  tab = open_with([], figures: [
+    (:reserve, :money(0)),
+    (:year(0, :salaries), :money(each(28.01, 28.04))),
+  ])
   flip_rounding(tab)
   expect ledger_line(tab, "Opening balance") == "0.0|−0.0|4.3|8.9|13.8"
   expect ledger_line(tab, "Surplus or deficit") == "−0.0|4.3|4.6|4.9|5.2"
@@ -275,7 +279,7 @@ test "a deficit and an overdraft that round to nothing are still shown" {
 }
 
 test "the switch changes no other screen, and nothing that's stored" {
-  tab = open_with([(0, :hire(:health, 3))], figures: [(:reserve, -4.25)])
+  tab = open_with([(0, :hire(:health, 3))], figures: [(:reserve, :money(-4.25))])
   store_budgets(tab, [])
   save_as(tab, "Mine")
   screen = each("Plan", "Stress test", "Figures")
@@ -290,7 +294,7 @@ test "the switch changes no other screen, and nothing that's stored" {
 test "a phone shows the switch and all five rounded years" {
   set_time_limit(120s)
   tab = open_with([], figures: [
-    (:reserve, 3.05), (:year(0, :taxes), 17.25), (:year(4, :fishing), 0),
+    (:reserve, :money(3.05)), (:year(0, :taxes), :money(17.25)), (:year(4, :fishing), :money(0)),
   ])
   tab.resize(360, 740)
   flip_rounding(tab)

@@ -58,7 +58,10 @@ test "a stadium whose bills are left to the successor misses the free share's go
 test "a share of just 14.95% is 15.0% everywhere and meets the goal, and one step less doesn't" {
   (salaries, shown, is_met) =
     each((Money.units(2502), "15.0%", true), (Money.units(2503), "14.9%", false))
-  tab = open_with([], figures: [(:year(5, :taxes), 17.00), (:year(5, :salaries), salaries)])
+  tab = open_with([], figures: [
+    (:year(5, :taxes), :money(17.00)),
+    (:year(5, :salaries), :money(salaries)),
+  ])
   expect tab.is_visible("The free share shrinks from 17.5% to {shown}")
   expect tab.texts(css("[data-year='2033'] .share")) == [shown]
   standing = "With usual income, it's {shown} in 2033."
@@ -71,5 +74,6 @@ test "a share of just 14.95% is 15.0% everywhere and meets the goal, and one ste
 test "only the originals come with the promise that one budget can do it all" {
   promise = "One budget can do it all. It helps to build first what earns its keep."
   expect open_with([]).is_visible(promise)
-  expect not open_with([], figures: [(:project(:market, :upkeep), 0.11)]).is_visible(promise)
+  expect not open_with([], figures: [(:project(:market, :upkeep), :money(0.11))])
+    .is_visible(promise)
 }

@@ -78,7 +78,7 @@ test "a garbled word or an impossible year is reported, and doesn't just drop ch
 
 test "figures on the desk that break their rules are reported as damage" {
   tab = open_tab("/")
-  sound = json.encode(plan_of([], figures: [(:reserve, 4.44)]))
+  sound = json.encode(plan_of([], figures: [(:reserve, :money(4.44))]))
   tab.store(:local, desk_key, sound.replace("4.44", each("4444", "4.444")))
   tab.reload()
   tab.click("Figures")

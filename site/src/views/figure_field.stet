@@ -37,7 +37,7 @@ pub view FigureField(figure: Figure) {
       autocomplete="off"
       // A phone's keypad for decimals may have no minus sign.
       inputmode={if figure == :reserve { "text" } else { "decimal" }}
-      value={@typing.text() else value_text(figure, @current)}
+      value={@typing.text() else value_text(@current)}
       on.beforeinput={refuse_browser_undo(event.handle, edit @typing)}
       on.input={note_typing(value)}
       on.change={enter()}
@@ -46,7 +46,7 @@ pub view FigureField(figure: Figure) {
     />
     <div class="notes" id={@notes_id}>
       if @is_changed {
-        <small class="original">"Original: {value_text(figure, originals.get(figure))}"</small>
+        <small class="original">"Original: {value_text(originals.get(figure))}"</small>
       }
       if refusals.of(figure) is some(why) {
         <small class="refusal danger" role="alert">"Not changed. {reason(figure, why)}"</small>

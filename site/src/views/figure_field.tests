@@ -254,14 +254,15 @@ test "two tabs that are typing at once keep both figures" {
   enter_figure(second, "Taxes, 2028", "20")
   expect first.value("Opening reserve") == "4" and first.value("Taxes, 2028") == "20.00"
   first.press_in("Opening reserve", "enter")
-  expect stored_plan(second) == plan_of([], figures: [(:reserve, 4), (:year(0, :taxes), 20)])
+  expect stored_plan(second)
+    == plan_of([], figures: [(:reserve, :money(4)), (:year(0, :taxes), :money(20))])
 }
 
 test "a figure doesn't erase work that this tab never heard of" {
   tab = open_with([])
-  var theirs = plan_of([(4, :hire(:fisheries, 6))], figures: [(:year(0, :taxes), 20)])
+  var theirs = plan_of([(4, :hire(:fisheries, 6))], figures: [(:year(0, :taxes), :money(20))])
   store_plan(tab, theirs, is_heard: false)
   enter_figure(tab, "Opening reserve", "4")
-  theirs.set_figure(:reserve, 4)
+  theirs.set_figure(:reserve, :money(4))
   expect stored_plan(tab) == theirs
 }

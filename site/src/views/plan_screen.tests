@@ -83,7 +83,8 @@ test "the plan is still there after a reload" {
 
 test "a ministry's choices are costed with its figures" {
   tab = open_with([], figures: [
-    (:ministry(:health, :team_salary), 0.25), (:ministry(:health, :upkeep), 1.35),
+    (:ministry(:health, :team_salary), :money(0.25)),
+    (:ministry(:health, :upkeep), :money(1.35)),
   ])
 
   expect tab.is_visible("A team of 5 costs $0.25m, every year.")
@@ -96,7 +97,9 @@ test "a ministry's choices are costed with its figures" {
 }
 
 test "a year's bills are its own" {
-  tab = open_with([], figures: [(:year(1, :salaries), 20.00), (:year(1, :running_costs), 7.50)])
+  tab = open_with([], figures: [
+    (:year(1, :salaries), :money(20.00)), (:year(1, :running_costs), :money(7.50)),
+  ])
   pick(tab, "2029")
   expect tab.is_visible("Of $40.30m in revenue, salaries take $20.00m and other bills $7.50m.")
   expect ledger_line(tab, "Running existing services") == "9.00|7.50|9.00|9.00|9.00"

@@ -83,12 +83,12 @@ test "a project can be dropped from a year before it's paid for, and Undo brings
 test "a card gives the typed terms, and the slider can pay any local cost exactly" {
   set_time_limit(120s)
   tab = open_with([], figures: [
-    (:project(:hospital, :local_cost), 99.99),
-    (:project(:hospital, :grant), 0.07),
-    (:project(:hospital, :running_cost), 1.11),
-    (:project(:hospital, :upkeep), 2.22),
-    (:project(:hospital, :earnings), 3.33),
-    (:project(:hospital, :build_years), 4),
+    (:project(:hospital, :local_cost), :money(99.99)),
+    (:project(:hospital, :grant), :money(0.07)),
+    (:project(:hospital, :running_cost), :money(1.11)),
+    (:project(:hospital, :upkeep), :money(2.22)),
+    (:project(:hospital, :earnings), :money(3.33)),
+    (:project(:hospital, :build_years), :years(4)),
   ])
 
   expect tab.texts(css("[data-project=hospital] dd"))

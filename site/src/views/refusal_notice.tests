@@ -1,7 +1,7 @@
 import random
 import test_tabs { BrowserTab, css, open_tab }
 import ../helpers { closings, enter_figure, ledger_line, open_with, store_plan, stored_plan }
-import ../rules/figures { Figure }
+import ../rules/figures { Figure, Value }
 import ../rules/plan { plan_of }
 
 with test_tabs
@@ -34,11 +34,12 @@ test "a figure that's refused on the way to Accounts is reported there, and keep
   expect notices(tab).is_empty() and closings(tab)?.starts_with("−2.41|") == true
 }
 
-const fields: List<(Text, Figure)> = [
-  ("Opening reserve", :reserve),
-  ("Taxes, 2033", :year(5, :taxes)),
-  ("A team's pay, Health", :ministry(:health, :team_salary)),
-  ("Years of work, Airport terminal", :project(:airport, :build_years)),
+// Each has the value that typing "2" gives it.
+const fields: List<(Text, Figure, Value)> = [
+  ("Opening reserve", :reserve, :money(2)),
+  ("Taxes, 2033", :year(5, :taxes), :money(2)),
+  ("A team's pay, Health", :ministry(:health, :team_salary), :money(2)),
+  ("Years of work, Airport terminal", :project(:airport, :build_years), :years(2)),
 ]
 
 test "however a field is left, its entry takes effect or is refused where the officer then is" {
@@ -46,7 +47,7 @@ test "however a field is left, its entry takes effect or is refused where the of
   tab = open_with([])
   way_out = each("Plan", "Accounts", "Stress test", "Save budget")
   var draws = random.new(way_out.size)
-  for (label, figure) in fields {
+  for (label, figure, two) in fields {
     tab.click("Figures")
     before = stored_plan(tab)
     tab.type(label, ["", "1,5", "1000", "1.005"][draws.below(4)])
@@ -62,7 +63,7 @@ test "however a field is left, its entry takes effect or is refused where the of
 
     tab.type(label, "2")
     tab.click(way_out)
-    expect notices(tab).is_empty() and stored_plan(tab).figures().get(figure) == 2
+    expect notices(tab).is_empty() and stored_plan(tab).figures().get(figure) == two
     if way_out == "Save budget" { tab.click("Cancel") }
   }
 }

@@ -200,7 +200,7 @@ test "however a listed name is typed again, no two rows come to share a name" {
 }
 
 test "fishing's share of 2028's revenue is the desk's, and has no fall in it" {
-  tab = open_with([], figures: [(:year(0, :fishing), 16.00)])
+  tab = open_with([], figures: [(:year(0, :fishing), :money(16.00))])
   apply_fall(tab, 50, "for good")
   expect tab.has_text(
     css(".fall-form"),

@@ -156,7 +156,7 @@ test "figures belong to a budget, and changed ones go only after a yes or once t
   tab.type("Hiring", "1")
   tab.click("Start afresh")
   tab.click("Discard")
-  expect stored_plan(tab) == plan_of([], figures: [(:reserve, 4.00)])
+  expect stored_plan(tab) == plan_of([], figures: [(:reserve, :money(4.00))])
   expect tab.is_disabled("Start afresh")
 
   for (name, reserve) in [("Earn first", "3.00"), ("Mine", "4.00")] {
@@ -169,7 +169,8 @@ test "figures belong to a budget, and changed ones go only after a yes or once t
 
 test "Restore the originals resets every figure in one step, and leaves the choices" {
   tab = open_with([(0, :hire(:health, 1))], figures: [
-    (:year(5, :trust_fund), 0), (:project(:market, :build_years), 2),
+    (:year(5, :trust_fund), :money(0)),
+    (:project(:market, :build_years), :years(2)),
   ])
 
   before = stored_plan(tab)
@@ -182,18 +183,20 @@ test "Restore the originals resets every figure in one step, and leaves the choi
 }
 
 test "a plan isn't saved just because a budget has its choices, and another has its figures" {
-  tab = open_with([(0, :hire(:health, 1))], figures: [(:reserve, 4.00)])
+  tab = open_with([(0, :hire(:health, 1))], figures: [(:reserve, :money(4.00))])
   store_budgets(tab, [
     Budget { name: "Earn first", plan: plan_of([(0, :hire(:health, 1))]) },
-    Budget { name: "Figures only", plan: plan_of([], figures: [(:reserve, 4.00)]) },
+    Budget { name: "Figures only", plan: plan_of([], figures: [(:reserve, :money(4.00))]) },
   ])
 
   expect_both_to_ask(tab)
 }
 
 test "Open doesn't ask if the budget has the desk's choices and all of its changed figures" {
-  tab = open_with([(0, :hire(:health, 1))], figures: [(:reserve, 4.00)])
-  plan = plan_of([(0, :hire(:health, 1))], figures: [(:reserve, 4.00), (:year(0, :taxes), 20)])
+  tab = open_with([(0, :hire(:health, 1))], figures: [(:reserve, :money(4.00))])
+  plan = plan_of([(0, :hire(:health, 1))], figures: [
+    (:reserve, :money(4.00)), (:year(0, :taxes), :money(20)),
+  ])
   store_budgets(tab, [Budget { name: "More", plan }])
   tab.click("Stress test")
   tab.click("Open More")
@@ -201,10 +204,10 @@ test "Open doesn't ask if the budget has the desk's choices and all of its chang
 }
 
 test "a yes doesn't discard a figure that another tab has typed since, heard or not" {
-  tab = open_with([], figures: [(:reserve, 4.00)])
+  tab = open_with([], figures: [(:reserve, :money(4.00))])
   tab.click("Figures")
   tab.click("Restore the originals")
-  theirs = plan_of([], figures: [(:reserve, 5.00)])
+  theirs = plan_of([], figures: [(:reserve, :money(5.00))])
   store_plan(tab, theirs, is_heard: each(true, false))
   tab.click("Discard")
   expect stored_plan(tab) == theirs

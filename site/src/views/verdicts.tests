@@ -231,7 +231,7 @@ test "every column sorts from worst to best, and back" {
 const desk_figures_switch = "Try all on the desk's figures"
 
 fn open_with_less_fishing(choices: [(Year, Choice)]) -> BrowserTab {
-  figures = List<(Figure, Value)>.filled_by(6, year => (:year(year, :fishing), 16.00))
+  figures = List<(Figure, Value)>.filled_by(6, year => (:year(year, :fishing), :money(16.00)))
   tab = open_with(choices, figures: figures)
   tab.click("Stress test")
   tab
@@ -272,10 +272,13 @@ test "each budget is tried on its own figures, or by the switch on the desk's" {
 }
 
 test "only budgets whose figures aren't the desk's are marked, and each line starts at its own" {
-  tab = open_with([], figures: [(:reserve, 4.00)])
+  tab = open_with([], figures: [(:reserve, :money(4.00))])
   store_budgets(tab, [
-    Budget { name: "Same", plan: plan_of([(0, :hire(:health, 1))], figures: [(:reserve, 4.00)]) },
-    Budget { name: "Other", plan: plan_of([], figures: [(:reserve, -1.00)]) },
+    Budget {
+      name: "Same",
+      plan: plan_of([(0, :hire(:health, 1))], figures: [(:reserve, :money(4.00))]),
+    },
+    Budget { name: "Other", plan: plan_of([], figures: [(:reserve, :money(-1.00))]) },
   ])
   tab.click("Stress test")
   expect marked(tab) == ["Other"]

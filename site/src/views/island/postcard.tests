@@ -60,6 +60,6 @@ test "touching a control for the year stops the playing, so that a choice can't 
 }
 
 test "the fleet stops growing once the horizon is full" {
-  tab = open_with([], figures: [(:year(0, :fishing), 999.99)])
+  tab = open_with([], figures: [(:year(0, :fishing), :money(999.99))])
   expect tab.count(css(".tuna-boat")) == 14
 }
