@@ -1,4 +1,5 @@
 // The figures that the officer can type, and their originals. Prices are constant.
+import arrays
 import json { Json }
 import ./money { Money }
 import ./nation { Ministry, budget_years, calendar_year }
@@ -76,18 +77,7 @@ pub const originals = Figures {
     MinistryFigures { team_salary: 0.10, upkeep: 0.50 },  // Utilities
     MinistryFigures { team_salary: 0.11, upkeep: 0.20 },  // Fisheries
   ],
-  projects: [
-    Terms(2.00, 8.00, 2, 1.20, 0.20, 0.00),  // Hospital wing
-    Terms(0.90, 0.00, 1, 0.20, 0.10, 0.00),  // Outer island clinic
-    Terms(1.50, 3.00, 2, 0.55, 0.10, 0.00),  // High school
-    Terms(0.50, 9.00, 2, 0.90, 0.30, 0.00),  // Games stadium
-    Terms(2.50, 7.50, 3, 0.80, 0.20, 0.35),  // Airport terminal
-    Terms(1.60, 2.40, 1, 0.05, 0.10, 0.00),  // Seawall
-    Terms(2.40, 3.60, 1, 0.20, 0.10, 0.90),  // Solar farm
-    Terms(0.80, 2.20, 1, 0.50, 0.10, 0.00),  // Desalination plant
-    Terms(3.00, 5.00, 2, 0.40, 0.20, 1.30),  // Tuna wharf
-    Terms(1.20, 0.00, 1, 0.10, 0.10, 0.30),  // Fish market
-  ],
+  projects: arrays.map(Project.all, original_terms),
 }
 
 // A donor's offer can be typed down to nothing, but each begins with one.
@@ -99,15 +89,88 @@ fn original_year(taxes: Taxes) -> YearFigures {
   YearFigures { fishing: 18.00, taxes, trust_fund: 5.00, salaries: 24.00, running_costs: 9.00 }
 }
 
-fn Terms.new(
-  local_cost: Cost,
-  grant: Amount,
-  build_years: BuildYears,
-  running_cost: Amount,
-  upkeep: Amount,
-  earnings: Amount,
-) -> Terms {
-  Terms { local_cost, grant, build_years, running_cost, upkeep, earnings }
+// The terms are in the order of the Figures screen.
+table original_terms(project: Project) -> Terms {
+  :hospital => Terms {
+    local_cost: 2.00,
+    grant: 8.00,
+    running_cost: 1.20,
+    upkeep: 0.20,
+    earnings: 0.00,
+    build_years: 2,
+  }
+  :clinic   => Terms {
+    local_cost: 0.90,
+    grant: 0.00,
+    running_cost: 0.20,
+    upkeep: 0.10,
+    earnings: 0.00,
+    build_years: 1,
+  }
+  :school   => Terms {
+    local_cost: 1.50,
+    grant: 3.00,
+    running_cost: 0.55,
+    upkeep: 0.10,
+    earnings: 0.00,
+    build_years: 2,
+  }
+  :stadium  => Terms {
+    local_cost: 0.50,
+    grant: 9.00,
+    running_cost: 0.90,
+    upkeep: 0.30,
+    earnings: 0.00,
+    build_years: 2,
+  }
+  :airport  => Terms {
+    local_cost: 2.50,
+    grant: 7.50,
+    running_cost: 0.80,
+    upkeep: 0.20,
+    earnings: 0.35,
+    build_years: 3,
+  }
+  :seawall  => Terms {
+    local_cost: 1.60,
+    grant: 2.40,
+    running_cost: 0.05,
+    upkeep: 0.10,
+    earnings: 0.00,
+    build_years: 1,
+  }
+  :solar    => Terms {
+    local_cost: 2.40,
+    grant: 3.60,
+    running_cost: 0.20,
+    upkeep: 0.10,
+    earnings: 0.90,
+    build_years: 1,
+  }
+  :water    => Terms {
+    local_cost: 0.80,
+    grant: 2.20,
+    running_cost: 0.50,
+    upkeep: 0.10,
+    earnings: 0.00,
+    build_years: 1,
+  }
+  :wharf    => Terms {
+    local_cost: 3.00,
+    grant: 5.00,
+    running_cost: 0.40,
+    upkeep: 0.20,
+    earnings: 1.30,
+    build_years: 2,
+  }
+  :market   => Terms {
+    local_cost: 1.20,
+    grant: 0.00,
+    running_cost: 0.10,
+    upkeep: 0.10,
+    earnings: 0.30,
+    build_years: 1,
+  }
 }
 
 pub table YearItem | label: Str {
