@@ -1,5 +1,4 @@
 // The figures that the officer can type, and their originals. Prices are constant.
-import arrays
 import json { Json }
 import ./money { Money }
 import ./nation { Ministry, budget_years, calendar_year }
@@ -77,7 +76,100 @@ pub const originals = Figures {
     MinistryFigures { team_salary: 0.10, upkeep: 0.50 },  // Utilities
     MinistryFigures { team_salary: 0.11, upkeep: 0.20 },  // Fisheries
   ],
-  projects: arrays.map(Project.all, original_terms),
+
+  // The terms are in the order of the Figures screen.
+  projects: [
+    // Hospital wing
+    Terms {
+      local_cost: 2.00,
+      grant: 8.00,
+      running_cost: 1.20,
+      upkeep: 0.20,
+      earnings: 0.00,
+      build_years: 2,
+    },
+    // Outer island clinic
+    Terms {
+      local_cost: 0.90,
+      grant: 0.00,
+      running_cost: 0.20,
+      upkeep: 0.10,
+      earnings: 0.00,
+      build_years: 1,
+    },
+    // High school
+    Terms {
+      local_cost: 1.50,
+      grant: 3.00,
+      running_cost: 0.55,
+      upkeep: 0.10,
+      earnings: 0.00,
+      build_years: 2,
+    },
+    // Games stadium
+    Terms {
+      local_cost: 0.50,
+      grant: 9.00,
+      running_cost: 0.90,
+      upkeep: 0.30,
+      earnings: 0.00,
+      build_years: 2,
+    },
+    // Airport terminal
+    Terms {
+      local_cost: 2.50,
+      grant: 7.50,
+      running_cost: 0.80,
+      upkeep: 0.20,
+      earnings: 0.35,
+      build_years: 3,
+    },
+    // Seawall
+    Terms {
+      local_cost: 1.60,
+      grant: 2.40,
+      running_cost: 0.05,
+      upkeep: 0.10,
+      earnings: 0.00,
+      build_years: 1,
+    },
+    // Solar farm
+    Terms {
+      local_cost: 2.40,
+      grant: 3.60,
+      running_cost: 0.20,
+      upkeep: 0.10,
+      earnings: 0.90,
+      build_years: 1,
+    },
+    // Desalination plant
+    Terms {
+      local_cost: 0.80,
+      grant: 2.20,
+      running_cost: 0.50,
+      upkeep: 0.10,
+      earnings: 0.00,
+      build_years: 1,
+    },
+    // Tuna wharf
+    Terms {
+      local_cost: 3.00,
+      grant: 5.00,
+      running_cost: 0.40,
+      upkeep: 0.20,
+      earnings: 1.30,
+      build_years: 2,
+    },
+    // Fish market
+    Terms {
+      local_cost: 1.20,
+      grant: 0.00,
+      running_cost: 0.10,
+      upkeep: 0.10,
+      earnings: 0.30,
+      build_years: 1,
+    },
+  ],
 }
 
 // A donor's offer can be typed down to nothing, but each begins with one.
@@ -87,90 +179,6 @@ claim every project: Project {
 
 fn original_year(taxes: Taxes) -> YearFigures {
   YearFigures { fishing: 18.00, taxes, trust_fund: 5.00, salaries: 24.00, running_costs: 9.00 }
-}
-
-// The terms are in the order of the Figures screen.
-table original_terms(project: Project) -> Terms {
-  :hospital => Terms {
-    local_cost: 2.00,
-    grant: 8.00,
-    running_cost: 1.20,
-    upkeep: 0.20,
-    earnings: 0.00,
-    build_years: 2,
-  }
-  :clinic   => Terms {
-    local_cost: 0.90,
-    grant: 0.00,
-    running_cost: 0.20,
-    upkeep: 0.10,
-    earnings: 0.00,
-    build_years: 1,
-  }
-  :school   => Terms {
-    local_cost: 1.50,
-    grant: 3.00,
-    running_cost: 0.55,
-    upkeep: 0.10,
-    earnings: 0.00,
-    build_years: 2,
-  }
-  :stadium  => Terms {
-    local_cost: 0.50,
-    grant: 9.00,
-    running_cost: 0.90,
-    upkeep: 0.30,
-    earnings: 0.00,
-    build_years: 2,
-  }
-  :airport  => Terms {
-    local_cost: 2.50,
-    grant: 7.50,
-    running_cost: 0.80,
-    upkeep: 0.20,
-    earnings: 0.35,
-    build_years: 3,
-  }
-  :seawall  => Terms {
-    local_cost: 1.60,
-    grant: 2.40,
-    running_cost: 0.05,
-    upkeep: 0.10,
-    earnings: 0.00,
-    build_years: 1,
-  }
-  :solar    => Terms {
-    local_cost: 2.40,
-    grant: 3.60,
-    running_cost: 0.20,
-    upkeep: 0.10,
-    earnings: 0.90,
-    build_years: 1,
-  }
-  :water    => Terms {
-    local_cost: 0.80,
-    grant: 2.20,
-    running_cost: 0.50,
-    upkeep: 0.10,
-    earnings: 0.00,
-    build_years: 1,
-  }
-  :wharf    => Terms {
-    local_cost: 3.00,
-    grant: 5.00,
-    running_cost: 0.40,
-    upkeep: 0.20,
-    earnings: 1.30,
-    build_years: 2,
-  }
-  :market   => Terms {
-    local_cost: 1.20,
-    grant: 0.00,
-    running_cost: 0.10,
-    upkeep: 0.10,
-    earnings: 0.30,
-    build_years: 1,
-  }
 }
 
 pub table YearItem | label: Str {
